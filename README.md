@@ -1,0 +1,3 @@
+# wigner
+
+Exact Wigner 3j and 6j symbols, as a Stet package.

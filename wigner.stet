@@ -3,11 +3,13 @@
 pub module
 
 import ./src/spin
+import ./src/symbol
 
 pub type Twice = spin.Twice
-
 pub type Spin = spin.Spin
 pub type SpinError = spin.SpinError
+pub type Symbol = symbol.Symbol
+pub type Rule = symbol.Rule
 
 // Returns the spin n.
 pub fn whole(n: Int) -> Spin {
@@ -17,4 +19,10 @@ pub fn whole(n: Int) -> Spin {
 }
 
 // Returns the spin n/2.
-pub fn half(n: spin.Twice) -> Spin { Spin { twice: n } }
+pub fn half(n: Twice) -> Spin { Spin { twice: n } }
+
+// Returns the 3j symbol with the top row j1, j2, j3 and the bottom row m1, m2, m3.
+pub fn three_j(j: [Spin; 3], m: [Spin; 3]) -> Symbol { symbol.three_j(j, m) }
+
+// Returns the 6j symbol with these two rows.
+pub fn six_j(top: [Spin; 3], bottom: [Spin; 3]) -> Symbol { symbol.six_j(top, bottom) }

@@ -1,0 +1,59 @@
+// Symbols for the tests. Every number here is twice a spin.
+
+import ./spin { Spin }
+import ./symbol { Symbol }
+
+pub data Rows { top: [Int; 3], bottom: [Int; 3] }
+
+pub fn spins(twice: [Int; 3]) -> [Spin; 3] {
+  [Spin { twice: twice[0] }, Spin { twice: twice[1] }, Spin { twice: twice[2] }]
+}
+
+pub fn three_j(j: [Int; 3], m: [Int; 3]) -> Symbol { symbol.three_j(spins(j), spins(m)) }
+pub fn six_j(top: [Int; 3], bottom: [Int; 3]) -> Symbol { symbol.six_j(spins(top), spins(bottom)) }
+
+// Returns every three numbers from `low` to `high`.
+pub fn triples(low: Int, high: Int) -> List<[Int; 3]> {
+  var all = List<[Int; 3]>()
+  for a in low..=high {
+    for b in low..=high {
+      for c in low..=high { all.push([a, b, c]) }
+    }
+  }
+
+  all
+}
+
+// Returns the 3j symbols with no j above `limit` that pass every rule, except perhaps parity.
+pub fn small_three_js(limit: Int) -> List<Rows> {
+  var all = List<Rows>()
+  for j in triples(0, limit).filter(j => is_triad(j[0], j[1], j[2])) {
+    for m1 in -j[0]..=j[0] by 2 {
+      for m2 in -j[1]..=j[1] by 2 {
+        if (m1 + m2).abs() <= j[2] { all.push(Rows { top: j, bottom: [m1, m2, -m1 - m2] }) }
+      }
+    }
+  }
+
+  all
+}
+
+// Returns the 6j symbols with no spin above `limit` that pass every rule.
+pub fn small_six_js(limit: Int) -> List<Rows> {
+  var all = List<Rows>()
+  rows = triples(0, limit)
+  for top in rows.filter(j => is_triad(j[0], j[1], j[2])) {
+    for bottom in rows {
+      (a, b, c, d, e, f) = (top[0], top[1], top[2], bottom[0], bottom[1], bottom[2])
+      if is_triad(a, e, f) and is_triad(d, b, f) and is_triad(d, e, c) {
+        all.push(Rows { top, bottom })
+      }
+    }
+  }
+
+  all
+}
+
+pub fn is_triad(a: Int, b: Int, c: Int) -> Bool {
+  (a - b).abs() <= c <= a + b and (a + b + c) % 2 == 0
+}

@@ -1,0 +1,68 @@
+// The form that's shared by all symbols that a symmetry relates.
+//
+// Racah's formulas give both kinds of symbol as a sum over k, from the largest of some lower bounds
+// a to the smallest of three upper bounds b. Regge's symmetries, which include the classical ones,
+// just permute and shift those bounds, or for a 3j symbol run the sum backward. So sorting the
+// bounds, and keeping only the gaps between them, leaves one shape for up to 72 3j symbols or 144
+// 6j symbols.
+
+pub type Kind = three_j | six_j
+
+// A number whose factorial may be needed.
+pub type Count = Int where 0 <= it < 1 << 32
+
+pub data Shape {
+  kind: Kind,
+  // The sum has one term more than this.
+  steps: Count,
+  // How far the other lower bounds are below the largest, in rising order. A 3j symbol has only two
+  // others, so its first gap is 0.
+  lower: [Count; 3],
+  // How far the other upper bounds are above the smallest, in rising order.
+  upper: [Count; 2],
+}
+
+// Returns j1 + j2 + j3 for a 3j symbol, and the largest such sum of a 6j symbol's four triads.
+pub fn Shape.perimeter(self) -> Int {
+  3 * @steps + @lower[0] + @lower[1] + @lower[2] + @upper[0] + @upper[1]
+}
+
+// Returns the shape of a 3j symbol's sum, and whether the sum is minus that of the shape. Returns
+// none if it's both, since the terms read the same backward but for their signs.
+pub inline fn of_three_j(lower_bounds: [Int; 3], upper_bounds: [Int; 3]) -> (Shape, Bool)? {
+  (a1, a2, first) = sort3(lower_bounds[0], lower_bounds[1], lower_bounds[2])
+  (last, b1, b2) = sort3(upper_bounds[0], upper_bounds[1], upper_bounds[2])
+  steps = last - first
+  (p1, p2, q1, q2) = (first - a2, first - a1, b1 - last, b2 - last)
+  if p1 == q1 and p2 == q2 and is_odd(steps) { return none }
+
+  // The sum runs in the direction that gives the lower bounds the larger gaps.
+  if p1 + p2 > q1 + q2 or (p1 + p2 == q1 + q2 and p1 >= q1) {
+    (Shape { kind: :three_j, steps, lower: [0, p1, p2], upper: [q1, q2] }, is_odd(first))
+  } else {
+    (Shape { kind: :three_j, steps, lower: [0, q1, q2], upper: [p1, p2] }, is_odd(last))
+  }
+}
+
+// Returns the shape of a 6j symbol's sum, and whether the sum is minus that of the shape.
+pub inline fn of_six_j(lower_bounds: [Int; 4], upper_bounds: [Int; 3]) -> (Shape, Bool) {
+  (low, middle, high) = sort3(lower_bounds[0], lower_bounds[1], lower_bounds[2])
+  first = max(high, lower_bounds[3])
+  (a1, a2, a3) = sort3(low, middle, min(high, lower_bounds[3]))
+  (last, b1, b2) = sort3(upper_bounds[0], upper_bounds[1], upper_bounds[2])
+  shape = Shape {
+    kind: :six_j,
+    steps: last - first,
+    lower: [first - a3, first - a2, first - a1],
+    upper: [b1 - last, b2 - last],
+  }
+
+  (shape, is_odd(first))
+}
+
+pub fn is_odd(n: Int) -> Bool { n % 2 != 0 }
+
+inline fn sort3(a: Int, b: Int, c: Int) -> (Int, Int, Int) {
+  (low, high) = (min(a, b), max(a, b))
+  (min(low, c), max(low, min(high, c)), max(high, c))
+}

@@ -1,0 +1,79 @@
+// Applies the selection rules to a symbol's spins, and reduces it to a shape and a sign.
+
+import ./shape as shapes { Shape, is_odd }
+import ./spin { Spin }
+
+// The selection rules, in the order in which they're tried.
+pub table Rule   | description: Str {
+  negative_spin  | "a spin j is negative"
+  projection     | "an m isn't one of -j, -j + 1, ..., j"
+  projection_sum | "the projections don't add up"
+  triangle       | "three coupled spins don't form a triangle with a whole perimeter"
+  parity         | "a symmetry turns the symbol into minus itself"
+}
+
+pub type Form = forbidden(Rule) | allowed(Allowed)
+pub data Allowed { shape: Shape, is_negated: Bool }
+
+// A symbol that hasn't been evaluated yet. Two allowed symbols are equal when a symmetry that keeps
+// the sign relates them.
+pub type Symbol { internal form: Form }
+
+pub Symbol is Equal
+
+// Returns the 3j symbol with the top row j and the bottom row m.
+pub fn three_j(j: [Spin; 3], m: [Spin; 3]) -> Symbol {
+  (j1, j2, j3) = (j[0].twice, j[1].twice, j[2].twice)
+  (m1, m2, m3) = (m[0].twice, m[1].twice, m[2].twice)
+  if min(j1, min(j2, j3)) < 0 { return forbidden(:negative_spin) }
+  if not (is_projection(j1, m1) and is_projection(j2, m2) and is_projection(j3, m3)) {
+    return forbidden(:projection)
+  }
+
+  if m1 + m2 + m3 != 0 { return forbidden(:projection_sum) }
+  if not is_triangle(j1, j2, j3) { return forbidden(:triangle) }
+
+  lower_bounds = [0, (j2 - j3 - m1) / 2, (j1 - j3 + m2) / 2]
+  upper_bounds = [(j1 + j2 - j3) / 2, (j1 - m1) / 2, (j2 + m2) / 2]
+  (shape, is_negated) = shapes.of_three_j(lower_bounds, upper_bounds) else return forbidden(:parity)
+  Symbol { form: :allowed(Allowed { shape, is_negated: is_negated != is_odd((j1 - j2 - m3) / 2) }) }
+}
+
+// Returns the 6j symbol with these two rows.
+pub fn six_j(top: [Spin; 3], bottom: [Spin; 3]) -> Symbol {
+  (a, b, c) = (top[0].twice, top[1].twice, top[2].twice)
+  (d, e, f) = (bottom[0].twice, bottom[1].twice, bottom[2].twice)
+  if min(min(a, min(b, c)), min(d, min(e, f))) < 0 { return forbidden(:negative_spin) }
+  if not (is_triangle(a, b, c)
+      and is_triangle(a, e, f)
+      and is_triangle(d, b, f)
+      and is_triangle(d, e, c)) {
+    return forbidden(:triangle)
+  }
+
+  lower_bounds = [(a + b + c) / 2, (a + e + f) / 2, (d + b + f) / 2, (d + e + c) / 2]
+  upper_bounds = [(a + b + d + e) / 2, (b + c + e + f) / 2, (a + c + d + f) / 2]
+  (shape, is_negated) = shapes.of_six_j(lower_bounds, upper_bounds)
+  Symbol { form: :allowed(Allowed { shape, is_negated }) }
+}
+
+// Returns the first selection rule that makes the symbol zero. If there's none, the symbol may
+// still be zero by cancellation.
+pub fn Symbol.broken_rule(self) -> Rule? {
+  if @form is :forbidden(rule) { rule } else { none }
+}
+
+// Returns minus the symbol.
+pub fn Symbol.negated(self) -> Symbol {
+  :allowed(allowed) = @form else return self
+  Symbol { form: :allowed(Allowed { ..allowed, is_negated: not allowed.is_negated }) }
+}
+
+fn forbidden(rule: Rule) -> Symbol { Symbol { form: :forbidden(rule) } }
+
+// These two take twice each spin.
+inline fn is_projection(j: Int, m: Int) -> Bool { -j <= m <= j and not is_odd(j + m) }
+
+inline fn is_triangle(a: Int, b: Int, c: Int) -> Bool {
+  c <= a + b and a <= b + c and b <= a + c and not is_odd(a + b + c)
+}

@@ -1,0 +1,53 @@
+import ./samples
+
+test "each selection rule of a 3j symbol is named" {
+  expect samples.three_j([-2, 2, 0], [0, 0, 0]).broken_rule() == :negative_spin
+  expect samples.three_j([2, 2, 4], [4, -2, -2]).broken_rule() == :projection
+  expect samples.three_j([2, 2, 2], [1, -1, 0]).broken_rule() == :projection
+  expect samples.three_j([2, 2, 2], [2, 0, 0]).broken_rule() == :projection_sum
+  expect samples.three_j([2, 2, 6], [0, 0, 0]).broken_rule() == :triangle
+  expect samples.three_j([2, 4, 4], [0, 0, 0]).broken_rule() == :parity
+  expect samples.three_j([3, 3, 4], [1, 1, -2]).broken_rule() == :parity
+  expect samples.three_j([2, 2, 2], [2, -2, 0]).broken_rule() is none
+}
+
+test "each selection rule of a 6j symbol is named" {
+  expect samples.six_j([2, 2, 2], [2, 2, -2]).broken_rule() == :negative_spin
+  expect samples.six_j([1, 1, 1], [1, 1, 1]).broken_rule() == :triangle
+  expect samples.six_j([2, 2, 2], [6, 2, 4]).broken_rule() == :triangle
+  expect samples.six_j([2, 2, 2], [2, 2, 2]).broken_rule() is none
+}
+
+test "the parity rule takes the odd symbols with two equal lines in their Regge squares" {
+  for rows in samples.small_three_js(8) {
+    (j, m) = (rows.top, rows.bottom)
+    sum = j[0] + j[1] + j[2]
+    square = [
+      [0, 1, 2].map(i => sum - 2 * j[i]),
+      [0, 1, 2].map(i => j[i] - m[i]),
+      [0, 1, 2].map(i => j[i] + m[i]),
+    ]
+    has_equal_lines = [(0, 1), (0, 2), (1, 2)].any(((a, b)) => {
+      square[a] == square[b] or square.all(row => row[a] == row[b])
+    })
+
+    expected: Rule? = if sum % 4 == 2 and has_equal_lines { :parity } else { none }
+    expect samples.three_j(j, m).broken_rule() == expected
+  }
+}
+
+test "swapping two columns of an odd 3j symbol negates it" {
+  original = samples.three_j([2, 4, 4], [2, 0, -2])
+  expect samples.three_j([4, 2, 4], [0, 2, -2]) == original.negated()
+  expect original != original.negated()
+}
+
+test "the largest spins have a shape" {
+  big = 2147483646
+  for symbol in [
+    samples.three_j([big, big, big], [big, -big, 0]),
+    samples.six_j([big; 3], [big; 3]),
+  ] {
+    expect symbol.form is :allowed(allowed) and allowed.shape.perimeter() == 3 * big / 2
+  }
+}

@@ -1,0 +1,54 @@
+import big { Nat }
+import ./shape { Shape }
+import ./words
+
+type Gap = Int where 0 <= it <= 40
+
+fn factorials(numbers: [Int]) -> Nat {
+  var product = Nat.from_u64(1)
+  for number in numbers {
+    for n in 2..=number { product = product.mul(Nat.from_u64(u64(n))) }
+  }
+
+  product
+}
+
+test "what's pulled out, times what's left, is the first term" (
+  steps: Gap,
+  p: [Gap; 3],
+  q: [Gap; 2],
+) {
+  series = Series.of(Shape { kind: :six_j, steps, lower: [p[0], p[1], p[2]], upper: [q[0], q[1]] })
+  factored = factor(series)
+
+  // Both sides are squared, and cleared of fractions.
+  above = factorials([series.top]).pow(2).mul(factorials(series.root_over.map(n => Int(n))))
+  below = factorials([p[0], p[1], p[2], steps, steps + q[0], steps + q[1]])
+    .pow(2)
+    .mul(factorials(series.root_under.map(n => Int(n))))
+  outside = words.product(factored.first_term.words).mul(words.product(factored.numerator.words))
+  expect outside.pow(2).mul(words.product(factored.radicand.words)).mul(below)
+    == above.mul(words.product(factored.denominator.words).pow(2))
+
+  // This would panic if a later term weren't whole.
+  _ = series.sum(words.product(factored.first_term.words))
+}
+
+test "the terms that are left are short" {
+  // The terms are the cubes of the binomial coefficients, which share nothing.
+  cubes = Series.of(Shape { kind: :three_j, steps: 4, lower: [0, 0, 0], upper: [0, 0] })
+  expect factor(cubes).first_term.words.is_empty()
+  expect cubes.sum(Nat.from_u64(1)).to_int() == 1 - 64 + 216 - 64 + 1
+
+  // A lone term is all shared.
+  lone = Series.of(Shape { kind: :six_j, steps: 0, lower: [5, 60, 700], upper: [33, 444] })
+  expect factor(lone).first_term.words.is_empty()
+}
+
+test "a quotient by way of an inverse is exact" (x: u32, q: u32) {
+  divisor = Int(q) + 1
+  multiple = Int(x) / divisor * divisor
+  for n in [Int(x), multiple, max(multiple - 1, 0)] {
+    expect quotient(F64(n), 1.0 / F64(divisor)) == F64(n / divisor)
+  }
+}

@@ -1,0 +1,77 @@
+// Exact values, each of which has only one form, so that `==` compares them as numbers.
+
+import big { Integer, Nat }
+import ./symbol { Rule }
+
+// A symbol's exact value. It prints as "0", "1/6" or "-2/35*sqrt(70)".
+pub type Value =
+  // It's zero by a selection rule.
+  | forbidden(Rule)
+  // It passes every selection rule, but its terms add up to zero.
+  | cancelled
+  | nonzero(Surd)
+
+// The number fraction * sqrt(radicand). No square but 1 divides the radicand.
+pub data Surd { fraction: Fraction, radicand: Nat }
+
+// A fraction in lowest terms.
+pub data Fraction { numerator: Integer, denominator: Nat } where denominator.limbs.size > 0
+
+pub Value is Shown {
+  fn text(self) -> Text {
+    :nonzero(surd) = self else return "0"
+    if is_one(surd.radicand) { "{surd.fraction}" } else { "{surd.fraction}*sqrt({surd.radicand})" }
+  }
+}
+
+pub fn Value.is_zero(self) -> Bool { self is not :nonzero(_) }
+
+// Returns minus the value. A zero keeps its cause.
+pub fn Value.negated(take self) -> Value {
+  if edit self is :nonzero(surd) { surd.fraction.numerator = surd.fraction.numerator.neg() }
+  self
+}
+
+// Returns the value's square, which for a normalized coefficient is a probability.
+pub fn Value.squared(self) -> Fraction {
+  :nonzero(surd) = self else return Fraction.whole(0)
+  Fraction { numerator, denominator } = surd.fraction
+  reduced(numerator.magnitude.pow(2).mul(surd.radicand).to_integer(), denominator.pow(2))
+}
+
+pub Fraction is Shown {
+  fn text(self) -> Text {
+    if is_one(@denominator) { "{@numerator}" } else { "{@numerator}/{@denominator}" }
+  }
+}
+
+pub fn Fraction.whole(n: Int) -> Fraction {
+  Fraction { numerator: Integer.from_int(n), denominator: Nat.from_u64(1) }
+}
+
+pub fn Fraction.add(self, other: Fraction) -> Fraction {
+  left = @numerator.mul(other.denominator.to_integer())
+  right = other.numerator.mul(@denominator.to_integer())
+  reduced(left.add(right), @denominator.mul(other.denominator))
+}
+
+pub fn Fraction.mul(self, other: Fraction) -> Fraction {
+  reduced(@numerator.mul(other.numerator), @denominator.mul(other.denominator))
+}
+
+fn reduced(numerator: Integer, denominator: Nat) -> Fraction {
+  common = numerator.magnitude.gcd(denominator)
+  Fraction {
+    numerator: Integer.from_sign_and_magnitude(
+      numerator.negative,
+      divided(numerator.magnitude, common),
+    ),
+    denominator: divided(denominator, common),
+  }
+}
+
+fn divided(number: Nat, divisor: Nat) -> Nat {
+  number.div_rem(divisor)?.quotient else panic("a denominator isn't zero")
+}
+
+fn is_one(number: Nat) -> Bool { number.to_u64() == 1 }

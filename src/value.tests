@@ -1,0 +1,26 @@
+fn fraction(numerator: Int, denominator: u64) -> Fraction {
+  reduced(Integer.from_int(numerator), Nat.from_u64(denominator))
+}
+
+fn surd(numerator: Int, denominator: u64, radicand: u64) -> Value {
+  :nonzero(Surd { fraction: fraction(numerator, denominator), radicand: Nat.from_u64(radicand) })
+}
+
+test "fractions stay in lowest terms" {
+  expect "{fraction(1, 6).add(fraction(-2, 3))}" == "-1/2"
+  expect fraction(1, 6).add(fraction(-1, 6)) == Fraction.whole(0)
+  expect "{fraction(-3, 4).mul(fraction(8, 3))}" == "-2"
+}
+
+test "a value prints, negates and squares" {
+  expect "{surd(2, 35, 70).negated()}" == "-2/35*sqrt(70)"
+  expect "{surd(1, 6, 1)}" == "1/6"
+  expect surd(-2, 35, 70).squared() == fraction(8, 35)
+  expect not surd(1, 6, 1).is_zero()
+}
+
+test "a zero keeps its cause" {
+  zero = each(Value.cancelled, Value.forbidden(:triangle))
+  expect zero.negated() == zero and zero.is_zero()
+  expect "{zero}" == "0" and zero.squared() == Fraction.whole(0)
+}

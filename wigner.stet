@@ -2,14 +2,19 @@
 
 pub module
 
+import ./src/rule
 import ./src/spin
 import ./src/symbol
+import ./src/value
 
 pub type Twice = spin.Twice
 pub type Spin = spin.Spin
 pub type SpinError = spin.SpinError
 pub type Symbol = symbol.Symbol
-pub type Rule = symbol.Rule
+pub type Rule = rule.Rule
+pub type Value = value.Value
+pub type Surd = value.Surd
+pub type Fraction = value.Fraction
 
 // Returns the spin n.
 pub fn whole(n: Int) -> Spin {

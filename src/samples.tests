@@ -57,3 +57,22 @@ pub fn small_six_js(limit: Int) -> List<Rows> {
 pub fn is_triad(a: Int, b: Int, c: Int) -> Bool {
   (a - b).abs() <= c <= a + b and (a + b + c) % 2 == 0
 }
+
+// Returns a 3j symbol that passes every rule, except perhaps parity. No number may be negative.
+pub fn three_j_of(even: [Int; 3], odd: [Int; 3]) -> Rows {
+  // A Regge square is a sum of the six permutation matrices. These are its rows j - m and j + m.
+  minus = [even[1] + odd[0], even[2] + odd[1], even[0] + odd[2]]
+  plus = [even[2] + odd[2], even[0] + odd[0], even[1] + odd[1]]
+  Rows {
+    top: [plus[0] + minus[0], plus[1] + minus[1], plus[2] + minus[2]],
+    bottom: [plus[0] - minus[0], plus[1] - minus[1], plus[2] - minus[2]],
+  }
+}
+
+// Returns an allowed 6j symbol, by laying spin-1/2 loops round the faces and the four-sided
+// circuits of its tetrahedron.
+pub fn six_j_of(faces: [Int; 4], circuits: [Int; 3]) -> Rows {
+  (w, x, y, z) = (faces[0], faces[1], faces[2], faces[3])
+  (r, s, t) = (circuits[1] + circuits[2], circuits[0] + circuits[2], circuits[0] + circuits[1])
+  Rows { top: [y + z + r, x + z + s, x + y + t], bottom: [w + x + r, w + y + s, w + z + t] }
+}

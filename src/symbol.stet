@@ -1,16 +1,11 @@
 // Applies the selection rules to a symbol's spins, and reduces it to a shape and a sign.
 
+import ./exact
+import ./rule { Rule }
 import ./shape as shapes { Shape, is_odd }
 import ./spin { Spin }
-
-// The selection rules, in the order in which they're tried.
-pub table Rule   | description: Str {
-  negative_spin  | "a spin j is negative"
-  projection     | "an m isn't one of -j, -j + 1, ..., j"
-  projection_sum | "the projections don't add up"
-  triangle       | "three coupled spins don't form a triangle with a whole perimeter"
-  parity         | "a symmetry turns the symbol into minus itself"
-}
+import ./series { Series }
+import ./value { Value }
 
 pub type Form = forbidden(Rule) | allowed(Allowed)
 pub data Allowed { shape: Shape, is_negated: Bool }
@@ -61,6 +56,17 @@ pub fn six_j(top: [Spin; 3], bottom: [Spin; 3]) -> Symbol {
 // still be zero by cancellation.
 pub fn Symbol.broken_rule(self) -> Rule? {
   if @form is :forbidden(rule) { rule } else { none }
+}
+
+// Returns the symbol's exact value.
+pub fn Symbol.exact(self) -> Value {
+  match @form {
+    :forbidden(rule) => :forbidden(rule)
+    :allowed(allowed) => {
+      unsigned = exact.evaluate(Series.of(allowed.shape)).to_value()
+      if allowed.is_negated { unsigned.negated() } else { unsigned }
+    }
+  }
 }
 
 // Returns minus the symbol.

@@ -1,7 +1,7 @@
 // Exact values, each of which has only one form, so that `==` compares them as numbers.
 
 import big { Integer, Nat }
-import ./symbol { Rule }
+import ./rule { Rule }
 
 // A symbol's exact value. It prints as "0", "1/6" or "-2/35*sqrt(70)".
 pub type Value =

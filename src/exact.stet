@@ -1,7 +1,8 @@
-// Evaluates a series exactly.
+// Evaluates a series exactly, and gives the answer as a value or as the nearest double.
 
 import big
 import ./factoring
+import ./pair { Pair }
 import ./series { Series }
 import ./value { Fraction, Surd, Value }
 import ./words { Factors }
@@ -14,6 +15,8 @@ pub fn evaluate(series: Series) -> Product {
   factoring.Factored { first_term, numerator, denominator, radicand } = factoring.factor(series)
   Product { sum: series.sum(words.product(first_term.words)), numerator, denominator, radicand }
 }
+
+pub fn Product.negate(edit self) { @sum.negative = not @sum.negative and not @sum.is_zero() }
 
 pub fn Product.to_value(take self) -> Value {
   if @sum.is_zero() { return :cancelled }
@@ -36,4 +39,39 @@ pub fn Product.to_value(take self) -> Value {
   }
 
   :nonzero(Surd { fraction, radicand: words.product(@radicand.words) })
+}
+
+pub fn Product.to_float(take self) -> F64 {
+  if @sum.is_zero() { return 0.0 }
+  size = @estimate_size() else return @to_value().to_float()
+  if @sum.negative { -size } else { size }
+}
+
+// Returns the nearest double to the product's size, unless that takes exact arithmetic to settle.
+simd fn Product.estimate_size(self) -> F64? {
+  (sum, sum_exponent) = pair.leading(@sum.magnitude.limbs)
+  (over, over_exponent) = estimate_product(@numerator.words)
+  (under, under_exponent) = estimate_product(@denominator.words)
+  (radicand, radicand_exponent) = estimate_product(@radicand.words)
+  exponent = sum_exponent + over_exponent - under_exponent + radicand_exponent / 2
+  digits = try sum.mul(over).div(under).mul(radicand.sqrt()).rounded()
+
+  // A subnormal number has fewer bits, so scaling down to one would round a second time.
+  size = digits.ldexp(exponent)
+  is_subnormal = size <= F64.smallest_normal() and digits.ldexp(exponent + 2) > 0.0
+  if is_subnormal { none } else { size }
+}
+
+// Returns the product as a pair below 2^256, and the even power of 2 to multiply that by.
+inline fn estimate_product(factors: [u64]) -> (Pair, Int) {
+  var product = Pair { high: 1.0 }, exponent = 0
+  for factor in factors {
+    product = product.mul(Pair.of(factor))
+    if product.high >= 1.0.ldexp(256) {
+      product = product.scaled(1.0.ldexp(-256))
+      exponent += 256
+    }
+  }
+
+  (product, exponent)
 }

@@ -1,9 +1,27 @@
 import ./model { Ratio }
 import ./samples
+import ./symbol { Symbol }
 
 type Weight = Int where 0 <= it <= 16
 
-fn check(value: Value, expected: Ratio, largest_prime: Int) {
+// Returns the square of the midpoint between two doubles, with its sign.
+fn midpoint_squared(a: F64, b: F64) -> Ratio {
+  twice = times_2_to_1200(a).add(times_2_to_1200(b))
+  Ratio { over: twice.mul(twice.abs()), under: big.Integer.from_int(1).shl(2402) }
+}
+
+fn times_2_to_1200(x: F64) -> big.Integer {
+  (fraction, exponent) = x.frexp()
+  digits = big.Integer.from_float(fraction.ldexp(53)) else panic("it's finite")
+  digits.shl(1200 - 53 + exponent)
+}
+
+fn check(symbol: Symbol, expected: Ratio, largest_prime: Int) {
+  (value, float) = (symbol.exact(), symbol.to_float())
+  expect float.bits() == value.to_float().bits()
+  expect midpoint_squared(float, float.nextafter(-2.0)).compare(expected) <= 0
+  expect midpoint_squared(float, float.nextafter(2.0)).compare(expected) >= 0
+
   expect value.is_zero() == expected.over.is_zero()
   :nonzero(Surd { fraction, radicand }) = value else return
 
@@ -18,13 +36,13 @@ fn check(value: Value, expected: Ratio, largest_prime: Int) {
 }
 
 fn check_three_j(rows: samples.Rows) {
-  value = samples.three_j(rows.top, rows.bottom).exact()
-  check(value, model.three_j(rows.top, rows.bottom), rows.top.sum() / 2 + 1)
+  symbol = samples.three_j(rows.top, rows.bottom)
+  check(symbol, model.three_j(rows.top, rows.bottom), rows.top.sum() / 2 + 1)
 }
 
 fn check_six_j(rows: samples.Rows) {
-  value = samples.six_j(rows.top, rows.bottom).exact()
-  check(value, model.six_j(rows.top, rows.bottom), (rows.top.sum() + rows.bottom.sum()) / 2 + 1)
+  symbol = samples.six_j(rows.top, rows.bottom)
+  check(symbol, model.six_j(rows.top, rows.bottom), (rows.top.sum() + rows.bottom.sum()) / 2 + 1)
 }
 
 test "every 3j symbol up to j = 4 agrees with Racah's formula" {
@@ -49,4 +67,27 @@ test "a zero says whether a rule or cancellation caused it" {
   expect samples.three_j([6, 6, 4], [4, -4, 0]).exact() == :cancelled
   expect samples.six_j([4, 4, 4], [3, 3, 3]).exact() == :cancelled
   expect samples.six_j([10, 10, 6], [6, 6, 6]).exact() == :cancelled
+}
+
+test "doubles stay nearest through the subnormal range and below it" {
+  // This symbol is about 4^-j.
+  var subnormals = 0, zeros = 0
+  for twice in 1016..1080 by 3 {
+    rows = samples.Rows { top: [twice, twice, 2 * twice], bottom: [twice, -twice, 0] }
+    symbol = samples.three_j(rows.top, rows.bottom)
+    check(symbol, model.three_j(rows.top, rows.bottom), 10)
+    subnormals += Int(0.0 < symbol.to_float().abs() < F64.smallest_normal())
+    zeros += Int(symbol.to_float() == 0.0)
+    expect symbol.negated().to_float().bits() == (-symbol.to_float()).bits()
+  }
+
+  expect subnormals > 10 and zeros > 0
+}
+
+test "a product at a midpoint, or a hair from one, is rounded by its exact value" {
+  (hair, expected) = each((-1, 1.0), (0, 1.0), (1, 1.0 + F64.epsilon()))
+  sum = big.Integer.from_int((1 << 53) + 1).shl(126 - 53).add_int(hair)
+  denominator = Factors { words: [1 << 63, 1 << 63] }
+  expect Product { sum, numerator: Factors {}, denominator, radicand: Factors {} }.to_float()
+    == expected
 }

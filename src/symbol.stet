@@ -69,6 +69,14 @@ pub fn Symbol.exact(self) -> Value {
   }
 }
 
+// Returns the same double as `exact().to_float()`, but sooner. Both kinds of zero give 0.0.
+pub fn Symbol.to_float(self) -> F64 {
+  :allowed(allowed) = @form else return 0.0
+  var product = exact.evaluate(Series.of(allowed.shape))
+  if allowed.is_negated { product.negate() }
+  product.to_float()
+}
+
 // Returns minus the symbol.
 pub fn Symbol.negated(self) -> Symbol {
   :allowed(allowed) = @form else return self

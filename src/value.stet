@@ -32,6 +32,23 @@ pub fn Value.negated(take self) -> Value {
   self
 }
 
+// Returns the nearest double, or the even one of two that are equally near. A symbol can be too
+// small for any double but 0.0 or -0.0 once its spins are in the hundreds.
+pub fn Value.to_float(self) -> F64 {
+  :nonzero(Surd { fraction, radicand }) = self else return 0.0
+  (over, under) = (fraction.numerator.magnitude.pow(2).mul(radicand), fraction.denominator.pow(2))
+
+  // Take the root to over 64 bits, and add a last bit that says whether anything was left over.
+  shift = max(66 + (under.bit_length() - over.bit_length()) / 2, 0)
+  scaled = over.shl(2 * shift)
+  root = divided(scaled, under).sqrt()
+  is_inexact = root.pow(2).mul(under) != scaled
+  bits = root.shl(1).to_integer().add_int(Int(is_inexact))
+
+  size = bits.divide_to_float(Integer.from_int(1).shl(shift + 1)) else F64.infinity()
+  if fraction.numerator.negative { -size } else { size }
+}
+
 // Returns the value's square, which for a normalized coefficient is a probability.
 pub fn Value.squared(self) -> Fraction {
   :nonzero(surd) = self else return Fraction.whole(0)

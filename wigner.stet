@@ -31,3 +31,14 @@ pub fn three_j(j: [Spin; 3], m: [Spin; 3]) -> Symbol { symbol.three_j(j, m) }
 
 // Returns the 6j symbol with these two rows.
 pub fn six_j(top: [Spin; 3], bottom: [Spin; 3]) -> Symbol { symbol.six_j(top, bottom) }
+
+// Returns the Clebsch-Gordan coefficient <j1 m1, j2 m2 | j3 m3>, for which m3 has to be m1 + m2.
+// The squares total 1 over all m1 and m2, and also over all j3.
+pub fn clebsch_gordan(j: [Spin; 3], m: [Spin; 3]) -> Symbol { symbol.clebsch_gordan(j, m) }
+
+// Returns the overlap of two ways to couple j1, j2 and j3 to a total: the first two to j12 first,
+// or the last two to j23 first. It's Racah's U coefficient, which is a normalized 6j symbol. The
+// squares total 1 over all j12, and also over all j23.
+pub fn recoupling(j: [Spin; 3], j12: Spin, j23: Spin, total: Spin) -> Symbol {
+  symbol.recoupling(j, j12, j23, total)
+}

@@ -18,16 +18,18 @@ pub data Series {
   top: Count,
   rising: [Count; 3],
   falling: [Count; 2],
-  root_over: [Count; 12],
-  root_under: [Count; 4],
+  root_over: [Count; 14],
+  root_under: [Count; 6],
 }
 
-pub fn Series.of(shape: Shape) -> Series {
+// Returns the series for the shape's value, times the square root of each weight. A weight is 2j +
+// 1 for one of the symbol's spins, or else 1.
+pub fn Series.of(shape: Shape, weights: [Count; 2] = [1, 1]) -> Series {
   (n, p, q) = (shape.steps, shape.lower, shape.upper)
   is_six_j = shape.kind == :six_j
 
   // Under the root is each upper bound minus each lower bound, over each triad's perimeter plus 1.
-  var root_over: [Count; 12] = [0; 12], root_under: [Count; 4] = [0; 4]
+  var root_over: [Count; 14] = [0; 14], root_under: [Count; 6] = [0; 6]
   for i, gap in [0, p[0], p[1], p[2]] {
     if is_six_j or i > 0 {
       root_over[3 * i] = n + gap
@@ -36,6 +38,12 @@ pub fn Series.of(shape: Shape) -> Series {
     }
 
     if is_six_j or i == 0 { root_under[i] = shape.perimeter() + 1 - gap }
+  }
+
+  // A weight w is w! / (w - 1)!.
+  for i, weight in weights {
+    root_over[12 + i] = weight
+    root_under[4 + i] = weight - 1
   }
 
   top = if is_six_j { shape.perimeter() + 1 } else { 0 }

@@ -2,16 +2,18 @@
 
 import ./exact
 import ./rule { Rule }
-import ./shape as shapes { Shape, is_odd }
+import ./shape as shapes { Count, Shape, is_odd }
 import ./spin { Spin }
 import ./series { Series }
 import ./value { Value }
 
 pub type Form = forbidden(Rule) | allowed(Allowed)
-pub data Allowed { shape: Shape, is_negated: Bool }
 
-// A symbol that hasn't been evaluated yet. Two allowed symbols are equal when a symmetry that keeps
-// the sign relates them.
+// The value is that of the shape, times the square root of each weight.
+pub data Allowed { shape: Shape, is_negated: Bool, weights: [Count; 2] = [1, 1] }
+
+// A symbol or a coefficient that hasn't been evaluated yet. Two allowed symbols are equal when a
+// symmetry that keeps the sign relates them.
 pub type Symbol { internal form: Form }
 
 pub Symbol is Equal
@@ -52,6 +54,18 @@ pub fn six_j(top: [Spin; 3], bottom: [Spin; 3]) -> Symbol {
   Symbol { form: :allowed(Allowed { shape, is_negated }) }
 }
 
+// Returns <j1 m1, j2 m2 | j3 m3>.
+pub fn clebsch_gordan(j: [Spin; 3], m: [Spin; 3]) -> Symbol {
+  phase = (j[0].twice - j[1].twice + m[2].twice) / 2
+  three_j(j, [m[0], m[1], m[2].negated()]).weighted(phase, 1, j[2].twice + 1)
+}
+
+// Returns <(j1 j2) j12, j3; total | j1, (j2 j3) j23; total>.
+pub fn recoupling(j: [Spin; 3], j12: Spin, j23: Spin, total: Spin) -> Symbol {
+  phase = (j[0].twice + j[1].twice + j[2].twice + total.twice) / 2
+  six_j([j[0], j[1], j12], [j[2], total, j23]).weighted(phase, j12.twice + 1, j23.twice + 1)
+}
+
 // Returns the first selection rule that makes the symbol zero. If there's none, the symbol may
 // still be zero by cancellation.
 pub fn Symbol.broken_rule(self) -> Rule? {
@@ -62,25 +76,33 @@ pub fn Symbol.broken_rule(self) -> Rule? {
 pub fn Symbol.exact(self) -> Value {
   match @form {
     :forbidden(rule) => :forbidden(rule)
-    :allowed(allowed) => {
-      unsigned = exact.evaluate(Series.of(allowed.shape)).to_value()
-      if allowed.is_negated { unsigned.negated() } else { unsigned }
-    }
+    :allowed(allowed) => allowed.evaluate().to_value()
   }
 }
 
 // Returns the same double as `exact().to_float()`, but sooner. Both kinds of zero give 0.0.
 pub fn Symbol.to_float(self) -> F64 {
   :allowed(allowed) = @form else return 0.0
-  var product = exact.evaluate(Series.of(allowed.shape))
-  if allowed.is_negated { product.negate() }
-  product.to_float()
+  allowed.evaluate().to_float()
 }
 
 // Returns minus the symbol.
 pub fn Symbol.negated(self) -> Symbol {
   :allowed(allowed) = @form else return self
   Symbol { form: :allowed(Allowed { ..allowed, is_negated: not allowed.is_negated }) }
+}
+
+fn Allowed.evaluate(self) -> exact.Product {
+  var product = exact.evaluate(Series.of(@shape, @weights))
+  if @is_negated { product.negate() }
+  product
+}
+
+// Multiplies a plain symbol by (-1)^phase and the roots of two weights.
+fn Symbol.weighted(self, phase: Int, a: Int, b: Int) -> Symbol {
+  :allowed(Allowed { shape, is_negated, .. }) = @form else return self
+  weights: [Count; 2] = [min(a, b), max(a, b)]
+  Symbol { form: :allowed(Allowed { shape, is_negated: is_negated != is_odd(phase), weights }) }
 }
 
 fn forbidden(rule: Rule) -> Symbol { Symbol { form: :forbidden(rule) } }

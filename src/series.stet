@@ -59,10 +59,10 @@ pub fn Series.sum(self, take first_term: big.Nat) -> big.Integer {
   var term = take first_term.limbs
 
   // The even and odd terms are totaled apart, so that the loop only ever adds.
-  var totals = [copy term, List<u64>()]
+  var even = copy term, odd = List<u64>()
   for k in 0..@steps {
     (up, down) = @ratio(k)
-    edit total = totals[(k + 1) % 2]
+    edit total = if k % 2 == 0 { odd } else { even }
     if up.0.checked_mul(up.1) is some(whole_up) and down.0.checked_mul(down.1) is some(whole_down) {
       words.scale_and_add(edit term, whole_up, whole_down, edit total)
     } else {
@@ -72,7 +72,6 @@ pub fn Series.sum(self, take first_term: big.Nat) -> big.Integer {
     }
   }
 
-  [even, odd] = take totals
   words.difference(even, odd)
 }
 

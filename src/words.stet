@@ -153,6 +153,8 @@ pub inline fn Factors.push(edit self, factor: u64) {
 
 // Multiplies the factors out. None of them may be 0.
 pub fn product(factors: [u64]) -> big.Nat {
+  claim terminates
+
   // Halves of equal size let a long product use the library's faster multiplication.
   if factors.size > 64 {
     middle = factors.size / 2

@@ -1,0 +1,68 @@
+// Times random symbols of several sizes, and then a few very large ones.
+
+import random
+import wigner { Spin, Symbol, half, whole }
+
+data Rows { top: [Spin; 3], bottom: [Spin; 3] }
+
+fn random_three_j(edit rng: random.Rng, max_spin: Int) -> Rows {
+  loop {
+    j = [rng.below(2 * max_spin + 1), rng.below(2 * max_spin + 1), rng.below(2 * max_spin + 1)]
+    (m1, m2) = (2 * rng.below(j[0] + 1) - j[0], 2 * rng.below(j[1] + 1) - j[1])
+    rows = Rows {
+      top: [half(j[0]), half(j[1]), half(j[2])],
+      bottom: [half(m1), half(m2), half(-m1 - m2)],
+    }
+
+    if wigner.three_j(rows.top, rows.bottom).broken_rule() is none { return rows }
+  }
+}
+
+fn random_six_j(edit rng: random.Rng, max_spin: Int) -> Rows {
+  loop {
+    j = List.filled_by(6, _ => half(rng.below(2 * max_spin + 1)))
+    rows = Rows { top: [j[0], j[1], j[2]], bottom: [j[3], j[4], j[5]] }
+    if wigner.six_j(rows.top, rows.bottom).broken_rule() is none { return rows }
+  }
+}
+
+// Prints the mean time for a case. The checksum keeps the work from being dropped.
+fn time(name: Str, cases: [Rows], work: fn(Rows) -> F64) {
+  start = Clock.monotonic()
+  var checksum = 0.0, rounds = 0
+  while Clock.monotonic() - start < 300ms {
+    checksum = 0.0
+    for rows in cases { checksum += work(rows) }
+    rounds += 1
+  }
+
+  micros = (Clock.monotonic() - start).float_seconds() * 1e6 / F64(rounds * cases.size)
+  Console.print("{name.pad_end(32)}{micros.to_fixed(3).pad_start(14)} us   ({checksum})")
+}
+
+fn time_both(name: Str, cases: [Rows], symbol_of: fn(Rows) -> Symbol) {
+  time("{name}, double", cases, rows => symbol_of(rows).to_float())
+  time("{name}, exact", cases, rows => F64(Int(symbol_of(rows).exact().is_zero())))
+}
+
+fn main() {
+  var rng = random.new(1)
+  for max_spin in [5, 15, 50, 200, 1000] {
+    three_js = List.filled_by(10_000, _ => random_three_j(edit rng, max_spin))
+    six_js = List.filled_by(10_000, _ => random_six_j(edit rng, max_spin))
+    time_both("3j up to {max_spin}", three_js, rows => wigner.three_j(rows.top, rows.bottom))
+    time_both("6j up to {max_spin}", six_js, rows => wigner.six_j(rows.top, rows.bottom))
+  }
+
+  // Equal spins give the longest sums.
+  for j in [1000, 10_000, 50_000] {
+    top = [whole(j); 3]
+    bottom = [whole(1), whole(-1), whole(0)]
+    time_both("3j, all {j}", [Rows { top, bottom }], rows => wigner.three_j(rows.top, rows.bottom))
+    time_both(
+      "6j, all {j}",
+      [Rows { top, bottom: top }],
+      rows => wigner.six_j(rows.top, rows.bottom),
+    )
+  }
+}

@@ -35,9 +35,16 @@ inline fn Pair.add(self, other: Pair) -> Pair {
 }
 
 pub inline fn Pair.mul(self, other: Pair) -> Pair {
+  product = @mul_loosely(other)
+  normalized(product.high, product.low)
+}
+
+// This is sooner ready, but lets `low` grow by half a place each time. So use it only in a short
+// run that ends with `mul`. In a run of 30, each is good to 90 bits.
+pub inline fn Pair.mul_loosely(self, other: Pair) -> Pair {
   high = @high * other.high
   error = @high.mul_add(other.high, -high)
-  normalized(high, @high.mul_add(other.low, @low.mul_add(other.high, error)))
+  Pair { high, low: @low.mul_add(other.high, @high.mul_add(other.low, error)) }
 }
 
 pub inline fn Pair.div(self, other: Pair) -> Pair {

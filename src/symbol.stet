@@ -3,6 +3,7 @@
 import ./exact
 import ./rule { Rule }
 import ./shape as shapes { Count, Shape, is_odd }
+import ./small
 import ./spin { Spin }
 import ./series { Series }
 import ./value { Value }
@@ -83,7 +84,11 @@ pub fn Symbol.exact(self) -> Value {
 // Returns the same double as `exact().to_float()`, but sooner. Both kinds of zero give 0.0.
 pub fn Symbol.to_float(self) -> F64 {
   :allowed(allowed) = @form else return 0.0
-  allowed.evaluate().to_float()
+  float = small.to_float(Series.of(allowed.shape, allowed.weights))
+    else return allowed.evaluate().to_float()
+
+  // Subtracting keeps a zero positive.
+  if allowed.is_negated { 0.0 - float } else { float }
 }
 
 // Returns minus the symbol.

@@ -3,8 +3,10 @@
 pub module
 
 import ./src/rule
+import ./src/shape
 import ./src/spin
 import ./src/symbol
+import ./src/tables
 import ./src/value
 
 pub type Twice = spin.Twice
@@ -15,6 +17,10 @@ pub type Rule = rule.Rule
 pub type Value = value.Value
 pub type Surd = value.Surd
 pub type Fraction = value.Fraction
+pub type Kind = shape.Kind
+pub type FloatTable = tables.FloatTable
+pub type ExactTable = tables.ExactTable
+pub type TooLarge = tables.TooLarge
 
 // Returns the spin n.
 pub fn whole(n: Int) -> Spin {

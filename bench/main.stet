@@ -1,7 +1,7 @@
 // Times random symbols of several sizes, and then a few very large ones.
 
 import random
-import wigner { Spin, Symbol, half, whole }
+import wigner { FloatTable, Spin, Symbol, half, whole }
 
 data Rows { top: [Spin; 3], bottom: [Spin; 3] }
 
@@ -45,6 +45,19 @@ fn time_both(name: Str, cases: [Rows], symbol_of: fn(Rows) -> Symbol) {
   time("{name}, exact", cases, rows => F64(Int(symbol_of(rows).exact().is_zero())))
 }
 
+fn time_table(edit rng: random.Rng, max_spin: Int) {
+  start = Clock.monotonic()
+  stored = FloatTable(:six_j, whole(max_spin))
+  Console.print(
+    "A 6j table up to {max_spin} has {stored.size()} entries, and took {Clock.monotonic() - start}"
+  )
+
+  cases = List.filled_by(10_000, _ => random_six_j(edit rng, max_spin))
+  time("6j up to {max_spin}, table", cases, rows => {
+    stored.get(wigner.six_j(rows.top, rows.bottom)) else panic("it's within the table's spin")
+  })
+}
+
 fn main() {
   var rng = random.new(1)
   for max_spin in [5, 15, 50, 200, 1000] {
@@ -53,6 +66,8 @@ fn main() {
     time_both("3j up to {max_spin}", three_js, rows => wigner.three_j(rows.top, rows.bottom))
     time_both("6j up to {max_spin}", six_js, rows => wigner.six_j(rows.top, rows.bottom))
   }
+
+  for max_spin in [10, 20] { time_table(edit rng, max_spin) }
 
   // Equal spins give the longest sums.
   for j in [1000, 10_000, 50_000] {

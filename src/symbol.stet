@@ -86,15 +86,18 @@ pub fn Symbol.to_float(self) -> F64 {
   :allowed(allowed) = @form else return 0.0
   float = small.to_float(Series.of(allowed.shape, allowed.weights))
     else return allowed.evaluate().to_float()
-
-  // Subtracting keeps a zero positive.
-  if allowed.is_negated { 0.0 - float } else { float }
+  allowed.with_sign(float)
 }
 
 // Returns minus the symbol.
 pub fn Symbol.negated(self) -> Symbol {
   :allowed(allowed) = @form else return self
   Symbol { form: :allowed(Allowed { ..allowed, is_negated: not allowed.is_negated }) }
+}
+
+// Turns the double of the shape into that of the symbol. Subtracting keeps a zero positive.
+pub inline fn Allowed.with_sign(self, float: F64) -> F64 {
+  if @is_negated { 0.0 - float } else { float }
 }
 
 fn Allowed.evaluate(self) -> exact.Product {

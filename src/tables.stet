@@ -1,0 +1,88 @@
+// Tables of all the symbols of one kind up to some spin. Symbols that a symmetry relates share an
+// entry, and those that break a selection rule need none.
+
+import ./layout { Layout }
+import ./shape { Kind, Shape }
+import ./spin { Spin }
+import ./symbol { Allowed, Symbol }
+import ./value { Value }
+
+// Either of these takes about a gigabyte.
+const default_max_floats = 100_000_000
+const default_max_values = 5_000_000
+
+// The table would have had more entries than its caller allowed.
+pub data TooLarge { max_entries: Size }
+
+TooLarge is Shown {
+  fn text(self) -> Text {
+    "the table needs more than max_entries, which is {@max_entries}"
+  }
+}
+
+pub type FloatTable { layout: Layout, entries: List<F64> }
+pub type ExactTable { layout: Layout, entries: List<Value> }
+
+// Works out every symbol of this kind in which no three coupled spins total more than 3 * max_spin.
+// That includes all those with no spin above max_spin.
+pub fn FloatTable.new(
+  kind: Kind,
+  max_spin: Spin,
+  max_entries: Size = default_max_floats,
+) -> FloatTable fails TooLarge {
+  require max_spin.twice >= 0
+
+  layout = layout_for(kind, max_spin, max_entries)
+  entries = layout.fill(shape => symbol_of(shape).to_float())
+  FloatTable { layout, entries }
+}
+
+// Holds the same symbols as `FloatTable.new` does.
+pub fn ExactTable.new(
+  kind: Kind,
+  max_spin: Spin,
+  max_entries: Size = default_max_values,
+) -> ExactTable fails TooLarge {
+  require max_spin.twice >= 0
+
+  layout = layout_for(kind, max_spin, max_entries)
+  entries = layout.fill(shape => symbol_of(shape).exact())
+  ExactTable { layout, entries }
+}
+
+// Returns what `symbol.to_float()` would. Returns none for an allowed symbol that's too large or of
+// another kind, such as a Clebsch-Gordan coefficient.
+pub fn FloatTable.get(self, symbol: Symbol) -> F64? {
+  :allowed(allowed) = symbol.form else return 0.0
+  allowed.with_sign(@entries[try place_of(@layout, allowed)])
+}
+
+// Returns what `symbol.exact()` would, or none where `FloatTable.get` does.
+pub fn ExactTable.get(self, symbol: Symbol) -> Value? {
+  match symbol.form {
+    :forbidden(rule) => Value.forbidden(rule)
+    :allowed(allowed) => {
+      entry = @entries[try place_of(@layout, allowed)]
+      if allowed.is_negated { entry.negated() } else { entry }
+    }
+  }
+}
+
+// Returns the number of entries that are stored.
+pub fn FloatTable.size(self) -> Size { @entries.size }
+
+// Returns the number of entries that are stored.
+pub fn ExactTable.size(self) -> Size { @entries.size }
+
+fn layout_for(kind: Kind, max_spin: Spin, max_entries: Size) -> Layout fails TooLarge {
+  Layout.new(kind, 3 * max_spin.twice / 2, max_entries) else fail TooLarge { max_entries }
+}
+
+fn symbol_of(shape: Shape) -> Symbol {
+  Symbol { form: :allowed(Allowed { shape, is_negated: false }) }
+}
+
+// Scaling a stored double by a weight would round it twice, so weighted symbols aren't looked up.
+inline fn place_of(layout: Layout, allowed: Allowed) -> Size? {
+  if allowed.weights == [1, 1] { layout.place_of(allowed.shape) } else { none }
+}

@@ -1,0 +1,55 @@
+import ./samples
+
+fn small_symbols(kind: Kind, limit: Int) -> List<Symbol> {
+  match kind {
+    :three_j => samples.small_three_js(limit).map(rows => samples.three_j(rows.top, rows.bottom))
+    :six_j => samples.small_six_js(limit).map(rows => samples.six_j(rows.top, rows.bottom))
+  }
+}
+
+test "a table gives what evaluating gives, for every symbol up to its spin" {
+  (kind, limit) = each((Kind.three_j, 0), (Kind.three_j, 11), (Kind.six_j, 1), (Kind.six_j, 7))
+  floats = FloatTable(kind, Spin { twice: limit })
+  values = ExactTable(kind, Spin { twice: limit })
+  expect floats.size() == values.size()
+  for symbol in small_symbols(kind, limit) {
+    expect floats.get(symbol)?.bits() == symbol.to_float().bits()
+    expect values.get(symbol) == symbol.exact()
+  }
+}
+
+test "symmetric symbols share an entry" {
+  // These are the symbols whose triads total at most 3.
+  floats = FloatTable(:six_j, Spin { twice: 2 })
+  held = small_symbols(:six_j, 3).filter(symbol => floats.get(symbol) is not none)
+  var classes = List<Symbol>()
+  for symbol in held { classes.push_unique(symbol) }
+  expect floats.size() == classes.size
+  expect held.size > 5 * classes.size
+}
+
+test "a table keeps the two kinds of zero apart" {
+  values = ExactTable(:six_j, Spin { twice: 4 })
+  expect values.get(samples.six_j([4, 4, 4], [3, 3, 3])) == Value.cancelled
+  expect values.get(samples.six_j([4, 4, 400], [3, 3, 3])) == Value.forbidden(:triangle)
+}
+
+test "a symbol that a table doesn't hold isn't mistaken for a zero" {
+  floats = FloatTable(:three_j, Spin { twice: 2 })
+  values = ExactTable(:three_j, Spin { twice: 2 })
+  missing = each(
+    samples.three_j([2, 2, 4], [0, 0, 0]),
+    samples.six_j([1, 1, 2], [1, 1, 0]),
+    symbol.clebsch_gordan(samples.spins([1, 1, 2]), samples.spins([1, -1, 0])),
+  )
+
+  expect floats.get(missing) is none and values.get(missing) is none
+}
+
+test "a table that's too large is refused" {
+  expect FloatTable(each(Kind.all), Spin { twice: 2147483647 }) fails TooLarge {
+    max_entries: 100_000_000,
+  }
+
+  expect ExactTable(:six_j, Spin { twice: 10 }, max_entries: 50) fails TooLarge { max_entries: 50 }
+}

@@ -1,0 +1,81 @@
+// Runs very large symbols through the built package, against answers that were found another way.
+
+import big { Nat }
+import random
+import wigner { FloatTable, Fraction, half, whole }
+
+fn check(what: Str, holds: Bool) {
+  if not holds { panic("wrong: {what}") }
+  Console.print("right: {what}")
+}
+
+// Returns the product of the numbers in low..high.
+fn product(low: Int, high: Int) -> Nat {
+  claim terminates
+
+  if high <= low { return Nat.from_u64(1) }
+  if high == low + 1 { return Nat.from_u64(u64(low)) }
+  middle = low + (high - low) / 2
+  product(low, middle).mul(product(middle, high))
+}
+
+fn factorial(n: Int) -> Nat { product(1, n + 1) }
+
+// With every m zero, Dixon's identity gives the sum of j + 1 terms in closed form.
+fn check_long_three_j(j: Int) {
+  square = wigner.three_j([whole(j); 3], [whole(0); 3]).exact().squared()
+  over = factorial(j).pow(3).mul(factorial(3 * j / 2).pow(2))
+  under = factorial(3 * j + 1).mul(factorial(j / 2).pow(6))
+  check(
+    "a 3j symbol with every j {j}",
+    square.numerator.magnitude.mul(under) == square.denominator.mul(over),
+  )
+}
+
+// The expected doubles were worked out with Python's integers.
+fn check_long_six_j(j: Int, expected: F64) {
+  symbol = wigner.six_j([whole(j); 3], [whole(j); 3])
+  check(
+    "a 6j symbol with every j {j}",
+    symbol.to_float() == expected and symbol.exact().to_float() == expected,
+  )
+}
+
+// (j j 1; m -m 0) is (-1)^(j - m) m / sqrt(j (j + 1) (2j + 1)).
+fn check_largest_spin() {
+  twice = (1 << 31) - 1
+  value =
+    wigner.three_j([half(twice), half(twice), whole(1)], [half(1), half(-1), whole(0)]).exact()
+  inverse = Fraction.whole(twice).mul(Fraction.whole((twice + 1) * (twice + 2)))
+  check(
+    "the largest spin",
+    value.to_float() < 0.0 and value.squared().mul(inverse) == Fraction.whole(1),
+  )
+}
+
+fn check_table(max_spin: Int) {
+  floats = FloatTable(:six_j, whole(max_spin))
+  values = wigner.ExactTable(:six_j, whole(max_spin))
+  var rng = random.new(1), compared = 0, agreed = 0
+  for _ in 0..6_000_000 {
+    j = List.filled_by(6, _ => half(rng.below(2 * max_spin + 1)))
+    symbol = wigner.six_j([j[0], j[1], j[2]], [j[3], j[4], j[5]])
+    if symbol.broken_rule() is not none { continue }
+    value = symbol.exact()
+    compared += 1
+    agreed += Int(values.get(symbol) == value and floats.get(symbol) == value.to_float())
+  }
+
+  check(
+    "{compared} symbols from tables of {floats.size()}",
+    compared > 100_000 and agreed == compared,
+  )
+}
+
+fn main() {
+  check_long_three_j(20_000)
+  check_long_six_j(10_000, 2.7703136404705368e-8)
+  check_long_six_j(70_000, -2.4864006202707202e-8)
+  check_table(16)
+  check_largest_spin()
+}

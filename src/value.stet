@@ -67,9 +67,8 @@ pub fn Fraction.whole(n: Int) -> Fraction {
 }
 
 pub fn Fraction.add(self, other: Fraction) -> Fraction {
-  left = @numerator.mul(other.denominator.to_integer())
-  right = other.numerator.mul(@denominator.to_integer())
-  reduced(left.add(right), @denominator.mul(other.denominator))
+  sum = multiplied(@numerator, other.denominator).add(multiplied(other.numerator, @denominator))
+  reduced(sum, @denominator.mul(other.denominator))
 }
 
 pub fn Fraction.mul(self, other: Fraction) -> Fraction {
@@ -85,6 +84,10 @@ fn reduced(numerator: Integer, denominator: Nat) -> Fraction {
     ),
     denominator: divided(denominator, common),
   }
+}
+
+fn multiplied(number: Integer, factor: Nat) -> Integer {
+  Integer.from_sign_and_magnitude(number.negative, number.magnitude.mul(factor))
 }
 
 fn divided(number: Nat, divisor: Nat) -> Nat {

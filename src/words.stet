@@ -158,6 +158,8 @@ pub fn product(factors: [u64]) -> big.Nat {
   // Halves of equal size let a long product use the library's faster multiplication.
   if factors.size > 64 {
     middle = factors.size / 2
+
+    // allow(deep-input): each call halves the list.
     return product(factors[..middle]).mul(product(factors[middle..]))
   }
 

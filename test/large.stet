@@ -16,6 +16,8 @@ fn product(low: Int, high: Int) -> Nat {
   if high <= low { return Nat.from_u64(1) }
   if high == low + 1 { return Nat.from_u64(u64(low)) }
   middle = low + (high - low) / 2
+
+  // allow(deep-input): each call halves the range.
   product(low, middle).mul(product(middle, high))
 }
 

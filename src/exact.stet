@@ -19,6 +19,9 @@ pub fn evaluate(series: Series) -> Product {
 pub fn Product.negate(edit self) { @sum.negative = not @sum.negative and not @sum.is_zero() }
 
 pub fn Product.to_value(take self) -> Value {
+  claim result is not :forbidden(_)
+  claim (result is :cancelled) == (old self).sum.is_zero()
+
   if @sum.is_zero() { return :cancelled }
 
   // Only the sum can still share factors with the denominator. They're found a word at a time.

@@ -91,3 +91,14 @@ test "a product at a midpoint, or a hair from one, is rounded by its exact value
   expect Product { sum, numerator: Factors {}, denominator, radicand: Factors {} }.to_float()
     == expected
 }
+
+test "symmetric 3j symbols have the same value, with the proper sign" (
+  a: [Weight; 3],
+  b: [Weight; 3],
+) {
+  samples.Rows { top: j, bottom: m } = samples.three_j_of([a[0], a[1], a[2]], [b[0], b[1], b[2]])
+  original = samples.three_j(j, m).exact()
+  expected = if j.sum() % 4 == 0 { original } else { original.negated() }
+  expect samples.three_j([j[0], j[2], j[1]], [m[0], m[2], m[1]]).exact() == expected
+  expect samples.three_j(j, [-m[0], -m[1], -m[2]]).to_float().bits() == expected.to_float().bits()
+}

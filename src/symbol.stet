@@ -75,6 +75,9 @@ pub fn Symbol.broken_rule(self) -> Rule? {
 
 // Returns the symbol's exact value.
 pub fn Symbol.exact(self) -> Value {
+  // A selection rule is given as the cause of a zero just when the symbol breaks it.
+  claim if result is :forbidden(rule) { @broken_rule() == rule } else { @broken_rule() is none }
+
   match @form {
     :forbidden(rule) => :forbidden(rule)
     :allowed(allowed) => allowed.evaluate().to_value()

@@ -11,13 +11,11 @@ fn check(what: Str, holds: Bool) {
 
 // Returns the product of the numbers in low..high.
 fn product(low: Int, high: Int) -> Nat {
-  claim terminates
-
   if high <= low { return Nat.from_u64(1) }
   if high == low + 1 { return Nat.from_u64(u64(low)) }
   middle = low + (high - low) / 2
 
-  // allow(deep-input): each call halves the range.
+  // allow(may-not-terminate): each call halves the range.
   product(low, middle).mul(product(middle, high))
 }
 

@@ -28,3 +28,9 @@ test six_j_text {
   "8 8 8", "8 8 8"         => "-12219/965770"
   "20 20 20", "20 20 20"   => "-33188637458619/6598917336119836"
 }
+
+test "a refusal says what's wrong" {
+  expect "{SpinError.malformed}".contains("-3/2")
+  expect "{SpinError.too_large}".contains("2147483647/2")
+  expect "{TooLarge { max_entries: 50 }}" == "the table needs more than max_entries, which is 50"
+}

@@ -39,6 +39,10 @@ test "scaling carries through words that are all ones" {
   check_scaling(digits, each(1, ones), each(1, 6, 1 << 63, ones), List.filled(each(0..8), ones))
 }
 
+test "a carry stops at the first word that has room" {
+  check_scaling([1], 1, 1, [ones, ones, ones, 7, ones])
+}
+
 test "a division may be exact only after the multiplication" {
   var number: List<u64> = [0, 5]
   scale(edit number, 21, 70)

@@ -57,7 +57,7 @@ test "squared recoupling coefficients total exactly 1" (twice: [Medium; 3], choi
     == Fraction.whole(1)
 }
 
-test "the squares still total 1 when a step's factors overflow a word" {
+test "the squares still total 1 with spins in the millions" {
   j = [half(7), whole(1_500_000), half(3_000_003)]
   expect total_of_squares(over_pairings(j, half(2_800_001), whole(1_400_001))) == Fraction.whole(1)
 }

@@ -15,3 +15,9 @@
 
 ## Other rules
 - Signs follow Condon and Shortley, as in DLMF chapter 34.
+- Spins that can't couple aren't an error. The symbol is zero, and names the first rule that it breaks, in this order: `negative_spin`, `projection`, `projection_sum`, `triangle`, `parity`. A perimeter that isn't whole counts as `triangle`.
+- An exact value's fraction is in lowest terms, and no square divides the whole number under its root. So `==` compares the values that the package returns as numbers, except that zeros with different causes differ.
+- Both kinds of zero give the double 0.0, never -0.0. A value that's too small for a double gives a zero with its sign.
+- `Spin.parse` takes an optional sign, then digits, and then nothing, `/2`, `.5` or `.0`. It fails on anything else, or on a spin that's out of range. `whole` and `half` panic on one that's out of range, and so does `couplings` if the largest total would be.
+- A table holds every symbol of its kind in which no three coupled spins total more than 3 × `max_spin`, which mustn't be negative. It answers any forbidden symbol with zero. It holds no Clebsch-Gordan or recoupling coefficients, apart from those that are plain symbols because their normalizing factor is 1.
+- A table that would have more than `max_entries` entries is refused before any is worked out. The default is 100 million doubles or 5 million exact values, which is about a gigabyte.

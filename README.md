@@ -1,3 +1,77 @@
 # wigner
 
-Exact Wigner 3j and 6j symbols, as a Stet package.
+Exact Wigner 3j and 6j symbols and Clebsch-Gordan coefficients, for whole and half-whole spins, as a Stet package. Each value is a fraction times a square root, or else the double nearest to that. The alternating sums are done in long integers, so nothing is lost when they cancel.
+
+Add it to a project with `stet add PATH/TO/wigner local/wigner`, and then:
+
+```stet
+import local/wigner { FloatTable, half, whole }
+
+fn main() {
+  // The 3j symbol (1/2 1/2 1; 1/2 -1/2 0).
+  symbol = wigner.three_j([half(1), half(1), whole(1)], [half(1), half(-1), whole(0)])
+  Console.print("{symbol.exact()}")  // 1/6*sqrt(6)
+  Console.print("{symbol.to_float()}")  // 0.408248290463863
+
+  match wigner.six_j([whole(2); 3], [half(3); 3]).exact() {
+    :forbidden(rule) => Console.print("zero, because {rule.description}")
+    :cancelled => Console.print("zero by cancellation")  // It's this one.
+    :nonzero(surd) => Console.print("{surd.fraction} times the root of {surd.radicand}")
+  }
+
+  stored = FloatTable(:three_j, whole(10))
+  Console.print("{stored.get(symbol) else symbol.to_float()}")  // 0.408248290463863
+}
+```
+
+demo/main.stet is a longer example.
+
+| Call | What it gives |
+|-|-|
+| `whole(n)`, `half(n)`, `Spin.parse("3/2")` | The spin or projection n, n/2, or one read from text |
+| `j.projections()`, `j1.couplings(j2)` | -j to j, and \|j1 - j2\| to j1 + j2 |
+| `three_j(j, m)`, `six_j(top, bottom)` | A Symbol, from its two rows of three spins |
+| `clebsch_gordan(j, m)` | The Symbol ⟨j1 m1, j2 m2 \| j3 m3⟩ |
+| `recoupling(j, j12, j23, total)` | The Symbol ⟨(j1 j2) j12, j3; total \| j1, (j2 j3) j23; total⟩, which is a normalized 6j symbol |
+| `symbol.exact()` | A Value: `:forbidden(rule)`, `:cancelled` or `:nonzero(surd)` |
+| `symbol.to_float()`, `value.to_float()` | The nearest double |
+| `symbol.broken_rule()` | The selection rule that makes it zero, if any, without summing |
+| `value.squared()` | A Fraction, which has `add` and `mul` |
+| `FloatTable(kind, max_spin)`, `ExactTable(kind, max_spin)` | Every `:three_j` or `:six_j` symbol up to that spin. Those related by one of Regge's 72 or 144 symmetries share an entry |
+| `stored.get(symbol)` | Its double or its Value, or none if the table doesn't hold it |
+
+Nothing needs setting up, and no state is shared between calls. Twice a spin has to be less than 2^31.
+
+A double of 0.0 doesn't say why it's zero, and with spins in the hundreds it may be a value that's too small for any other double. `exact()` tells these apart.
+
+## Speed
+bench/main.stet gave these times on one core of a 2 GHz Xeon. They're for 6j symbols, and 3j symbols take as long or down to half as long.
+
+| Spins | Double | Exact |
+|-|-|-|
+| Random, up to 20, from a table | 0.04 µs | |
+| Random, up to 15 | 0.1 µs | 1 µs |
+| Random, up to 200 | 5 µs | 6 µs |
+| All 1,000 | 0.3 ms | 0.4 ms |
+| All 50,000 | 0.7 s | 0.8 s |
+
+The longest sums take time that grows as the square of the spins. Even a short one takes time in proportion to them, which is 10 s or more at the largest spin. A table grows as the fifth power of its spin for 3j symbols, and the sixth for 6j. A 6j table up to spin 20 has 3.3 million entries, and takes under a second to fill with doubles.
+
+## How it works
+1. The selection rules are applied, and the bounds of Racah's sum are sorted into a *shape* that all symmetric symbols share (src/symbol.stet, src/shape.stet).
+2. Prime factors common to every term are counted and pulled out (src/factoring.stet).
+3. What's left is summed. One pass over a term's words multiplies it, divides it exactly and adds it to a total (src/series.stet, src/words.stet). The double of a small symbol skips the primes, and sums binomial coefficients in two words (src/small.stet).
+4. A double is estimated to at least 66 bits, and is settled exactly if that leaves its rounding in doubt (src/exact.stet).
+
+## What's proved
+These hold for all spins (proved.stet, and the claims in src/).
+- A 3j or 6j symbol is called forbidden exactly when it breaks a selection rule, and a 3j symbol is given the parity rule exactly when that applies. `exact()` passes that verdict on, so a zero by a rule is never reported as cancellation, or the reverse.
+- Allowed symbols that a symmetry relates, including Regge's, reduce to the same shape, with the same sign or the opposite one as the symmetry requires. A value is worked out from just those two. That the opposite sign negates the value is only tested.
+
+## What's only tested
+- **Exact values, and that doubles are the nearest.** They're compared with a plain version of Racah's formulas for every 3j symbol up to spin 4, every 6j symbol up to spin 3 and random larger ones, and with values from SymPy. test/large.stet checks a few with spins from 10,000 up to the largest allowed.
+- **That squared coefficients in a complete set total exactly one,** and the signs of Clebsch-Gordan and recoupling coefficients.
+- **That a table gives what evaluating gives,** and stores symmetric symbols once.
+- Which of the other selection rules is named, and the long-integer arithmetic.
+
+Two things are checked at run time, and would panic if they failed: that each division in a sum is exact, and that each entry of a new table is put where a lookup will find it.

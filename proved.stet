@@ -1,8 +1,9 @@
 // The laws of the selection rules and the symmetries. The package's users can't import this file.
 
+import ./src/rule { Rule }
 import ./src/shape { of_three_j }
 import ./src/spin { Spin }
-import ./src/symbol { Symbol, six_j, three_j }
+import ./src/symbol { Symbol, clebsch_gordan, recoupling, six_j, three_j }
 
 spec fn is_triad(a: Spin, b: Spin, c: Spin) -> Bool {
   (a.twice - b.twice).abs() <= c.twice <= a.twice + b.twice
@@ -54,6 +55,67 @@ pub proof fn six_j_is_forbidden_by_just_the_rules(
 ) {
   claim (six_j([a, b, c], [d, e, f]).broken_rule() is none)
     == (is_triad(a, b, c) and is_triad(a, e, f) and is_triad(d, b, f) and is_triad(d, e, c))
+}
+
+spec fn has_negative(row: [Spin; 3]) -> Bool {
+  row[0].twice < 0 or row[1].twice < 0 or row[2].twice < 0
+}
+
+// The rules in the order that NOTES.md gives. `m_total` is what the projections leave over.
+spec fn first_broken_rule(
+  j: [Spin; 3],
+  m: [Spin; 3],
+  m_total: Int,
+  is_self_opposite: Bool,
+) -> Rule? {
+  if has_negative(j) { return Rule.negative_spin }
+  if not (every i in 0..3 { is_state(j[i], m[i]) }) { return Rule.projection }
+  if m_total != 0 { return Rule.projection_sum }
+  if not is_triad(j[0], j[1], j[2]) { return Rule.triangle }
+  if total(j) % 4 == 2 and is_self_opposite { Rule.parity } else { none }
+}
+
+pub proof fn three_j_names_the_first_rule(j: [Spin; 3], m: [Spin; 3]) {
+  claim three_j(j, m).broken_rule()
+    == first_broken_rule(j, m, total(m), has_equal_regge_lines(j, m))
+
+  three_j_is_forbidden_by_just_the_rules(j, m)
+}
+
+pub proof fn clebsch_gordan_names_the_first_rule(j: [Spin; 3], m: [Spin; 3]) {
+  spec m_total = m[0].twice + m[1].twice - m[2].twice
+  spec bottom = [m[0], m[1], m[2].negated()]
+
+  claim clebsch_gordan(j, m).broken_rule()
+    == first_broken_rule(j, m, m_total, has_equal_regge_lines(j, bottom))
+
+  three_j_names_the_first_rule(j, bottom)
+}
+
+pub proof fn six_j_names_the_first_rule(top: [Spin; 3], bottom: [Spin; 3]) {
+  spec rule = six_j(top, bottom).broken_rule()
+
+  claim if has_negative(top) or has_negative(bottom) {
+    rule is some(:negative_spin)
+  } else {
+    rule is none | some(:triangle)
+  }
+}
+
+// The four triads are the two couplings on each side of the overlap.
+pub proof fn recoupling_names_the_first_rule(j: [Spin; 3], j12: Spin, j23: Spin, all: Spin) {
+  spec rule = recoupling(j, j12, j23, all).broken_rule()
+
+  claim if has_negative(j) or has_negative([j12, j23, all]) {
+    rule is some(:negative_spin)
+  } else if is_triad(j[0], j[1], j12)
+      and is_triad(j12, j[2], all)
+      and is_triad(j[1], j[2], j23)
+      and is_triad(j[0], j23, all) {
+    rule is none
+  } else {
+    rule is some(:triangle)
+  }
 }
 
 // The bounds of the sum in Racah's formula for a 3j symbol.

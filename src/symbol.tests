@@ -11,6 +11,24 @@ test "each selection rule of a 3j symbol is named" {
   expect samples.three_j([2, 2, 2], [2, -2, 0]).broken_rule() is none
 }
 
+test "a symbol that breaks several rules names the first" {
+  expect samples.three_j([-2, 2, 8], [4, 4, 4]).broken_rule() == :negative_spin
+  expect samples.three_j([2, 2, 8], [4, 4, 4]).broken_rule() == :projection
+  expect samples.three_j([2, 2, 8], [2, 2, 2]).broken_rule() == :projection_sum
+  expect samples.three_j([2, 2, 6], [0, 0, 0]).broken_rule() == :triangle
+  expect samples.six_j([2, 2, 8], [2, 2, -2]).broken_rule() == :negative_spin
+}
+
+test "a coefficient names the rule that its symbol breaks" {
+  (ones, zeros) = (samples.spins([2, 2, 2]), samples.spins([0, 0, 0]))
+  expect clebsch_gordan(ones, zeros).exact() == :forbidden(:parity)
+  expect clebsch_gordan(samples.spins([2, 2, 6]), zeros).exact() == :forbidden(:triangle)
+  expect clebsch_gordan(ones, samples.spins([4, -2, 2])).exact() == :forbidden(:projection)
+  expect recoupling(ones, Spin { twice: 6 }, ones[0], ones[0]).exact() == :forbidden(:triangle)
+  expect recoupling(ones, Spin { twice: -2 }, ones[0], ones[0]).exact()
+    == :forbidden(:negative_spin)
+}
+
 test "each selection rule of a 6j symbol is named" {
   expect samples.six_j([2, 2, 2], [2, 2, -2]).broken_rule() == :negative_spin
   expect samples.six_j([1, 1, 1], [1, 1, 1]).broken_rule() == :triangle

@@ -84,6 +84,14 @@ test "doubles stay nearest through the subnormal range and below it" {
   expect subnormals > 10 and zeros > 0
 }
 
+test "a symbol that's near a midpoint is rounded by its exact value" {
+  for rows in samples.six_js_near_midpoints {
+    check_six_j(rows)
+    :allowed(allowed) = samples.six_j(rows.top, rows.bottom).form else panic("it breaks no rule")
+    expect evaluate(Series.of(allowed.shape)).estimate_size() is none
+  }
+}
+
 test "a product at a midpoint, or a hair from one, is rounded by its exact value" {
   (hair, expected) = each((-1, 1.0), (0, 1.0), (1, 1.0 + F64.epsilon()))
   sum = big.Integer.from_int((1 << 53) + 1).shl(126 - 53).add_int(hair)

@@ -5,6 +5,17 @@ import ./symbol { Symbol }
 
 pub data Rows { top: [Int; 3], bottom: [Int; 3] }
 
+// Each of these is within one part in 2^66 of the midpoint between two doubles, some above it and
+// some below. They were found by a search with Python's fractions.
+pub const six_js_near_midpoints: List<Rows> = [
+  Rows { top: [15, 9, 8], bottom: [1, 7, 8] },
+  Rows { top: [21, 18, 25], bottom: [13, 16, 23] },
+  Rows { top: [19, 16, 17], bottom: [10, 13, 18] },
+  Rows { top: [27, 23, 28], bottom: [16, 18, 25] },
+  Rows { top: [24, 14, 20], bottom: [15, 13, 21] },
+  Rows { top: [27, 24, 21], bottom: [20, 17, 28] },
+]
+
 pub fn spins(twice: [Int; 3]) -> [Spin; 3] {
   [Spin { twice: twice[0] }, Spin { twice: twice[1] }, Spin { twice: twice[2] }]
 }

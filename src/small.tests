@@ -1,4 +1,5 @@
 import ./exact
+import ./samples
 import ./shape { Kind, Shape }
 
 type Gap = Int where 0 <= it <= 9
@@ -42,5 +43,14 @@ test "nothing overflows on either side of the size limit" {
       part = spare / 4
       check(Series.of(shape_of(kind, steps, [0, part, spare - 3 * part], [part, part])))
     }
+  }
+}
+
+test "a value that's too near a midpoint is left to the long way" {
+  for rows in samples.six_js_near_midpoints {
+    :allowed(allowed) = samples.six_j(rows.top, rows.bottom).form else panic("it breaks no rule")
+    series = Series.of(allowed.shape)
+    expect series.largest() < size
+    expect to_float(series) is none
   }
 }

@@ -46,6 +46,37 @@ test "a symbol that a table doesn't hold isn't mistaken for a zero" {
   expect floats.get(missing) is none and values.get(missing) is none
 }
 
+// A coefficient is a plain symbol if its normalizing factor is 1, and a forbidden one is zero.
+fn check_coefficient(floats: FloatTable, values: ExactTable, coefficient: Symbol, is_plain: Bool) {
+  if is_plain or coefficient.broken_rule() is not none {
+    expect floats.get(coefficient)?.bits() == coefficient.to_float().bits()
+    expect values.get(coefficient) == coefficient.exact()
+  } else {
+    expect floats.get(coefficient) is none and values.get(coefficient) is none
+  }
+}
+
+test "a 3j table holds a Clebsch-Gordan coefficient only if its total is 0" {
+  (floats, values) =
+    (FloatTable(:three_j, Spin { twice: 4 }), ExactTable(:three_j, Spin { twice: 4 }))
+  for rows in samples.small_three_js(4) {
+    (j, m) = (samples.spins(rows.top), samples.spins(rows.bottom))
+    coefficient = symbol.clebsch_gordan(j, [m[0], m[1], m[2].negated()])
+    check_coefficient(floats, values, coefficient, j[2].twice == 0)
+  }
+}
+
+test "a 6j table holds a recoupling coefficient only if j12 and j23 are both 0" {
+  (floats, values) = (FloatTable(:six_j, Spin { twice: 4 }), ExactTable(:six_j, Spin { twice: 4 }))
+  for rows in samples.small_six_js(4) {
+    (top, bottom) = (samples.spins(rows.top), samples.spins(rows.bottom))
+    (j12, j23) = (top[2], bottom[2])
+    coefficient = symbol.recoupling([top[0], top[1], bottom[0]], j12, j23, bottom[1])
+    expect coefficient.broken_rule() is none
+    check_coefficient(floats, values, coefficient, j12.twice == 0 and j23.twice == 0)
+  }
+}
+
 test "a table that's too large is refused" {
   expect FloatTable(each(Kind.all), Spin { twice: 2147483647 }) fails TooLarge {
     max_entries: 100_000_000,

@@ -1,6 +1,8 @@
 // Each operation is compared with the standard library's.
 
 import big { Nat }
+import sim
+import tasks
 
 type Positive = u64 where it > 0
 
@@ -47,6 +49,43 @@ test "a division may be exact only after the multiplication" {
   var number: List<u64> = [0, 5]
   scale(edit number, 21, 70)
   expect number == [1 << 63, 1]
+}
+
+// Expects both ways of scaling to panic if the result isn't whole, and only then.
+fn check_exactness(digits: [u64], up: u64, down: u64) {
+  sim.allow_panics(2)
+  number = Nat.from_limbs(digits)
+  is_whole = times(number, up).div_rem(Nat.from_u64(down))?.remainder == Nat.zero()
+  for is_added in [false, true] {
+    has_returned = tasks.isolated(() => {
+      var term = copy number.limbs, total = List<u64>()
+      if is_added {
+        scale_and_add(edit term, up, down, edit total)
+      } else {
+        scale(edit term, up, down)
+      }
+
+      true
+    }) catch _ {
+      false
+    }
+
+    expect has_returned == is_whole
+  }
+}
+
+test "a division that leaves a remainder panics, whether by its odd part or by its twos" {
+  check_exactness([7], 1, 3)
+  check_exactness([ones, ones - 1], 2, 5)
+  check_exactness([0, 0, 1], 1, ones)
+  check_exactness([7], 2, 4)
+  check_exactness([3, 3], 1, 6)
+  check_exactness([1 << 62, 1], 1, 1 << 63)
+  check_exactness([6], 2, 12)
+}
+
+test "only an exact division returns" (digits: List<u64>, up: u64, down: Positive) {
+  check_exactness(digits, up, down)
 }
 
 test "subtracting" (a: List<u64>, b: List<u64>) {

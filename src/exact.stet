@@ -13,7 +13,8 @@ pub data Product { sum: big.Integer, numerator: Factors, denominator: Factors, r
 
 pub fn evaluate(series: Series) -> Product {
   factoring.Factored { first_term, numerator, denominator, radicand } = factoring.factor(series)
-  Product { sum: series.sum(words.product(first_term.words)), numerator, denominator, radicand }
+  sum = series.sum(words.product(first_term.words)) catch _ { panic("every term is whole") }
+  Product { sum, numerator, denominator, radicand }
 }
 
 pub fn Product.negate(edit self) { @sum.negative = not @sum.negative and not @sum.is_zero() }
@@ -30,7 +31,7 @@ pub fn Product.to_value(take self) -> Value {
   for edit word in @denominator.words {
     common = words.remainder(sum, word).gcd(word)
     if common > 1 {
-      words.scale(edit sum, 1, common)
+      words.scale(edit sum, 1, common) catch _ { panic("a common factor divides the sum") }
       word /= common
     }
   }

@@ -55,7 +55,7 @@ pub fn Series.largest(self) -> Count { max(@root_under[0], @top + @steps) }
 
 // Returns the sum, scaled so that its first term is `first_term`. That has to make every term
 // whole.
-pub fn Series.sum(self, take first_term: big.Nat) -> big.Integer {
+pub fn Series.sum(self, take first_term: big.Nat) -> big.Integer fails words.Inexact {
   var term = take first_term.limbs
 
   // The even and odd terms are totaled apart, so that the loop only ever adds.

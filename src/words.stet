@@ -68,70 +68,236 @@ pub fn remainder(number: [u64], divisor: u64) -> u64 {
   rest
 }
 
-// Multiplies the number by up / down. Panics unless the result is whole.
-pub fn scale(edit number: List<u64>, up: u64, down: u64) {
+// A division left a remainder.
+pub data Inexact {}
+
+// Multiplies the number by up / down. If the result isn't whole, it fails and leaves rubbish.
+pub fn scale(edit number: List<u64>, up: u64, down: u64) fails Inexact {
+  require down > 0
+
+  claim fails == (value(old number) * up % down != 0)
+  claim if succeeds {
+    value(number) * down == value(old number) * up and is_trimmed(number)
+  }
+
+  proof pushed(number, 0)
   number.push(0)
-  scale_words(edit number, up, down, (_, _) => {})
+  spec before = number
+  proof first_digit(before, up)
+  var scaler = Scaler(number[0], up, down)
+  for at in 1..number.size {
+    invariant number.size == before.size and number[at..] == before[at..]
+    invariant scaler.up == up and scaler.down() == down
+    invariant scaler.has_scaled(before[..at], number[..at - 1])
+
+    spec (done, earlier) = (number[..at - 1], scaler)
+    number[at - 1] = scaler.next(number[at])
+    proof {
+      prove number[..at - 1] == done
+      one_more_scaled(earlier, scaler, before, number, at)
+    }
+  }
+
+  spec done = number[..number.size - 1]
+  proof all_scaled(scaler, before, done)
+  number[number.size - 1] = scaler.finish()
+  prove number == done + [number[number.size - 1]]
   trim(edit number)
 }
 
 // Scales the term, and adds the result to the total, in one pass. The total may have zeros on top.
-pub fn scale_and_add(edit term: List<u64>, up: u64, down: u64, edit total: List<u64>) {
+pub fn scale_and_add(edit term: List<u64>, up: u64, down: u64, edit total: List<u64>)
+    fails Inexact {
+  require down > 0
+
+  claim fails == (value(old term) * up % down != 0)
+  claim if succeeds { value(term) * down == value(old term) * up }
+  claim if succeeds { value(total) == value(old total) + value(term) }
+
+  proof pushed(term, 0)
   term.push(0)
   pad(edit total, term.size)
+  spec (before, start) = (term, total)
+  proof first_digit(before, up)
+  var scaler = Scaler(term[0], up, down), carry: u64 = 0
+  for at in 1..term.size {
+    invariant term.size == before.size and term[at..] == before[at..]
+    invariant scaler.up == up and scaler.down() == down
+    invariant scaler.has_scaled(before[..at], term[..at - 1])
+    invariant total.size == start.size and carry <= 1
+    invariant value(total) + place(at - 1) * carry == value(start) + value(term[..at - 1])
 
-  var carry: u64 = 0
-  edit low_total = total[..term.size]
-  scale_words(edit term, up, down, (at, word) => {
-    partial = low_total[at] +% word
-    sum = partial +% carry
-    carry = u64(partial < word) +% u64(sum < partial)
-    low_total[at] = sum
-  })
+    spec (done, earlier) = (term[..at - 1], scaler)
+    word = scaler.next(term[at])
+    term[at - 1] = word
+    carry = add_at(edit total, at - 1, word, carry)
+    proof {
+      prove term[..at - 1] == done
+      one_more_scaled(earlier, scaler, before, term, at)
+      one_more_digit(term, at - 1)
+    }
+  }
 
-  if carry != 0 { increment(edit total, term.size) }
+  spec done = term[..term.size - 1]
+  proof all_scaled(scaler, before, done)
+  top = scaler.finish()
+  term[term.size - 1] = top
+  prove term == done + [top]
+  proof pushed(done, top)
+  if add_at(edit total, term.size - 1, top, carry) != 0 { increment(edit total, term.size) }
   trim(edit term)
 }
 
-// Multiplies by up / down, and shows each word of the result to `visit`. The top word has to be 0,
-// to make room for the product.
+// Adds a word and a carry to one digit, and returns the carry for the next.
+inline fn add_at(edit number: [u64], at: Size, word: u64, carry: u64) -> u64 {
+  proved require at < number.size, carry <= 1
+
+  claim result <= 1
+  claim value(number) + place(at + 1) * result
+    == value(old number) + place(at) * word + place(at) * carry
+
+  spec before = number
+  partial = number[at] +% word
+  sum = partial +% carry
+  next_carry = u64(partial < word) +% u64(sum < partial)
+  number[at] = sum
+  proof {
+    big.value_after_store(before, at, sum)
+    one_more_digit(before, at)
+    prove sum + base() * next_carry == before[at] + word + carry
+    prove place(at) * (sum + base() * next_carry) == place(at) * (before[at] + word + carry)
+  }
+
+  next_carry
+}
+
+// Multiplies a long integer by up / down as its words go by, from the lowest.
 //
-// An exact division can run upward from the lowest word, as the multiplication does, by multiplying
-// by the inverse of the divisor's odd part. The divisor's twos are shifted out one word behind.
-inline fn scale_words(edit words: [u64], up: u64, down: u64, visit: fn(Size, u64)) {
-  require words.size > 0, down > 0
+// An exact division can run upward, as the multiplication does, by multiplying by the inverse of
+// the divisor's odd part. The divisor's twos are shifted out one word behind.
+type Scaler {
+  up: u64,
+  odd: u64,
+  inverse: u64,
+  shift: Shift,
+  carry: u64,
+  borrow: u64,
+  // The latest word of the quotient by `odd`.
+  previous: u64,
+}
+
+type Shift = Int where 0 <= it < 64
+
+spec fn Scaler.down(self) -> Int { @odd * (1 << @shift) }
+
+// The part of the product that no word of the result accounts for yet.
+spec fn Scaler.pending(self) -> Int {
+  (@previous >> @shift) * @down() + base() * (@carry - @borrow)
+}
+
+spec fn Scaler.is_valid(self) -> Bool { @odd % 2 == 1 and @odd *% @inverse == 1 and @borrow < @odd }
+
+// Says that the scaler has been given these words, and has returned those.
+spec fn Scaler.has_scaled(self, given: [u64], returned: [u64]) -> Bool {
+  @is_valid()
+    and given.size == returned.size + 1
+    and (given[returned.size] != 0 or @carry == 0)
+    and value(returned) * @down() + place(returned.size) * @pending() == value(given) * @up
+}
+
+// Starts with the lowest word, which settles whether the divisor's twos divide the product.
+inline fn Scaler.new(word: u64, up: u64, down: u64) -> Scaler fails Inexact {
+  require down > 0
+
+  claim if fails { not can_end_multiple(word * up, down) }
+  claim if succeeds {
+    result.is_valid() and result.up == up and result.down() == down
+  }
+
+  claim if succeeds {
+    result.pending() == word * up and (word != 0 or result.carry == 0)
+  }
 
   shift = down.trailing_zeros()
   odd = down >> shift
+  proof odd_part(down)
   inverse = inverse_of(odd)
-
-  var carry = words[0].mul_high(up), previous = words[0] *% up *% inverse
-  var borrow = previous.mul_high(odd)
-  if previous.trailing_zeros() < shift { panic("a division wasn't exact") }
-
-  for at in 1..words.size {
-    low = words[at] *% up +% carry
-    carry = words[at].mul_high(up) +% u64(low < carry)
-    quotient = (low -% borrow) *% inverse
-    borrow = quotient.mul_high(odd) +% u64(low < borrow)
-
-    // This shifts twice because one shift can't be by 64.
-    word = (previous >> shift) | ((quotient <<% 1) <<% (63 - shift))
-    words[at - 1] = word
-    visit(at - 1, word)
-    previous = quotient
+  (low, carry) = multiply_word(word, up, 0)
+  (previous, borrow) = divide_word(low, 0, odd, inverse)
+  proof low_bits(previous, shift)
+  if previous.trailing_zeros() < shift {
+    proof lacks_twos(word * up, previous, odd, shift, carry - borrow)
+    fail Inexact {}
   }
 
-  if borrow != 0 { panic("a division wasn't exact") }
-  words[words.size - 1] = previous >> shift
-  visit(words.size - 1, previous >> shift)
+  Scaler { up, odd, inverse, shift, carry, borrow, previous }
+}
+
+// Takes the next word, and returns the result's word below it.
+inline fn Scaler.next(edit self, word: u64) -> u64 {
+  proved require @is_valid()
+
+  claim @is_valid() and @up == old @up and @down() == (old self).down()
+  claim result * @down() + base() * @pending() == (old self).pending() + base() * word * @up
+  claim word != 0 or @carry == 0
+
+  (low, carry) = multiply_word(word, @up, @carry)
+  (quotient, borrow) = divide_word(low, @borrow, @odd, @inverse)
+  shifted = shift_word(@previous, quotient, @shift)
+  prove (shifted + base() * (quotient >> @shift)) * (1 << @shift) * @odd
+    == ((@previous >> @shift) * (1 << @shift) + base() * quotient) * @odd
+  (@carry, @borrow, @previous) = (carry, borrow, quotient)
+  shifted
+}
+
+// Returns the result's top word. The last word given has to be 0, to make room for the product.
+inline fn Scaler.finish(self) -> u64 fails Inexact {
+  claim fails == (@borrow != 0)
+  claim if succeeds { result == @previous >> @shift }
+
+  if @borrow != 0 { fail Inexact {} }
+  @previous >> @shift
+}
+
+// Returns the word that, times `odd`, ends in word - borrow, and what that borrows from the next.
+inline fn divide_word(word: u64, borrow: u64, odd: u64, inverse: u64) -> (u64, u64) {
+  proved require odd *% inverse == 1, borrow < odd
+
+  claim result.0 * odd == word - borrow + base() * result.1
+  claim result.1 < odd
+
+  quotient = (word -% borrow) *% inverse
+  proof inverse_cancels(word -% borrow, odd, inverse)
+  prove quotient * odd <= (base() - 1) * odd
+  (quotient, quotient.mul_high(odd) +% u64(word < borrow))
+}
+
+// Returns the low word of two that are shifted down together.
+inline fn shift_word(low: u64, high: u64, shift: Shift) -> u64 {
+  claim (result + base() * (high >> shift)) * (1 << shift)
+      == (low >> shift) * (1 << shift) + base() * high by {
+    cases shift
+  }
+
+  // This shifts twice because one shift can't be by 64.
+  (low >> shift) | ((high <<% 1) <<% (63 - shift))
 }
 
 // Returns the inverse modulo 2^64. The first guess has 5 right bits, and each round doubles them.
 inline fn inverse_of(odd: u64) -> u64 {
+  proved require odd % 2 == 1
+
+  claim odd *% result == 1
+
   var inverse = (odd *% 3) ^ 2
   var error = 1 -% odd *% inverse
-  for _ in 0..4 {
+  proof first_guess(odd)
+  for round in 0..4 {
+    invariant odd *% inverse == 1 -% error
+    invariant error % (1 << min(5 << round, 64)) == 0
+
+    proof error_is_squared(odd, inverse, error)
+    proof squaring_doubles_zeros(error, 5 << round)
     inverse *%= 1 +% error
     error *%= error
   }
@@ -141,11 +307,18 @@ inline fn inverse_of(odd: u64) -> u64 {
 
 // Adds 1 to the word at `start`, and carries.
 fn increment(edit number: List<u64>, start: Size) {
-  for edit word in number[start..] {
-    word +%= 1
-    if word != 0 { return }
+  require start <= number.size
+
+  claim value(number) == value(old number) + place(start)
+
+  for at in start..number.size {
+    invariant number.size == (old number).size
+    invariant value(number) + place(at) == value(old number) + place(start)
+
+    if add_at(edit number, at, 1, 0) == 0 { return }
   }
 
+  proof pushed(number, 1)
   number.push(1)
 }
 

@@ -1,8 +1,6 @@
 // Each operation is compared with the standard library's.
 
 import big { Nat }
-import sim
-import tasks
 
 type Positive = u64 where it > 0
 
@@ -51,30 +49,20 @@ test "a division may be exact only after the multiplication" {
   expect number == [1 << 63, 1]
 }
 
-// Expects both ways of scaling to panic if the result isn't whole, and only then.
+// Expects both ways of scaling to fail if the result isn't whole, and only then.
 fn check_exactness(digits: [u64], up: u64, down: u64) {
-  sim.allow_panics(2)
   number = Nat.from_limbs(digits)
-  is_whole = times(number, up).div_rem(Nat.from_u64(down))?.remainder == Nat.zero()
-  for is_added in [false, true] {
-    has_returned = tasks.isolated(() => {
-      var term = copy number.limbs, total = List<u64>()
-      if is_added {
-        scale_and_add(edit term, up, down, edit total)
-      } else {
-        scale(edit term, up, down)
-      }
-
-      true
-    }) catch _ {
-      false
-    }
-
-    expect has_returned == is_whole
+  var alone = copy number.limbs, term = copy number.limbs, total = List<u64>()
+  if times(number, up).div_rem(Nat.from_u64(down))?.remainder == Nat.zero() {
+    expect scale(edit alone, up, down) succeeds
+    expect scale_and_add(edit term, up, down, edit total) succeeds
+  } else {
+    expect scale(edit alone, up, down) fails Inexact {}
+    expect scale_and_add(edit term, up, down, edit total) fails Inexact {}
   }
 }
 
-test "a division that leaves a remainder panics, whether by its odd part or by its twos" {
+test "a division that leaves a remainder fails, whether by its odd part or by its twos" {
   check_exactness([7], 1, 3)
   check_exactness([ones, ones - 1], 2, 5)
   check_exactness([0, 0, 1], 1, ones)
@@ -84,7 +72,7 @@ test "a division that leaves a remainder panics, whether by its odd part or by i
   check_exactness([6], 2, 12)
 }
 
-test "only an exact division returns" (digits: List<u64>, up: u64, down: Positive) {
+test "only an exact division succeeds" (digits: List<u64>, up: u64, down: Positive) {
   check_exactness(digits, up, down)
 }
 

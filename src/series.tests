@@ -41,3 +41,10 @@ test "a step's factors may overflow a word, above the line or below it" {
   check_sum(Shape { kind: :six_j, steps: 40, lower: [p, p, p], upper: [q, q] })
   check_sum(Shape { kind: :three_j, steps: 40, lower: [0, p, p], upper: [q, q] })
 }
+
+test "a first term that leaves a later one fractional is refused" {
+  // The terms are 1, 3/4 and 1/36 times the first.
+  series = Series.of(Shape { kind: :three_j, steps: 2, lower: [0, 1, 7], upper: [0, 1] })
+  expect series.sum(big.Nat.from_u64(each(1, 4, 6))) fails words.Inexact {}
+  expect series.sum(big.Nat.from_u64(36)).to_int() == 36 - 27 + 1
+}

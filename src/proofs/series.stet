@@ -1,0 +1,151 @@
+// Lemmas about stepping from one term to the next.
+
+part of series
+
+// Says that term k + 1 is up / down times term k.
+spec fn Series.is_ratio(self, k: Int, up: Int, down: Int) -> Bool {
+  @over(k + 1) * @under(k) * down == @over(k) * @under(k + 1) * up
+}
+
+// The factorials below the line that grow with k, and those that shrink with it.
+spec fn Series.growing(self, k: Int) -> Int {
+  opaque
+
+  factorial(k) * factorial(@rising[0] + k) * factorial(@rising[1] + k) * factorial(@rising[2] + k)
+}
+
+spec fn Series.shrinking(self, left: Int) -> Int {
+  opaque
+
+  factorial(left) * factorial(@falling[0] + left) * factorial(@falling[1] + left)
+}
+
+proof fn under_splits(series: Series, k: Int) {
+  claim series.under(k) == series.growing(k) * series.shrinking(series.steps - k)
+
+  unfold series.under(k)
+  unfold series.growing(k)
+  unfold series.shrinking(series.steps - k)
+  unfold factorials(series.below(k)) 8
+}
+
+proof fn growing_steps(series: Series, k: Int) {
+  spec (r, next) = (series.rising, k + 1)
+
+  require k >= 0
+
+  claim series.growing(next)
+    == series.growing(k) * (next * ((r[1] + next) * (r[2] + next)) * (r[0] + next))
+
+  unfold series.growing(k)
+  unfold series.growing(next)
+  factorials_step(k, r[0] + k, r[1] + k)
+  prove factorial(r[2] + next) == factorial(r[2] + k) * (r[2] + next)
+}
+
+proof fn shrinking_steps(series: Series, left: Int) {
+  spec f = series.falling
+
+  require left > 0
+
+  claim series.shrinking(left)
+    == series.shrinking(left - 1) * (left * ((f[0] + left) * (f[1] + left)))
+
+  unfold series.shrinking(left)
+  unfold series.shrinking(left - 1)
+  factorials_step(left - 1, f[0] + left - 1, f[1] + left - 1)
+}
+
+proof fn factorials_step(a: Int, b: Int, c: Int) {
+  require a >= 0, b >= 0, c >= 0
+
+  claim factorial(a + 1) * factorial(b + 1) * factorial(c + 1)
+    == factorial(a) * factorial(b) * factorial(c) * ((a + 1) * (b + 1) * (c + 1))
+}
+
+// `over / under` is (top + k + 1) / (r0 + k + 1), perhaps in lower terms.
+proof fn ratio_of_terms(series: Series, k: Int, over: Int, under: Int) {
+  spec (r, f, next, left) = (series.rising, series.falling, k + 1, series.steps - k)
+  spec up = (over * left) * ((f[0] + left) * (f[1] + left))
+  spec down = (under * next) * ((r[1] + next) * (r[2] + next))
+
+  require 0 <= k < series.steps, over * (r[0] + next) == under * (series.top + next)
+
+  claim series.is_ratio(k, up, down)
+
+  under_splits(series, k)
+  under_splits(series, next)
+  growing_steps(series, k)
+  shrinking_steps(series, left)
+  gained = next * ((r[1] + next) * (r[2] + next))
+  lost = left * ((f[0] + left) * (f[1] + left))
+  ratio_from_parts(series, k, over, under, gained, lost)
+  prove up == over * lost and down == under * gained
+}
+
+proof fn ratio_from_parts(series: Series, k: Int, over: Int, under: Int, gained: Int, lost: Int) {
+  spec (top, r0) = (series.top + k + 1, series.rising[0] + k + 1)
+  spec (growing, shrinking) = (series.growing(k), series.shrinking(series.steps - k - 1))
+
+  require k >= 0, over * r0 == under * top
+  require series.under(k) == growing * (shrinking * lost)
+  require series.under(k + 1) == growing * (gained * r0) * shrinking
+
+  claim series.is_ratio(k, over * lost, under * gained)
+
+  prove series.over(k + 1) == series.over(k) * top
+  shared = series.over(k) * growing * shrinking * lost * gained
+  prove series.over(k + 1) * series.under(k) * (under * gained) == shared * (under * top)
+  prove series.over(k) * series.under(k + 1) * (over * lost) == shared * (over * r0)
+}
+
+proof fn cancels(factor: Int, a: Int, b: Int) {
+  require factor > 0
+
+  claim (factor * a == factor * b) == (a == b)
+}
+
+pub proof fn only_size(series: Series, first: Int, k: Int, size: Int) {
+  require series.has_term(first, k, size)
+
+  claim series.term(first, k) == size
+
+  unfold series.term(first, k)
+}
+
+proof fn next_term(series: Series, first: Int, k: Int, up: Int, down: Int) {
+  spec product = series.term(first, k) * up
+
+  require down > 0, series.is_ratio(k, up, down), series.has_term(first, k, series.term(first, k))
+
+  claim series.has_term(first, k + 1, series.term(first, k + 1)) == (product % down == 0)
+  claim if product % down == 0 { series.term(first, k + 1) == product / down }
+
+  next_size(series, first, k, up, down, series.term(first, k + 1))
+  next_size(series, first, k, up, down, product / down)
+  if product % down == 0 { only_size(series, first, k + 1, product / down) }
+}
+
+proof fn next_size(series: Series, first: Int, k: Int, up: Int, down: Int, size: Int) {
+  spec term = series.term(first, k)
+
+  require down > 0, series.is_ratio(k, up, down), series.has_term(first, k, term)
+
+  claim series.has_term(first, k + 1, size) == (size * down == term * up)
+
+  (scale, target) = (series.over(0) * series.under(k + 1), first * series.under(0))
+  prove target * (series.over(k + 1) * series.under(k) * down)
+    == target * (series.over(k) * series.under(k + 1) * up)
+  prove (term * series.over(0) * series.under(k)) * (series.under(k + 1) * up)
+    == (target * series.over(k)) * (series.under(k + 1) * up)
+  cancels(series.under(k), target * series.over(k + 1) * down, scale * (term * up))
+  cancels(scale, size * down, term * up)
+  cancels(down, size * scale, target * series.over(k + 1))
+}
+
+proof fn dividing_twice(n: Int, a: Int, b: Int) {
+  require n >= 0, a > 0, b > 0
+
+  claim (n % (a * b) == 0) == (n % a == 0 and n / a % b == 0)
+  claim n / a / b == n / (a * b)
+}

@@ -4,6 +4,7 @@ import ./src/rule { Rule }
 import ./src/shape { of_three_j }
 import ./src/spin { Spin }
 import ./src/symbol { Symbol, clebsch_gordan, recoupling, six_j, three_j }
+import ./src/value { is_same_number }
 
 spec fn is_triad(a: Spin, b: Spin, c: Spin) -> Bool {
   (a.twice - b.twice).abs() <= c.twice <= a.twice + b.twice
@@ -192,6 +193,18 @@ proof fn alike_sums_give_alike_symbols(
   require is_opposite == ((shift % 2 != 0) != ((phase(j, m) % 2 != 0) != (phase(k, n) % 2 != 0)))
 
   claim three_j(k, n) == if is_opposite { three_j(j, m).negated() } else { three_j(j, m) }
+}
+
+// The laws below are about symbols. This carries them over to the values that a caller gets.
+pub proof fn symmetric_symbols_agree(image: Symbol, original: Symbol) {
+  claim if image.exact() returns a and original.exact() returns b {
+    (image != original or a == b) and (image != original.negated() or a == b.negated())
+  }
+
+  claim if image.to_float() returns a and original.to_float() returns b {
+    (image != original or identical(a, b))
+      and (image != original.negated() or is_same_number(a, -b))
+  }
 }
 
 // These four generate all 72 symmetries of a 3j symbol.

@@ -17,8 +17,6 @@ pub fn evaluate(series: Series) -> Product {
   Product { sum, numerator, denominator, radicand }
 }
 
-pub fn Product.negate(edit self) { @sum.negative = not @sum.negative and not @sum.is_zero() }
-
 pub fn Product.to_value(take self) -> Value {
   claim result is not :forbidden(_)
   claim (result is :cancelled) == (old self).sum.is_zero()

@@ -22,6 +22,13 @@ pub data Shape {
   upper: [Count; 2],
 }
 
+// Says that this is the one shape that's chosen for its symbols.
+pub spec fn Shape.is_sorted(self) -> Bool {
+  (p, q) = (@lower, @upper)
+  is_forward = p[1] + p[2] > q[0] + q[1] or (p[1] + p[2] == q[0] + q[1] and p[1] >= q[0])
+  p[0] <= p[1] <= p[2] and q[0] <= q[1] and (@kind == :six_j or (p[0] == 0 and is_forward))
+}
+
 // Returns j1 + j2 + j3 for a 3j symbol, and the largest such sum of a 6j symbol's four triads.
 pub fn Shape.perimeter(self) -> Int {
   3 * @steps + @lower[0] + @lower[1] + @lower[2] + @upper[0] + @upper[1]

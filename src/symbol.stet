@@ -13,9 +13,15 @@ pub type Form = forbidden(Rule) | allowed(Allowed)
 // The value is that of the shape, times the square root of each weight.
 pub data Allowed { shape: Shape, is_negated: Bool, weights: [Count; 2] = [1, 1] }
 
+// A weight is 2j + 1 for a spin in one of the triads.
+pub spec fn Allowed.is_valid(self) -> Bool {
+  @shape.is_sorted() and 1 <= @weights[0] <= @weights[1] <= @shape.perimeter() + 1
+}
+
 // A symbol or a coefficient that hasn't been evaluated yet. Two allowed symbols are equal when a
 // symmetry that keeps the sign relates them.
-pub type Symbol { internal form: Form }
+pub type Symbol { internal readonly form: Form }
+  claim if @form is :allowed(allowed) { allowed.is_valid() }
 
 pub Symbol is Equal
 
@@ -80,16 +86,13 @@ pub fn Symbol.exact(self) -> Value {
 
   match @form {
     :forbidden(rule) => :forbidden(rule)
-    :allowed(allowed) => allowed.evaluate().to_value()
+    :allowed(allowed) => allowed.exact()
   }
 }
 
 // Returns the same double as `exact().to_float()`, but sooner. Both kinds of zero give 0.0.
 pub fn Symbol.to_float(self) -> F64 {
-  :allowed(allowed) = @form else return 0.0
-  float = small.to_float(Series.of(allowed.shape, allowed.weights))
-    else return allowed.evaluate().to_float()
-  allowed.with_sign(float)
+  if @form is :allowed(allowed) { allowed.to_float() } else { 0.0 }
 }
 
 // Returns minus the symbol.
@@ -98,19 +101,42 @@ pub fn Symbol.negated(self) -> Symbol {
   Symbol { form: :allowed(Allowed { ..allowed, is_negated: not allowed.is_negated }) }
 }
 
+pub fn Allowed.exact(self) -> Value {
+  @signed_value(exact.evaluate(Series.of(@shape, @weights)).to_value())
+}
+
+pub inline fn Allowed.to_float(self) -> F64 {
+  // A value that's too small for a double keeps its sign, and a true zero has none.
+  float = nonzero_float(Series.of(@shape, @weights)) else return 0.0
+  if @is_negated { -float } else { float }
+}
+
+// Returns the nearest double to the series' value, or none if its terms cancel.
+inline fn nonzero_float(series: Series) -> F64? {
+  if small.to_float(series) is some(float) {
+    return if float == 0.0 { none } else { float }
+  }
+
+  product = exact.evaluate(series)
+  if product.sum.is_zero() { none } else { product.to_float() }
+}
+
 // Turns the double of the shape into that of the symbol. Subtracting keeps a zero positive.
-pub inline fn Allowed.with_sign(self, float: F64) -> F64 {
+pub inline fn Allowed.signed_float(self, float: F64) -> F64 {
   if @is_negated { 0.0 - float } else { float }
 }
 
-fn Allowed.evaluate(self) -> exact.Product {
-  var product = exact.evaluate(Series.of(@shape, @weights))
-  if @is_negated { product.negate() }
-  product
+// Turns the value of the shape into that of the symbol.
+pub inline fn Allowed.signed_value(self, take value: Value) -> Value {
+  if @is_negated { value.negated() } else { value }
 }
 
 // Multiplies a plain symbol by (-1)^phase and the roots of two weights.
 fn Symbol.weighted(self, phase: Int, a: Int, b: Int) -> Symbol {
+  proved require if @form is :allowed(allowed) {
+    1 <= min(a, b) and max(a, b) <= allowed.shape.perimeter() + 1
+  }
+
   :allowed(Allowed { shape, is_negated, .. }) = @form else return self
   weights: [Count; 2] = [min(a, b), max(a, b)]
   Symbol { form: :allowed(Allowed { shape, is_negated: is_negated != is_odd(phase), weights }) }

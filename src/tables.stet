@@ -33,7 +33,7 @@ pub fn FloatTable.new(
   require max_spin.twice >= 0
 
   layout = layout_for(kind, max_spin, max_entries)
-  entries = layout.fill(shape => symbol_of(shape).to_float())
+  entries = layout.fill(shape => plain(shape).to_float())
   FloatTable { layout, entries }
 }
 
@@ -46,7 +46,7 @@ pub fn ExactTable.new(
   require max_spin.twice >= 0
 
   layout = layout_for(kind, max_spin, max_entries)
-  entries = layout.fill(shape => symbol_of(shape).exact())
+  entries = layout.fill(shape => plain(shape).exact())
   ExactTable { layout, entries }
 }
 
@@ -54,17 +54,14 @@ pub fn ExactTable.new(
 // another kind, such as a Clebsch-Gordan coefficient.
 pub fn FloatTable.get(self, symbol: Symbol) -> F64? {
   :allowed(allowed) = symbol.form else return 0.0
-  allowed.with_sign(@entries[try place_of(@layout, allowed)])
+  allowed.signed_float(@entries[try place_of(@layout, allowed)])
 }
 
 // Returns what `symbol.exact()` would, or none where `FloatTable.get` does.
 pub fn ExactTable.get(self, symbol: Symbol) -> Value? {
   match symbol.form {
     :forbidden(rule) => Value.forbidden(rule)
-    :allowed(allowed) => {
-      entry = @entries[try place_of(@layout, allowed)]
-      if allowed.is_negated { entry.negated() } else { entry }
-    }
+    :allowed(allowed) => allowed.signed_value(@entries[try place_of(@layout, allowed)])
   }
 }
 
@@ -78,9 +75,7 @@ fn layout_for(kind: Kind, max_spin: Spin, max_entries: Size) -> Layout fails Too
   Layout.new(kind, 3 * max_spin.twice / 2, max_entries) else fail TooLarge { max_entries }
 }
 
-fn symbol_of(shape: Shape) -> Symbol {
-  Symbol { form: :allowed(Allowed { shape, is_negated: false }) }
-}
+fn plain(shape: Shape) -> Allowed { Allowed { shape, is_negated: false } }
 
 // Scaling a stored double by a weight would round it twice, so weighted symbols aren't looked up.
 inline fn place_of(layout: Layout, allowed: Allowed) -> Size? {

@@ -28,7 +28,20 @@ pub fn Value.is_zero(self) -> Bool { self is not :nonzero(_) }
 
 // Returns minus the value. A zero keeps its cause.
 pub fn Value.negated(take self) -> Value {
-  if edit self is :nonzero(surd) { surd.fraction.numerator = surd.fraction.numerator.neg() }
+  claim if old self is :nonzero(before) {
+    result is :nonzero(after)
+      and after.fraction.numerator.value() == -before.fraction.numerator.value()
+      and after.fraction.denominator == before.fraction.denominator
+      and after.radicand == before.radicand
+  } else {
+    result == old self
+  }
+
+  if edit self is :nonzero(surd) {
+    edit numerator = surd.fraction.numerator
+    numerator.negative = not numerator.negative and not numerator.is_zero()
+  }
+
   self
 }
 
@@ -95,3 +108,6 @@ fn divided(number: Nat, divisor: Nat) -> Nat {
 }
 
 fn is_one(number: Nat) -> Bool { number.to_u64() == 1 }
+
+// Says that two doubles are the same, except that one may be 0.0 and the other -0.0.
+pub spec fn is_same_number(a: F64, b: F64) -> Bool { a == b or a.is_nan() and b.is_nan() }

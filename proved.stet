@@ -1,9 +1,11 @@
-// The laws of the selection rules and the symmetries. The package's users can't import this file.
+// The laws of the selection rules, the symmetries and the tables. The package's users can't import
+// this file.
 
 import ./src/rule { Rule }
-import ./src/shape { of_three_j }
+import ./src/shape { Kind, of_three_j }
 import ./src/spin { Spin }
 import ./src/symbol { Symbol, clebsch_gordan, recoupling, six_j, three_j }
+import ./src/tables { ExactTable, FloatTable }
 import ./src/value { is_same_number }
 
 spec fn is_triad(a: Spin, b: Spin, c: Spin) -> Bool {
@@ -282,4 +284,44 @@ pub proof fn six_j_has_regge_symmetry(
     2 * (new_bottom[2].twice + bottom[2].twice) == four
 
   claim six_j(new_top, new_bottom) == six_j(top, bottom)
+}
+
+pub proof fn tables_hold_three_js_up_to_their_spin(
+  floats: FloatTable,
+  values: ExactTable,
+  kind: Kind,
+  max_spin: Spin,
+  j: [Spin; 3],
+  m: [Spin; 3],
+) {
+  spec symbol = three_j(j, m)
+  spec is_held =
+    symbol.broken_rule() is not none or (kind == :three_j and total(j) <= 3 * max_spin.twice)
+
+  require max_spin.twice >= 0
+
+  claim if floats.is_for(kind, max_spin) { floats.holds(symbol) == is_held }
+  claim if values.is_for(kind, max_spin) { values.holds(symbol) == is_held }
+}
+
+pub proof fn tables_hold_six_js_up_to_their_spin(
+  floats: FloatTable,
+  values: ExactTable,
+  kind: Kind,
+  max_spin: Spin,
+  top: [Spin; 3],
+  bottom: [Spin; 3],
+) {
+  spec symbol = six_j(top, bottom)
+  spec largest_total = max(
+    max(total(top), total([top[0], bottom[1], bottom[2]])),
+    max(total([bottom[0], top[1], bottom[2]]), total([bottom[0], bottom[1], top[2]])),
+  )
+  spec is_held =
+    symbol.broken_rule() is not none or (kind == :six_j and largest_total <= 3 * max_spin.twice)
+
+  require max_spin.twice >= 0
+
+  claim if floats.is_for(kind, max_spin) { floats.holds(symbol) == is_held }
+  claim if values.is_for(kind, max_spin) { values.holds(symbol) == is_held }
 }

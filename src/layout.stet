@@ -5,38 +5,48 @@
 // shape's place is the start of its row plus a closed form. The rows with the same steps are found
 // in the same way.
 
+part proofs/layout
+
 import ./shape { Count, Kind, Shape }
 
 pub type Layout {
-  kind: Kind,
-  max_perimeter: Size,
+  pub readonly kind: Kind,
+  pub readonly max_perimeter: Count,
   // The first row for each number of steps.
   first_rows: List<Size>,
   row_starts: List<Size>,
   pub readonly size: Size,
 }
 
-// Returns none if there would be more than `max_size` shapes, without counting the rest.
-pub fn Layout.new(kind: Kind, max_perimeter: Size, max_size: Size) -> Layout? {
-  require max_perimeter < 1 << 32
-
-  var layout = Layout { kind, max_perimeter, first_rows: [], row_starts: [], size: 0 }
-  each_row(kind, max_perimeter, row => {
-    if row.size > max_size - layout.size { fail Full {} }
-    if row.steps == layout.first_rows.size { layout.first_rows.push(layout.row_starts.size) }
-    layout.row_starts.push(layout.size)
-    layout.size += row.size
-  }) catch _ {
-    return none
-  }
-
-  layout
+// Says that the shape has a place here.
+pub spec fn Layout.has(self, shape: Shape) -> Bool {
+  shape.is_sorted() and shape.kind == @kind and shape.perimeter() <= @max_perimeter
 }
 
-data Full {}
+// Returns none if there would be more than `max_size` shapes, without counting the rest.
+pub fn Layout.new(kind: Kind, max_perimeter: Count, max_size: Size) -> Layout? {
+  claim if result is some(made) {
+    made.kind == kind and made.max_perimeter == max_perimeter and made.size <= max_size
+  }
+
+  var layout = Layout { kind, max_perimeter, first_rows: [], row_starts: [], size: 0 }
+  var row = Row {}
+  loop {
+    invariant layout.kind == kind and layout.max_perimeter == max_perimeter and layout.has_row(row)
+
+    size = layout.size_of(row)
+    if size > max_size - layout.size { return none }
+    if row.steps == layout.first_rows.size { layout.first_rows.push(layout.row_starts.size) }
+    layout.row_starts.push(layout.size)
+    layout.size += size
+    row = layout.row_after(row) else return layout
+  }
+}
 
 // Returns the shape's number, or none if it's too large or of the other kind.
 pub inline fn Layout.place_of(self, shape: Shape) -> Size? {
+  claim (result is none) == (shape.kind != @kind or shape.perimeter() > @max_perimeter)
+
   if shape.kind != @kind or shape.perimeter() > @max_perimeter { return none }
 
   (a, b, c) = (shape.lower[0], shape.lower[1], shape.lower[2])
@@ -48,44 +58,96 @@ pub inline fn Layout.place_of(self, shape: Shape) -> Size? {
   @row_starts[@first_rows[shape.steps] + row] + pair_rank(shape.upper[0], shape.upper[1])
 }
 
+// Says that a lookup of this shape finds this entry.
+pub spec fn Layout.finds<T: Exact>(self, entries: [T], shape: Shape, entry: T) -> Bool {
+  if @place_of(shape) returns some(place) {
+    place < entries.size and identical(entries[place], entry)
+  }
+}
+
 // Returns a list with an entry at the place of each shape.
-pub fn Layout.fill<T: Owned>(self, entry_for: fn(Shape) -> T) -> List<T> {
-  var entries = List<T>()
+pub fn Layout.fill<T: Owned>(self, entry_for: pure fn(Shape) -> T) -> List<T> {
+  claim every shape: Shape {
+    if @has(shape) and entry_for(shape) returns entry { @finds(result, shape, entry) }
+  }
+
+  var entries = List<T>(), row = Row {}
   entries.reserve(@size)
-  each_row(@kind, @max_perimeter, row => {
+  loop {
+    invariant @has_row(row)
+    invariant every other: Shape {
+      if @has(other) and is_before(row_of(other), row) and entry_for(other) returns entry {
+        @finds(entries, other, entry)
+      }
+    }
+
     var low = 0, high = 0
-    for _ in 0..row.size {
+    for rank in 0..@size_of(row) {
+      invariant 0 <= low <= high and pairs_before(low, high) == rank
+      invariant every other: Shape {
+        if @has(other)
+            and (is_before(row_of(other), row)
+              or row_of(other) == row and is_pair_before(other.upper, low, high))
+            and entry_for(other) returns entry {
+          @finds(entries, other, entry)
+        }
+      }
+
       shape = Shape { kind: @kind, steps: row.steps, lower: row.lower, upper: [low, high] }
       if @place_of(shape) != entries.size {
         panic("shapes are numbered in the order they're listed")
       }
 
       entries.push(entry_for(shape))
+      proof one_more_sum(low + high)
       (low, high) = if low + 2 <= high { (low + 1, high - 1) } else { (0, low + high + 1) }
     }
-  })
 
-  entries
+    prove every other: Shape {
+      if @has(other) and row_of(other) == row { is_pair_before(other.upper, low, high) }
+    } by {
+      row_has_room(self, other, low, high)
+    }
+
+    row = @row_after(row) else return entries
+  }
 }
 
-data Row { steps: Count, lower: [Count; 3], size: Int }
+data Row { steps: Count = 0, lower: [Count; 3] = [0, 0, 0] }
 
-fn each_row<E>(kind: Kind, max_perimeter: Size, visit: fn(Row) fails E) fails E {
-  for steps in 0..=max_perimeter / 3 {
-    spare = max_perimeter - 3 * steps
-    for sum in 0..=spare {
-      for a in 0..=if kind == :six_j { sum / 3 } else { 0 } {
-        for b in a..=(sum - a) / 2 {
-          c = sum - a - b
-          fitting = pairs_below(spare - sum + 1)
+// Returns the next row, in order of steps, then of the lower gaps' sum, and then of the gaps.
+fn Layout.row_after(self, row: Row) -> Row? {
+  proved require @has_row(row)
 
-          // A 3j shape's upper gaps never come after its lower gaps.
-          size = if kind == :three_j { min(fitting, pair_rank(b, c) + 1) } else { fitting }
-          visit(Row { steps, lower: [a, b, c], size })
-        }
-      }
+  claim if result is some(next) { @has_row(next) and is_before(row, next) }
+
+  // No row is skipped.
+  claim every other: Row {
+    if @has_row(other) and is_before(row, other) {
+      result is some(next) and not is_before(other, next)
     }
   }
+
+  (steps, a, b, c) = (row.steps, row.lower[0], row.lower[1], row.lower[2])
+  sum = a + b + c
+  if b + 2 <= c { return Row { steps, lower: [a, b + 1, c - 1] } }
+  if @kind == :six_j and 3 * (a + 1) <= sum {
+    return Row { steps, lower: [a + 1, a + 1, sum - 2 * (a + 1)] }
+  }
+
+  if 3 * steps + sum < @max_perimeter { return Row { steps, lower: [0, 0, sum + 1] } }
+  if 3 * (steps + 1) <= @max_perimeter { Row { steps: steps + 1 } } else { none }
+}
+
+// Returns the number of shapes in the row.
+fn Layout.size_of(self, row: Row) -> Int {
+  claim result == @room_in(row)
+
+  (a, b, c) = (row.lower[0], row.lower[1], row.lower[2])
+  fitting = pairs_below(@max_perimeter - 3 * row.steps - (a + b + c) + 1)
+
+  // A 3j shape's upper gaps never come after its lower gaps.
+  if @kind == :three_j { min(fitting, pair_rank(b, c) + 1) } else { fitting }
 }
 
 // Returns how many pairs 0 <= a <= b add up to less than `sum`.

@@ -21,7 +21,15 @@ pub data Factored {
 
 pub fn factor(series: Series) -> Factored {
   var factored = Factored {}
-  primes.each_batch(u32(series.largest()), batch => factored.add_primes(series, batch))
+  end = series.largest() + 1
+  var start = min(end, primes.segment_size)
+  factored.add_primes(series, primes.small.below(start))
+  while start < end {
+    next = min(start + primes.segment_size, end)
+    factored.add_primes(series, primes.small.sieve(start, next))
+    start = next
+  }
+
   factored
 }
 

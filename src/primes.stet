@@ -1,53 +1,158 @@
-// Lists the primes up to any limit below 2^32, in a fixed amount of memory.
+// Lists the primes up to any limit below 2^32, a segment at a time.
 
-const segment_size = 1 << 16
+part proofs/primes
+
+pub const segment_size = 1 << 16
 
 // These are enough to sieve every number below 2^32.
-const small_primes: List<u32> = sieve_first_segment()
+pub const small: SmallPrimes = sieve_first_segment()
 
-// Shows `visit` every prime up to the limit, in order, a batch at a time.
-pub fn each_batch(limit: u32, visit: fn([u32])) {
-  visit(small_primes[..small_primes.partition_point(prime => prime <= limit)])
-  for start in segment_size..=Int(limit) by segment_size {
-    visit(sieve(start, min(start + segment_size, Int(limit) + 1)))
-  }
+pub type SmallPrimes { list: List<u32> }
+  claim @list == between(0, segment_size)
+
+pub spec fn is_prime(n: Int) -> Bool {
+  opaque
+
+  n >= 2 and every divisor in 2..n { n % divisor != 0 }
 }
 
-fn sieve_first_segment() -> List<u32> {
+// The primes in start..end, in order.
+pub spec fn between(start: Int, end: Int) -> [Int] {
+  decreases end - start
+
+  if end <= start { return [] }
+  if is_prime(end - 1) { between(start, end - 1) + [end - 1] } else { between(start, end - 1) }
+}
+
+// Returns the primes below `end`.
+pub fn SmallPrimes.below(self, end: Size) -> [u32] {
+  require end <= segment_size
+
+  claim result == between(0, end)
+
+  proof {
+    joins(0, end, segment_size)
+    are_in_order(0, end)
+    are_in_order(end, segment_size)
+    are_in_order(0, segment_size)
+  }
+
+  count = @list.partition_point(prime => prime < end)
+  spec expected = between(0, end).size
+  prove every i in 0..@list.size { (@list[i] < end) == (i < expected) }
+  prove count == expected by { cases count < expected }
+  @list[..count]
+}
+
+fn sieve_first_segment() -> SmallPrimes {
   var primes = List<u32>(), is_composite = List.filled(segment_size, false)
+  prove between(0, 2).size == 0 by { unfold between(0, 2) 3 }
   for n in 2..segment_size {
+    invariant primes == between(0, n) and is_composite.size == segment_size
+    invariant every m in 2..segment_size {
+      if is_composite[m] { not is_prime(m) }
+    }
+
+    invariant every m in 2..segment_size {
+      if not is_prime(m) and least_factor(m) < n { is_composite[m] }
+    }
+
+    proof least_factor_is_prime(n)
+    prove every m in 2..segment_size {
+      if least_factor(m) == n { is_prime(n) }
+    } by {
+      least_factor_is_prime(m)
+    }
+
     if is_composite[n] { continue }
     primes.push(u32(n))
-    var multiple = n * n
-    while multiple < segment_size {
-      is_composite[multiple] = true
-      multiple += n
+    cross_out(edit is_composite, n * n, n)
+    prove every m in 2..segment_size {
+      if is_in_progression(m, n * n, n) { not is_prime(m) }
+    } by {
+      multiples_from_square(m, n)
+    }
+
+    prove every m in 2..segment_size {
+      if not is_prime(m) and least_factor(m) == n { is_in_progression(m, n * n, n) }
+    } by {
+      multiples_from_square(m, n)
     }
   }
 
-  primes
+  SmallPrimes { list: primes }
 }
 
 // Returns the primes in start..end. Only odd numbers are marked: place i stands for start + 2i + 1.
-fn sieve(start: Int, end: Int) -> List<u32> {
+pub fn SmallPrimes.sieve(self, start: Int, end: Int) -> List<u32> {
   require segment_size <= start <= end <= 1 << 32, start % 2 == 0
 
+  claim result == between(start, end)
+
   var is_composite = List.filled((end - start) / 2, false)
-  for small_prime in small_primes[1..] {
-    prime = Int(small_prime)
-    if prime * prime >= end { break }
-    first_odd_multiple = (start.ceil_div(prime) | 1) * prime
-    var at = (first_odd_multiple - start) / 2
-    while at < is_composite.size {
-      is_composite[at] = true
-      at += prime
+  proof odd_small_primes(@list)
+  spec var tried: Int = 1
+  for i in 1..@list.size {
+    invariant is_composite.size == (end - start) / 2 and tried == i
+    invariant every at in 0..is_composite.size {
+      is_composite[at] == has_factor_in(start + 2 * at + 1, @list, i)
     }
+
+    prime = Int(@list[i])
+    if prime * prime >= end { break }
+    times = start.ceil_div(prime) | 1
+    proof least_odd_multiplier(start, prime)
+    first_odd_multiple = times * prime
+    cross_out(edit is_composite, (first_odd_multiple - start) / 2, prime)
+    prove every at in 0..is_composite.size {
+      is_in_progression(at, (first_odd_multiple - start) / 2, prime)
+        == ((start + 2 * at + 1) % prime == 0)
+    } by {
+      odd_multiples(start, prime, times, at)
+    }
+
+    spec tried += 1
   }
 
   var primes = List<u32>()
   for at, is_marked in is_composite {
+    invariant primes == between(start, start + 2 * at)
+
+    proof {
+      trial_division(start + 2 * at + 1, @list, tried, end)
+      has_a_factor(start + 2 * at, 2)
+      prove between(start, start + 2 * at + 1) == primes
+    }
+
     if not is_marked { primes.push(u32(start + 2 * at + 1)) }
   }
 
+  proof if end % 2 == 1 { has_a_factor(end - 1, 2) }
   primes
+}
+
+// Marks the places first, first + step, and so on.
+inline fn cross_out(edit marks: [Bool], first: Size, step: Size) {
+  require step > 0
+
+  claim every i in 0..marks.size {
+    marks[i] == ((old marks)[i] or is_in_progression(i, first, step))
+  }
+
+  var at = first
+  while at < marks.size {
+    invariant is_in_progression(at, first, step)
+    invariant every i in 0..marks.size {
+      marks[i] == ((old marks)[i] or (i < at and is_in_progression(i, first, step)))
+    }
+
+    prove every i in at + 1..at + step + 1 {
+      is_in_progression(i, first, step) == (i == at + step)
+    } by {
+      next_in_progression(at, i, first, step)
+    }
+
+    marks[at] = true
+    at += step
+  }
 }

@@ -1,10 +1,14 @@
 fn up_to(limit: u32) -> List<u32> {
-  var all = List<u32>()
-  each_batch(limit, batch => all.extend(batch))
+  end = Int(limit) + 1
+  var all = copy small.below(min(end, segment_size))
+  for start in segment_size..end by segment_size {
+    all.extend(small.sieve(start, min(start + segment_size, end)))
+  }
+
   all
 }
 
-fn is_prime(n: Int) -> Bool {
+fn has_no_divisor(n: Int) -> Bool {
   for divisor in 2..=n.isqrt() {
     if n % divisor == 0 { return false }
   }
@@ -25,8 +29,8 @@ test "a sieve agrees with trial division, up to 2^32" {
   start = each(1 << 16, 65_521 * 65_521 - 101, (1 << 32) - 200)
   var expected = List<u32>()
   for n in start..start + 200 {
-    if is_prime(n) { expected.push(u32(n)) }
+    if has_no_divisor(n) { expected.push(u32(n)) }
   }
 
-  expect sieve(start, start + 200) == expected
+  expect small.sieve(start, start + 200) == expected
 }

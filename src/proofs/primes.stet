@@ -2,6 +2,14 @@
 
 part of primes
 
+pub proof fn is_at_least_two(p: Int) {
+  require is_prime(p)
+
+  claim p >= 2
+
+  unfold is_prime(p)
+}
+
 pub proof fn has_a_factor(n: Int, divisor: Int) {
   require 2 <= divisor < n, n % divisor == 0
 

@@ -1,0 +1,90 @@
+// Whole numbers that are kept in doubles, since vectors can multiply and round those quickly. The
+// claims here say that nothing is lost, so that callers can be proved as if they used integers.
+
+part proofs/whole
+
+import ./shape { Count }
+
+pub spec fn is_small(n: Int) -> Bool { -(1 << 48) <= n <= 1 << 48 }
+
+pub type Whole { float: F64 }
+  claim is_small(@value()) and @float == F64(@value())
+
+pub spec fn Whole.value(self) -> Int { value_of(@float) }
+
+pub inline fn Whole.new(n: Int) -> Whole {
+  proved require is_small(n)
+
+  claim result.value() == n
+
+  proof has_value(F64(n), n)
+  Whole { float: F64(n) }
+}
+
+pub inline fn Whole.to_int(self) -> Int {
+  claim result == @value()
+
+  proof has_value(@float, @value())
+  @float.to_int() else panic("a Whole is small")
+}
+
+pub inline fn Whole.plus(self, other: Whole) -> Whole {
+  proved require is_small(@value() + other.value())
+
+  claim result.value() == @value() + other.value()
+
+  proof sums_are_exact(@float, @value(), other.float, other.value())
+  proof has_value(@float + other.float, @value() + other.value())
+  Whole { float: @float + other.float }
+}
+
+pub inline fn Whole.minus(self, other: Whole) -> Whole {
+  proved require is_small(@value() - other.value())
+
+  claim result.value() == @value() - other.value()
+
+  proof sums_are_exact(@float, @value(), other.float, other.value())
+  proof has_value(@float - other.float, @value() - other.value())
+  Whole { float: @float - other.float }
+}
+
+pub inline fn Whole.is_below(self, other: Whole) -> Bool {
+  claim result == (@value() < other.value())
+
+  @float < other.float
+}
+
+// Returns the product, or `limit` if that's less.
+pub inline fn Whole.times_up_to(self, other: Whole, limit: Whole) -> Whole {
+  proved require is_divisor(@value()), is_divisor(other.value()), is_divisor(limit.value())
+
+  claim result.value() == min(@value() * other.value(), limit.value())
+
+  product = (@float * other.float + 0.5).floor()
+  proof product_is_exact(@float, @value(), other.float, other.value(), limit.value())
+  if product < limit.float { Whole { float: product } } else { limit }
+}
+
+pub spec fn is_divisor(n: Int) -> Bool { 1 <= n <= 1 << 32 }
+
+// Dividing is multiplying by the inverse, which callers in a loop work out only once.
+pub inline fn Whole.quotient_of(self, x: Count) -> Whole {
+  proved require is_divisor(@value())
+
+  claim result.value() == x / @value()
+
+  // The half keeps the true product at least 1 / 2q from a whole number, and for an x below 2^32
+  // the rounding errors are a million times less than that.
+  proof quotient_is_exact(x, @float, @value())
+  Whole { float: ((F64(x) + 0.5) * (1.0 / @float)).floor() }
+}
+
+pub inline fn Whole.remainder_of(self, x: Count) -> Whole {
+  proved require is_divisor(@value())
+
+  claim result.value() == x % @value()
+
+  quotient = @quotient_of(x)
+  proof remainder_is_exact(x, @float, @value(), quotient.float, quotient.value())
+  Whole { float: (F64(x) + 0.5 - quotient.float * @float).floor() }
+}

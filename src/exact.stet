@@ -12,6 +12,8 @@ import ./words { Factors }
 pub data Product { sum: big.Integer, numerator: Factors, denominator: Factors, radicand: Factors }
 
 pub fn evaluate(series: Series) -> Product {
+  proved require series.is_bounded()
+
   factoring.Factored { first_term, numerator, denominator, radicand } = factoring.factor(series)
   sum = series.sum(words.product(first_term.words)) catch _ { panic("every term is whole") }
   Product { sum, numerator, denominator, radicand }

@@ -6,8 +6,13 @@
 // it. So that count repeats every q terms, and its least value is found from a few remainders. The
 // sum of those least values over the powers of p is shared by every term.
 
+part proofs/factoring
+
+import ./factorial { are_below, exponent, factorials, multiples, share }
 import ./primes
 import ./series { Series }
+import ./shape { Count }
+import ./whole { Whole, is_divisor, is_small }
 import ./words { Factors }
 
 // The value is (numerator / denominator) * sqrt(radicand) times a sum of whole terms, which starts
@@ -20,125 +25,362 @@ pub data Factored {
 }
 
 pub fn factor(series: Series) -> Factored {
+  proved require series.is_bounded()
+
+  claim result.is_positive()
+  claim series.has_whole_terms(result.first_term.value())
+
+  claim result.keeps_value_of(series)
+
   var factored = Factored {}
   end = series.largest() + 1
   var start = min(end, primes.segment_size)
-  factored.add_primes(series, primes.small.below(start))
+  proof nothing_pulled_out(factored, series)
+  proof primes.are_in_order(0, start)
+  factored.add_primes(series, primes.small.below(start), proof_only([]))
   while start < end {
+    invariant 0 <= start <= end and factored.accounts_for(series, primes.between(0, start))
+    decreases end - start
+
     next = min(start + primes.segment_size, end)
-    factored.add_primes(series, primes.small.sieve(start, next))
+    proof primes.are_in_order(start, next)
+    proof primes.joins(0, start, next)
+    factored.add_primes(
+      series,
+      primes.small.sieve(start, next),
+      proof_only(primes.between(0, start)),
+    )
     start = next
   }
 
+  proof all_pulled_out(factored, series, end)
   factored
 }
 
-// Several primes are counted side by side. All these doubles hold whole numbers, exactly.
+pub spec fn Factored.is_positive(self) -> Bool {
+  @first_term.value() > 0
+    and @numerator.value() > 0
+    and @denominator.value() > 0
+    and @radicand.value() > 0
+}
+
+// Says that what's pulled out, times what's left of the first term, is that term times the root.
+// Both sides are squared, and cleared of fractions.
+pub spec fn Factored.keeps_value_of(self, series: Series) -> Bool {
+  @square() * (series.under(0) * series.under(0) * factorials(series.root_under))
+    == @denominator.value() * @denominator.value()
+      * (series.over(0) * series.over(0) * factorials(series.root_over))
+}
+
+pub spec fn Factored.square(self) -> Int {
+  outside = @first_term.value() * @numerator.value()
+  outside * outside * @radicand.value()
+}
+
+// Several primes are counted side by side.
 const lanes = 4
 
-type Row = [F64; lanes]
+type Row = [Whole; lanes]
 
-simd fn Factored.add_primes(edit self, series: Series, batch: [u32]) {
-  largest = F64(series.largest())
-  for start in 0..batch.size by lanes {
+// Adds the primes that come after those that are `done`.
+simd fn Factored.add_primes(edit self, series: Series, batch: [u32], done: ProofOnly<[Int]>) {
+  proved require series.is_bounded(), are_rising(batch), @accounts_for(series, done)
+
+  claim @accounts_for(series, done + batch)
+
+  var start: Size = 0
+  while start < batch.size {
+    invariant start <= batch.size and @accounts_for(series, done + batch[..start])
+    decreases batch.size - start
+
     block = batch[start..min(start + lanes, batch.size)]
 
-    // Lanes beyond the block keep a number that's too large to count.
-    var bases = [largest + 1.0; lanes]
-    for lane, prime in block { bases[lane] = F64(prime) }
-
-    var powers = copy bases, in_first_term = [0.0; lanes], in_square = [0.0; lanes]
-    while powers[0] <= largest {
-      count_multiples(series, powers, edit in_first_term, edit in_square)
-      for lane in 0..lanes { powers[lane] *= bases[lane] }
-    }
-
+    // Lanes beyond the block repeat its first prime.
+    var bases = [Whole.from_int(block[0]); lanes]
     for lane, prime in block {
-      @add_prime(prime, whole(in_first_term[lane]), whole(in_square[lane]))
+      invariant every i in 0..lanes {
+        bases[i].value() == if i < lane { block[i] } else { block[0] }
+      }
+
+      bases[lane] = Whole.from_int(prime)
     }
+
+    (in_first_term, in_square) = count_exponents(series, bases)
+    for lane, prime in block {
+      invariant @accounts_for(series, done + batch[..start + lane])
+
+      spec before = self
+      @add_prime(prime, in_first_term[lane].to_int(), in_square[lane].to_int())
+      proof one_more_prime(
+        before,
+        self,
+        series,
+        done + batch[..start + lane],
+        prime,
+        in_first_term[lane].value(),
+        in_square[lane].value(),
+      )
+      prove done + batch[..start + lane] + [prime] == done + batch[..start + lane + 1]
+    }
+
+    start += block.size
   }
 }
 
-// Adds what these prime powers give to two exponents: the one in the first term once the shared
-// factors are out, and the one in the square of the shared factors times the root.
-inline fn count_multiples(
-  series: Series,
-  powers: Row,
-  edit in_first_term: Row,
-  edit in_square: Row,
-) {
-  (steps, top) = (F64(series.steps), F64(series.top))
-  var inverses = [0.0; lanes]
-  for lane in 0..lanes { inverses[lane] = 1.0 / powers[lane] }
+// Returns two exponents of each prime: the one in the first term once the shared factors are out,
+// and the one in the square of the shared factors times the root.
+inline fn count_exponents(series: Series, bases: Row) -> (Row, Row) {
+  proved require series.is_bounded()
+  proved require every lane in 0..lanes { 2 <= bases[0].value() <= bases[lane].value() < 1 << 32 }
 
-  for i in 0..series.root_over.size {
-    x = F64(series.root_over[i])
-    for lane in 0..lanes { in_square[lane] += quotient(x, inverses[lane]) }
+  claim every lane in 0..lanes {
+    are_exponents(series, bases[lane].value(), result.0[lane].value(), result.1[lane].value())
   }
 
-  for i in 0..series.root_under.size {
-    x = F64(series.root_under[i])
-    for lane in 0..lanes { in_square[lane] -= quotient(x, inverses[lane]) }
+  end = Whole.from_int(series.largest() + 1)
+  var powers = copy bases
+  var in_first_term = [Whole.from_int(0); lanes]
+  var in_square = [Whole.from_int(0); lanes]
+  spec var rounds: Int = 0
+  prove every lane in 0..lanes {
+    has_counted(series, bases[lane].value(), bases[lane].value(), 0, 0, 0)
+  } by {
+    nothing_counted(series, bases[lane].value())
   }
 
-  // Find the count for the first term, and the first k at which each factorial changes it.
-  var first = [0.0; lanes], gains = [[0.0; lanes]; 4], losses = [[0.0; lanes]; 3]
-  for lane in 0..lanes {
-    count = quotient(top, inverses[lane])
-    first[lane] = count
-    gains[3][lane] = (count + 1.0) * powers[lane] - top
-  }
+  while powers[0].is_below(end) {
+    invariant 0 <= rounds <= 32
+      and (powers[0].value() >= 1 << rounds or powers[0].value() >= end.value())
+    invariant every lane in 0..lanes { powers[0].value() <= powers[lane].value() }
+    invariant every lane in 0..lanes {
+      has_counted(
+        series,
+        bases[lane].value(),
+        powers[lane].value(),
+        rounds,
+        in_first_term[lane].value(),
+        in_square[lane].value(),
+      )
+    }
 
-  gaps = [0, series.falling[0], series.falling[1]]
-  for i in 0..3 {
-    (rising, falling) = (F64(series.rising[i]), steps + F64(gaps[i]))
+    decreases 32 - rounds
+
+    spec earlier = powers
+    prove rounds < 32
+    (firsts, squares) = count_multiples(series, powers)
     for lane in 0..lanes {
-      rising_count = quotient(rising, inverses[lane])
-      falling_count = quotient(falling, inverses[lane])
-      first[lane] -= rising_count + falling_count
-      losses[i][lane] = (rising_count + 1.0) * powers[lane] - rising
-      gains[i][lane] = falling - falling_count * powers[lane] + 1.0
+      invariant every i in 0..lanes {
+        powers[i].value()
+          == if i < lane {
+            next_power(earlier[i].value(), bases[i].value(), end.value())
+          } else {
+            earlier[i].value()
+          }
+      }
+
+      invariant every i in 0..lanes {
+        has_counted(
+          series,
+          bases[i].value(),
+          powers[i].value(),
+          if i < lane { rounds + 1 } else { rounds },
+          in_first_term[i].value(),
+          in_square[i].value(),
+        )
+      }
+
+      (first, square) = (firsts[lane], squares[lane])
+      proof one_more_round(
+        series,
+        bases[lane].value(),
+        powers[lane].value(),
+        rounds,
+        in_first_term[lane].value(),
+        in_square[lane].value(),
+        first.value(),
+        square.value(),
+      )
+      in_first_term[lane] = in_first_term[lane].plus(first)
+      in_square[lane] = in_square[lane].plus(square)
+      powers[lane] = powers[lane].times_up_to(bases[lane], end)
+    }
+
+    prove every lane in 0..lanes { powers[0].value() <= powers[lane].value() } by {
+      powers_keep_their_order(
+        earlier[0].value(),
+        bases[0].value(),
+        earlier[lane].value(),
+        bases[lane].value(),
+        end.value(),
+      )
+    }
+
+    proof powers_keep_their_order(
+      earlier[0].value(),
+      2,
+      earlier[0].value(),
+      bases[0].value(),
+      end.value(),
+    )
+    spec rounds += 1
+  }
+
+  prove every lane in 0..lanes {
+    are_exponents(series, bases[lane].value(), in_first_term[lane].value(), in_square[lane].value())
+  } by {
+    all_counted(
+      series,
+      bases[lane].value(),
+      powers[lane].value(),
+      rounds,
+      in_first_term[lane].value(),
+      in_square[lane].value(),
+    )
+  }
+
+  (in_first_term, in_square)
+}
+
+// Returns what one power of each prime adds to those two exponents.
+inline fn count_multiples(series: Series, powers: Row) -> (Row, Row) {
+  proved require series.is_bounded(), every power in powers { is_divisor(power.value()) }
+
+  claim every lane in 0..lanes {
+    are_counts(series, powers[lane].value(), result.0[lane].value(), result.1[lane].value())
+  }
+
+  (n, r, f) = (series.steps, series.rising, series.falling)
+  below: [Count; 6] = [r[0], r[1], r[2], n, n + f[0], n + f[1]]
+  prove series.below(0) == [0] + below
+  in_below = sum_quotients(below, powers)
+  in_root_over = sum_quotients(series.root_over, powers)
+  in_root_under = sum_quotients(series.root_under, powers)
+
+  var in_first_term = [Whole.from_int(0); lanes], in_square = [Whole.from_int(0); lanes]
+  for lane in 0..lanes {
+    invariant every i in 0..lane {
+      are_counts(series, powers[i].value(), in_first_term[i].value(), in_square[i].value())
+    }
+
+    deepest = deepest_dip(series, powers[lane])
+    shared = powers[lane].quotient_of(series.top).minus(in_below[lane]).minus(deepest)
+    square = shared.plus(shared).plus(in_root_over[lane]).minus(in_root_under[lane])
+    proof counts_add_up(series, powers[lane].value(), below, deepest.value(), square.value())
+    (in_first_term[lane], in_square[lane]) = (deepest, square)
+  }
+
+  (in_first_term, in_square)
+}
+
+inline fn sum_quotients<n>(numbers: [Count; n], powers: Row) -> Row {
+  proved require n <= 16, every power in powers { is_divisor(power.value()) }
+
+  claim every lane in 0..lanes {
+    is_sum(numbers, n, powers[lane].value(), result[lane].value())
+  }
+
+  var sums = [Whole.from_int(0); lanes]
+  for i in 0..n {
+    invariant every lane in 0..lanes {
+      is_sum(numbers, i, powers[lane].value(), sums[lane].value())
+    }
+
+    for lane in 0..lanes {
+      invariant every j in 0..lanes {
+        is_sum(numbers, if j < lane { i + 1 } else { i }, powers[j].value(), sums[j].value())
+      }
+
+      proof one_more_quotient(numbers, i, powers[lane].value())
+      sums[lane] = sums[lane].plus(powers[lane].quotient_of(numbers[i]))
     }
   }
+
+  sums
+}
+
+// Returns how far the count of the power's multiples ever falls below that in the first term.
+inline fn deepest_dip(series: Series, power: Whole) -> Whole {
+  proved require series.is_bounded(), is_divisor(power.value())
+
+  claim 0 <= result.value() <= 3
+  claim every k in 0..min(series.steps + 1, power.value()) {
+    dip(series, power.value(), k) <= result.value()
+  }
+
+  // Find the first k at which each factorial changes the count.
+  (n, r, f, one) = (series.steps, series.rising, series.falling, Whole.from_int(1))
+  losses = [
+    power.minus(power.remainder_of(r[0])),
+    power.minus(power.remainder_of(r[1])),
+    power.minus(power.remainder_of(r[2])),
+  ]
+  gains = [
+    power.minus(power.remainder_of(series.top)),
+    power.remainder_of(n).plus(one),
+    power.remainder_of(n + f[0]).plus(one),
+    power.remainder_of(n + f[1]).plus(one),
+  ]
 
   // The count is least at the first term, or just after a loss. The loss from k! comes as the
   // period ends, where the count is back at its start.
-  var deepest = [0.0; lanes]
+  var deepest = Whole.from_int(0)
   for i in 0..3 {
-    for lane in 0..lanes {
-      k = losses[i][lane]
-      depth = has_passed(losses[0][lane], k)
-        + has_passed(losses[1][lane], k)
-        + has_passed(losses[2][lane], k)
-        - has_passed(gains[0][lane], k)
-        - has_passed(gains[1][lane], k)
-        - has_passed(gains[2][lane], k)
-        - has_passed(gains[3][lane], k)
-      deepest[lane] = if (k <= steps) & (depth > deepest[lane]) { depth } else { deepest[lane] }
+    invariant 0 <= deepest.value() <= 3
+    invariant every j in 0..i {
+      losses[j].value() > n or dip(series, power.value(), losses[j].value()) <= deepest.value()
+    }
+
+    k = losses[i]
+    lost = has_passed(losses[0], k).plus(has_passed(losses[1], k)).plus(has_passed(losses[2], k))
+    gained = has_passed(gains[0], k)
+      .plus(has_passed(gains[1], k))
+      .plus(has_passed(gains[2], k))
+      .plus(has_passed(gains[3], k))
+    depth = lost.minus(gained)
+    prove depth.value() == dip(series, power.value(), k.value()) by {
+      unfold dip(series, power.value(), k.value())
+    }
+
+    deepest = if k.is_below(Whole.from_int(n + 1)) & deepest.is_below(depth) {
+      depth
+    } else {
+      deepest
     }
   }
 
-  for lane in 0..lanes {
-    in_first_term[lane] += deepest[lane]
-    in_square[lane] += 2.0 * (first[lane] - deepest[lane])
+  prove every k in 0..n + 1 { dip(series, power.value(), k) <= deepest.value() } by {
+    deepest_is_at_a_loss(series, power.value(), k, deepest.value())
   }
+
+  deepest
 }
 
-// Returns x / q rounded down, given 1 / q. The half keeps the true product at least 1 / 2q from a
-// whole number, and for an x below 2^32 the rounding errors are a million times less than that.
-inline fn quotient(x: F64, inverse: F64) -> F64 { ((x + 0.5) * inverse).floor() }
+inline fn has_passed(change: Whole, k: Whole) -> Whole {
+  proved require is_small(change.value()), is_small(k.value())
 
-inline fn has_passed(change: F64, k: F64) -> F64 {
-  if change <= k { 1.0 } else { 0.0 }
+  claim result.value() == passed(change.value(), k.value())
+
+  if k.is_below(change) { Whole.from_int(0) } else { Whole.from_int(1) }
 }
-
-inline fn whole(exponent: F64) -> Int { exponent.to_int() else panic("an exponent is small") }
 
 inline fn Factored.add_prime(edit self, prime: u32, in_first_term: Int, in_square: Int) {
-  for _ in 0..in_first_term { @first_term.push(prime) }
+  claim @has_gained(old self, prime, in_first_term, in_square)
+
+  push_power(edit @first_term, prime, in_first_term)
   if in_square.floor_mod(2) == 1 { @radicand.push(prime) }
 
-  exponent = in_square.floor_div(2)
-  for _ in 0..exponent { @numerator.push(prime) }
-  for _ in exponent..0 { @denominator.push(prime) }
+  outside = in_square.floor_div(2)
+  push_power(edit @numerator, prime, outside)
+  push_power(edit @denominator, prime, -outside)
+}
+
+// This does nothing if the count is negative.
+inline fn push_power(edit factors: Factors, prime: u32, count: Int) {
+  claim factors.value() == (old factors).value() * Int(prime).power(count)
+
+  for i in 0..count {
+    invariant factors.value() == (old factors).value() * Int(prime).power(i)
+
+    factors.push(prime)
+  }
 }

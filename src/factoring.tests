@@ -4,7 +4,7 @@ import ./words
 
 type Gap = Int where 0 <= it <= 40
 
-fn factorials(numbers: [Int]) -> Nat {
+fn multiplied_factorials(numbers: [Int]) -> Nat {
   var product = Nat.from_u64(1)
   for number in numbers {
     for n in 2..=number { product = product.mul(Nat.from_u64(u64(n))) }
@@ -22,15 +22,17 @@ test "what's pulled out, times what's left, is the first term" (
   factored = factor(series)
 
   // Both sides are squared, and cleared of fractions.
-  above = factorials([series.top]).pow(2).mul(factorials(series.root_over.map(n => Int(n))))
-  below = factorials([p[0], p[1], p[2], steps, steps + q[0], steps + q[1]])
+  above = multiplied_factorials([series.top])
     .pow(2)
-    .mul(factorials(series.root_under.map(n => Int(n))))
+    .mul(multiplied_factorials(series.root_over.map(n => Int(n))))
+  below = multiplied_factorials([p[0], p[1], p[2], steps, steps + q[0], steps + q[1]])
+    .pow(2)
+    .mul(multiplied_factorials(series.root_under.map(n => Int(n))))
   outside = words.product(factored.first_term.words).mul(words.product(factored.numerator.words))
   expect outside.pow(2).mul(words.product(factored.radicand.words)).mul(below)
     == above.mul(words.product(factored.denominator.words).pow(2))
 
-  // This would panic if a later term weren't whole.
+  // This would fail if a later term weren't whole.
   _ = series.sum(words.product(factored.first_term.words))
 }
 
@@ -43,12 +45,4 @@ test "the terms that are left are short" {
   // A lone term is all shared.
   lone = Series.of(Shape { kind: :six_j, steps: 0, lower: [5, 60, 700], upper: [33, 444] })
   expect factor(lone).first_term.words.is_empty()
-}
-
-test "a quotient by way of an inverse is exact" (x: u32, q: u32) {
-  divisor = Int(q) + 1
-  multiple = Int(x) / divisor * divisor
-  for n in [Int(x), multiple, max(multiple - 1, 0)] {
-    expect quotient(F64(n), 1.0 / F64(divisor)) == F64(n / divisor)
-  }
 }

@@ -4,7 +4,7 @@ part proofs/series
 
 import big
 import ./shape { Count, Shape }
-import ./factorial { factorial, factorials }
+import ./factorial { are_below, factorial, factorials }
 import ./words
 
 // With n for `steps`, r for `rising` and f for `falling`, the value is the square root of the
@@ -23,7 +23,7 @@ pub data Series {
   falling: [Count; 2],
   root_over: [Count; 14],
   root_under: [Count; 6],
-} where top > 0 or rising[0] == 0
+} where (top > 0 or rising[0] == 0) and top + steps < 1 << 32
 
 // The numbers whose factorials are below the line in term k.
 pub spec fn Series.below(self, k: Int) -> [Int] {
@@ -74,6 +74,8 @@ pub spec fn Series.total(self, first: Int, count: Int) -> Int {
 // Returns the series for the shape's value, times the square root of each weight. A weight is 2j +
 // 1 for one of the symbol's spins, or else 1.
 pub fn Series.of(shape: Shape, weights: [Count; 2] = [1, 1]) -> Series {
+  claim if max(weights[0], weights[1]) <= shape.perimeter() + 1 { result.is_bounded() }
+
   (n, p, q) = (shape.steps, shape.lower, shape.upper)
   is_six_j = shape.kind == :six_j
 
@@ -101,6 +103,15 @@ pub fn Series.of(shape: Shape, weights: [Count; 2] = [1, 1]) -> Series {
 
 // Returns the largest number whose factorial is in the formula.
 pub fn Series.largest(self) -> Count { max(@root_under[0], @top + @steps) }
+
+// Says that `largest` is right.
+pub spec fn Series.is_bounded(self) -> Bool {
+  end = max(@root_under[0], @top + @steps) + 1
+  gaps = [@rising[0], @rising[1], @rising[2], @falling[0], @falling[1]]
+  are_below(@root_over, end)
+    and are_below(@root_under, end)
+    and every gap in gaps { @steps + gap < end }
+}
 
 // Returns the sum, scaled so that its first term is `first_term`. That has to make every term
 // whole.

@@ -14,14 +14,14 @@ pub type Form = forbidden(Rule) | allowed(Allowed)
 pub data Allowed { shape: Shape, is_negated: Bool, weights: [Count; 2] = [1, 1] }
 
 // A weight is 2j + 1 for a spin in one of the triads.
-pub spec fn Allowed.is_valid(self) -> Bool {
-  @shape.is_sorted() and 1 <= @weights[0] <= @weights[1] <= @shape.perimeter() + 1
+pub spec fn Allowed.has_small_weights(self) -> Bool {
+  1 <= @weights[0] <= @weights[1] <= @shape.perimeter() + 1
 }
 
 // A symbol or a coefficient that hasn't been evaluated yet. Two allowed symbols are equal when a
 // symmetry that keeps the sign relates them.
 pub type Symbol { internal readonly form: Form }
-  claim if @form is :allowed(allowed) { allowed.is_valid() }
+  claim if @form is :allowed(allowed) { allowed.shape.is_sorted() and allowed.has_small_weights() }
 
 pub Symbol is Equal
 
@@ -102,10 +102,14 @@ pub fn Symbol.negated(self) -> Symbol {
 }
 
 pub fn Allowed.exact(self) -> Value {
+  proved require @has_small_weights()
+
   @signed_value(exact.evaluate(Series.of(@shape, @weights)).to_value())
 }
 
 pub inline fn Allowed.to_float(self) -> F64 {
+  proved require @has_small_weights()
+
   // A value that's too small for a double keeps its sign, and a true zero has none.
   float = nonzero_float(Series.of(@shape, @weights)) else return 0.0
   if @is_negated { -float } else { float }
@@ -113,6 +117,8 @@ pub inline fn Allowed.to_float(self) -> F64 {
 
 // Returns the nearest double to the series' value, or none if its terms cancel.
 inline fn nonzero_float(series: Series) -> F64? {
+  proved require series.is_bounded()
+
   if small.to_float(series) is some(float) {
     return if float == 0.0 { none } else { float }
   }

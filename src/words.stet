@@ -422,8 +422,10 @@ pub spec fn product_of(factors: [u64]) -> Int {
 // A product of small numbers, which are packed several to a word.
 pub data Factors { words: List<u64> = [] }
 
+pub spec fn Factors.value(self) -> Int { product_of(@words) }
+
 pub inline fn Factors.push(edit self, factor: u64) {
-  claim product_of(@words) == product_of(old @words) * factor
+  claim @value() == (old self).value() * factor
 
   if edit @words.last() is some(word) and word.checked_mul(factor) is some(packed) {
     word = packed

@@ -5,7 +5,9 @@ part of whole
 spec fn value_of(float: F64) -> Int {
   opaque
 
-  float.to_int() else 0
+  claim if is_small(result) { float == F64(result) }
+
+  if float.to_int() is some(n) and holds(float, n) { n } else { 1 << 60 }
 }
 
 spec fn holds(float: F64, n: Int) -> Bool { is_small(n) and float == F64(n) }

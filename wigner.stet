@@ -2,6 +2,7 @@
 
 pub module
 
+import ./src/rational
 import ./src/rule
 import ./src/shape
 import ./src/spin
@@ -21,6 +22,9 @@ pub type Kind = shape.Kind
 pub type FloatTable = tables.FloatTable
 pub type ExactTable = tables.ExactTable
 pub type TooLarge = tables.TooLarge
+
+// This is only for claims, which get one from `Value.signed_square`.
+pub type Rational = rational.Rational
 
 // Returns the spin n.
 pub fn whole(n: Int) -> Spin {

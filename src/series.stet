@@ -5,6 +5,7 @@ part proofs/series
 import big
 import ./shape { Count, Shape }
 import ./factorial { are_below, factorial, factorials }
+import ./rational { Rational }
 import ./words
 
 // With n for `steps`, r for `rising` and f for `falling`, the value is the square root of the
@@ -46,6 +47,25 @@ pub spec fn Series.under(self, k: Int) -> Int {
   claim result > 0
 
   factorials(@below(k))
+}
+
+pub spec fn Series.size(self, k: Int) -> Rational { Rational { over: @over(k), under: @under(k) } }
+
+// The sum of the first `count` terms.
+pub spec fn Series.partial_sum(self, count: Int) -> Rational {
+  if count <= 0 { return Rational { over: 0 } }
+  @partial_sum(count - 1).plus(@size(count - 1).negated_if(count % 2 == 0))
+}
+
+pub spec fn Series.under_root(self) -> Rational {
+  Rational { over: factorials(@root_over), under: factorials(@root_under) }
+}
+
+// The square of the series' value, with that value's sign.
+pub spec fn Series.signed_square(self) -> Rational {
+  opaque
+
+  @partial_sum(@steps + 1).signed_square().times(@under_root())
 }
 
 // Says that term k has this size, if the terms are scaled so that the first is `first`.
@@ -131,7 +151,7 @@ pub fn Series.sum(self, take first_term: big.Nat) -> big.Integer fails words.Ine
     invariant every i in 0..k + 1 { @has_term(first, i, @term(first, i)) }
     invariant words.value(even) - words.value(odd) == @total(first, k + 1)
 
-    (up, down) = @ratio(k)
+    (up, down) = @step_ratio(k)
     proof next_term(self, first, k, up.0 * up.1, down.0 * down.1)
     edit total = if k % 2 == 0 { odd } else { even }
     step(edit term, up, down, edit total)
@@ -166,7 +186,7 @@ inline fn step(edit term: List<u64>, up: (u64, u64), down: (u64, u64), edit tota
 }
 
 // Returns the size of term k + 1 over that of term k, with each side as a product of two words.
-inline fn Series.ratio(self, k: Count) -> ((u64, u64), (u64, u64)) {
+inline fn Series.step_ratio(self, k: Count) -> ((u64, u64), (u64, u64)) {
   proved require k < @steps
 
   claim result.0.0 > 0 and result.1.0 > 0 and result.1.1 > 0

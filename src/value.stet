@@ -1,6 +1,7 @@
 // Exact values, each of which has only one form, so that `==` compares them as numbers.
 
 import big { Integer, Nat }
+import ./rational { Rational }
 import ./rule { Rule }
 
 // A symbol's exact value. It prints as "0", "1/6" or "-2/35*sqrt(70)".
@@ -16,6 +17,21 @@ pub data Surd { fraction: Fraction, radicand: Nat }
 
 // A fraction in lowest terms.
 pub data Fraction { numerator: Integer, denominator: Nat } where denominator.limbs.size > 0
+
+// The square of the value, with the value's sign. Claims use it to say which number this is.
+pub spec fn Value.signed_square(self) -> Rational {
+  :nonzero(surd) = self else return Rational { over: 0 }
+  signed_square(
+    surd.fraction.numerator.value(),
+    surd.fraction.denominator.value(),
+    surd.radicand.value(),
+  )
+}
+
+// The same, for over / under * sqrt(radicand).
+pub spec fn signed_square(over: Int, under: Int, radicand: Int) -> Rational {
+  Rational { over: over * over.abs() * radicand, under: if under == 0 { 1 } else { under * under } }
+}
 
 pub Value is Shown {
   fn text(self) -> Text {

@@ -149,3 +149,41 @@ proof fn dividing_twice(n: Int, a: Int, b: Int) {
   claim (n % (a * b) == 0) == (n % a == 0 and n / a % b == 0)
   claim n / a / b == n / (a * b)
 }
+
+// What the scaled terms have to be multiplied by, to give the true ones.
+pub spec fn Series.scale(self, first: Int) -> Rational {
+  require first > 0
+
+  Rational { over: @over(0), under: first * @under(0) }
+}
+
+pub proof fn Series.total_is_the_scaled_sum(self, first: Int, count: Int) {
+  spec scale = @scale(first)
+
+  require first > 0, @has_whole_terms(first), 0 <= count <= @steps + 1
+  decreases count
+
+  claim Rational { over: @total(first, count) }.times(scale).equals(@partial_sum(count))
+
+  if count > 0 {
+    k = count - 1
+    @total_is_the_scaled_sum(first, k)
+    prove @has_term(first, k, @term(first, k))
+    (before, term) = (
+      Rational { over: @total(first, k) },
+      Rational { over: @term(first, k) }.negated_if(count % 2 == 0),
+    )
+    size = @size(k).negated_if(count % 2 == 0)
+    prove term.times(scale).equals(size)
+    scaled_sums_add(before.over, term.over, scale, @partial_sum(k), size)
+  }
+}
+
+proof fn scaled_sums_add(a: Int, b: Int, scale: Rational, x: Rational, y: Rational) {
+  require Rational { over: a }.times(scale).equals(x), Rational { over: b }.times(scale).equals(y)
+
+  claim Rational { over: a + b }.times(scale).equals(x.plus(y))
+
+  prove (a * scale.over * x.under) * y.under == (x.over * scale.under) * y.under
+  prove (b * scale.over * y.under) * x.under == (y.over * scale.under) * x.under
+}

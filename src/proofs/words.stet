@@ -61,6 +61,21 @@ pub proof fn product_splits(factors: [u64], at: Int) {
   }
 }
 
+pub proof fn dividing_one_factor(factors: [u64], at: Int, quotient: u64, divisor: Int) {
+  require 0 <= at < factors.size, factors[at] == quotient * divisor
+  decreases factors.size
+
+  claim product_of(factors.with_item_at(at, quotient)) * divisor == product_of(factors)
+
+  (rest, changed) = (factors[..factors.size - 1], factors.with_item_at(at, quotient))
+  if at < rest.size {
+    dividing_one_factor(rest, at, quotient, divisor)
+    prove changed[..rest.size] == rest.with_item_at(at, quotient)
+  } else {
+    prove changed[..rest.size] == rest
+  }
+}
+
 // Says that some multiple of `down` is `low` plus whole words above the lowest.
 spec fn can_end_multiple(low: Int, down: Int) -> Bool {
   down > 0 and any above: Unbounded {

@@ -5,6 +5,7 @@ part proofs/series
 import big
 import ./shape { Count, Shape }
 import ./factorial { are_below, factorial, factorials }
+import ./racah { factorials_of }
 import ./rational { Rational }
 import ./words
 
@@ -95,6 +96,7 @@ pub spec fn Series.total(self, first: Int, count: Int) -> Int {
 // 1 for one of the symbol's spins, or else 1.
 pub fn Series.of(shape: Shape, weights: [Count; 2] = [1, 1]) -> Series {
   claim if max(weights[0], weights[1]) <= shape.perimeter() + 1 { result.is_bounded() }
+  claim result.signed_square().equals(shape.signed_square(weights))
 
   (n, p, q) = (shape.steps, shape.lower, shape.upper)
   is_six_j = shape.kind == :six_j
@@ -118,7 +120,9 @@ pub fn Series.of(shape: Shape, weights: [Count; 2] = [1, 1]) -> Series {
   }
 
   top = if is_six_j { shape.perimeter() + 1 } else { 0 }
-  Series { steps: n, top, rising: p, falling: q, root_over, root_under }
+  series = Series { steps: n, top, rising: p, falling: q, root_over, root_under }
+  proof follows_the_formula(series, shape, weights)
+  series
 }
 
 // Returns the largest number whose factorial is in the formula.

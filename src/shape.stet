@@ -6,6 +6,9 @@
 // bounds, and keeping only the gaps between them, leaves one shape for up to 72 3j symbols or 144
 // 6j symbols.
 
+import ./racah { Bounds, Triple }
+import ./rational { Rational }
+
 pub type Kind = three_j | six_j
 
 // A number whose factorial may be needed.
@@ -27,6 +30,22 @@ pub spec fn Shape.is_sorted(self) -> Bool {
   (p, q) = (@lower, @upper)
   is_forward = p[1] + p[2] > q[0] + q[1] or (p[1] + p[2] == q[0] + q[1] and p[1] >= q[0])
   p[0] <= p[1] <= p[2] and q[0] <= q[1] and (@kind == :six_j or (p[0] == 0 and is_forward))
+}
+
+// The bounds of a sum that has this shape. The shape's value is that of their formula.
+pub spec fn Shape.bounds(self) -> Bounds {
+  (p, q, is_six_j) = (@lower, @upper, @kind == :six_j)
+  first = if is_six_j { 3 * @steps + p[0] + p[1] + p[2] + q[0] + q[1] } else { 0 }
+  Bounds {
+    lower: Triple { a: p[0], b: p[1], c: p[2] }.taken_from(first),
+    fourth: if is_six_j { first } else { none },
+    upper: Triple { a: 0, b: q[0], c: q[1] }.plus(first + @steps),
+  }
+}
+
+// The square of the shape's value times the roots of these weights, with that value's sign.
+pub spec fn Shape.signed_square(self, weights: [Count; 2]) -> Rational {
+  @bounds().signed_square().times(Rational { over: weights[0] * weights[1] })
 }
 
 // Returns j1 + j2 + j3 for a 3j symbol, and the largest such sum of a 6j symbol's four triads.

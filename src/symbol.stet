@@ -1,6 +1,7 @@
 // Applies the selection rules to a symbol's spins, and reduces it to a shape and a sign.
 
 import ./exact
+import ./rational { Rational }
 import ./rule { Rule }
 import ./shape as shapes { Count, Shape, is_odd }
 import ./small
@@ -24,6 +25,16 @@ pub type Symbol { internal readonly form: Form }
   claim if @form is :allowed(allowed) { allowed.shape.is_sorted() and allowed.has_small_weights() }
 
 pub Symbol is Equal
+
+// The square of the number that the symbol stands for, with its sign. laws/values.stet shows that
+// it's the one in Racah's formula.
+pub spec fn Symbol.signed_square(self) -> Rational {
+  if @form is :allowed(allowed) { allowed.signed_square() } else { Rational { over: 0 } }
+}
+
+spec fn Allowed.signed_square(self) -> Rational {
+  @shape.signed_square(@weights).negated_if(@is_negated)
+}
 
 // Returns the 3j symbol with the top row j and the bottom row m.
 pub fn three_j(j: [Spin; 3], m: [Spin; 3]) -> Symbol {
@@ -83,6 +94,8 @@ pub fn Symbol.broken_rule(self) -> Rule? {
 pub fn Symbol.exact(self) -> Value {
   // A selection rule is given as the cause of a zero just when the symbol breaks it.
   claim if result is :forbidden(rule) { @broken_rule() == rule } else { @broken_rule() is none }
+  claim result.signed_square().equals(@signed_square())
+  claim result.is_zero() == (@signed_square().over == 0)
 
   match @form {
     :forbidden(rule) => :forbidden(rule)
@@ -104,7 +117,24 @@ pub fn Symbol.negated(self) -> Symbol {
 pub fn Allowed.exact(self) -> Value {
   proved require @has_small_weights()
 
-  @signed_value(exact.evaluate(Series.of(@shape, @weights)).to_value())
+  claim result is not :forbidden(_) and result.signed_square().equals(@signed_square())
+  claim result.is_zero() == (@signed_square().over == 0)
+
+  series = Series.of(@shape, @weights)
+  product = exact.evaluate(series)
+  spec square = product.signed_square()
+  unsigned = product.to_value()
+  proof {
+    rational.equality_chains(unsigned.signed_square(), square, series.signed_square())
+    rational.equality_chains(
+      unsigned.signed_square(),
+      series.signed_square(),
+      @shape.signed_square(@weights),
+    )
+    prove unsigned.is_zero() == (@signed_square().over == 0)
+  }
+
+  @signed_value(unsigned)
 }
 
 pub inline fn Allowed.to_float(self) -> F64 {
@@ -134,6 +164,8 @@ pub inline fn Allowed.signed_float(self, float: F64) -> F64 {
 
 // Turns the value of the shape into that of the symbol.
 pub inline fn Allowed.signed_value(self, take value: Value) -> Value {
+  claim result.signed_square() == (old value).signed_square().negated_if(@is_negated)
+
   if @is_negated { value.negated() } else { value }
 }
 

@@ -187,3 +187,171 @@ proof fn scaled_sums_add(a: Int, b: Int, scale: Rational, x: Rational, y: Ration
   prove (a * scale.over * x.under) * y.under == (x.over * scale.under) * y.under
   prove (b * scale.over * y.under) * x.under == (y.over * scale.under) * x.under
 }
+
+spec fn has_terms_of(series: Series, shape: Shape) -> Bool {
+  series.steps == shape.steps
+    and series.rising == shape.lower
+    and series.falling == shape.upper
+    and if shape.kind == :six_j {
+      series.top == shape.perimeter() + 1
+    } else {
+      series.top == 0 and series.rising[0] == 0
+    }
+}
+
+spec fn has_root_of(series: Series, shape: Shape, weights: [Count; 2]) -> Bool {
+  (n, p, q, is_six_j) = (shape.steps, shape.lower, shape.upper, shape.kind == :six_j)
+  (over, under, gaps) = (series.root_over, series.root_under, [0, p[0], p[1], p[2]])
+  (every i in 0..4 {
+    if is_six_j or i > 0 {
+      over[3 * i] == n + gaps[i]
+        and over[3 * i + 1] == n + gaps[i] + q[0]
+        and over[3 * i + 2] == n + gaps[i] + q[1]
+    } else {
+      over[0] == 0 and over[1] == 0 and over[2] == 0
+    }
+  })
+    and (every i in 0..4 {
+      under[i] == if is_six_j or i == 0 { shape.perimeter() + 1 - gaps[i] } else { 0 }
+    })
+    and every i in 0..2 {
+      over[12 + i] == weights[i] and under[4 + i] == weights[i] - 1
+    }
+}
+
+proof fn follows_the_formula(series: Series, shape: Shape, weights: [Count; 2]) {
+  spec bounds = shape.bounds()
+  spec weight = Rational { over: weights[0] * weights[1] }
+
+  require has_terms_of(series, shape), has_root_of(series, shape, weights)
+
+  claim series.signed_square().equals(shape.signed_square(weights))
+
+  sum = bounds.sum(bounds.first(), shape.steps + 1)
+  prove bounds.last() == bounds.first() + shape.steps
+  sums_match(series, shape, shape.steps + 1)
+  roots_match(series, shape, weights)
+  rational.squares_are_equal(series.partial_sum(shape.steps + 1), sum)
+  rational.products_are_equal(
+    series.partial_sum(shape.steps + 1).signed_square(),
+    series.under_root(),
+    sum.signed_square(),
+    bounds.under_root().times(weight),
+  )
+  unfold series.signed_square()
+  unfold bounds.signed_square()
+  prove shape.signed_square(weights) == sum.signed_square().times(bounds.under_root().times(weight))
+}
+
+proof fn sums_match(series: Series, shape: Shape, count: Int) {
+  spec bounds = shape.bounds()
+
+  require has_terms_of(series, shape)
+  decreases count
+
+  claim series.partial_sum(count).equals(bounds.sum(bounds.first(), count))
+
+  if count > 0 {
+    (k, is_negated) = (count - 1, count % 2 == 0)
+    sums_match(series, shape, k)
+    terms_match(series, shape, k)
+    rational.sums_are_equal(
+      series.partial_sum(k),
+      series.size(k).negated_if(is_negated),
+      bounds.sum(bounds.first(), k),
+      bounds.size(bounds.first() + k).negated_if(is_negated),
+    )
+  }
+}
+
+proof fn terms_match(series: Series, shape: Shape, k: Int) {
+  spec bounds = shape.bounds()
+  spec z = bounds.first() + k
+
+  require has_terms_of(series, shape)
+
+  claim series.size(k).equals(bounds.size(z))
+
+  (r, f, left) = (series.rising, series.falling, series.steps - k)
+  (growing, shrinking) =
+    (factorials_of(r[0] + k, r[1] + k, r[2] + k), factorials_of(left, f[0] + left, f[1] + left))
+  prove series.under(k) == growing * shrinking * factorial(k) by {
+    under_splits(series, k)
+    prove series.growing(k) == factorial(k) * growing
+    prove series.shrinking(left) == shrinking
+  }
+
+  prove bounds.first() == if shape.kind == :six_j { shape.perimeter() } else { 0 }
+  prove bounds.lower.gaps_below(z) == growing and bounds.upper.gaps_above(z) == shrinking
+  unfold bounds.size(z)
+  unfold series.over(k)
+}
+
+proof fn three_more_factorials(numbers: [Int], at: Int) {
+  require 0 <= at <= numbers.size - 3
+
+  claim factorials(numbers[at..])
+    == factorials_of(numbers[at], numbers[at + 1], numbers[at + 2]) * factorials(numbers[at + 3..])
+
+  unfold factorials(numbers[at..]) 3
+  unfold factorials_of(numbers[at], numbers[at + 1], numbers[at + 2])
+}
+
+proof fn roots_match(series: Series, shape: Shape, weights: [Count; 2]) {
+  spec root = shape.bounds().under_root()
+
+  require has_terms_of(series, shape), has_root_of(series, shape, weights)
+
+  claim series.under_root().equals(root.times(Rational { over: weights[0] * weights[1] }))
+
+  (over, under) = (series.root_over, series.root_under)
+  spare = factorial(under[4]) * factorial(under[5])
+  prove factorials(over[12..]) == weights[0] * weights[1] * spare by {
+    unfold factorials(over[12..]) 3
+  }
+
+  prove factorials(over) == root.over * factorials(over[12..]) by {
+    over_matches(series, shape, weights)
+  }
+
+  prove factorials(under) == root.under * spare by { under_matches(series, shape, weights) }
+}
+
+proof fn over_matches(series: Series, shape: Shape, weights: [Count; 2]) {
+  spec (over, bounds) = (series.root_over, shape.bounds())
+
+  require has_root_of(series, shape, weights)
+
+  claim factorials(over) == bounds.under_root().over * factorials(over[12..])
+
+  three_more_factorials(over, 0)
+  three_more_factorials(over, 3)
+  three_more_factorials(over, 6)
+  three_more_factorials(over, 9)
+  prove factorials_of(over[0], over[1], over[2])
+    == if bounds.fourth is some(fourth) { bounds.upper.gaps_above(fourth) } else { 1 }
+  prove factorials_of(over[3], over[4], over[5]) == bounds.upper.gaps_above(bounds.lower.a)
+  prove factorials_of(over[6], over[7], over[8]) == bounds.upper.gaps_above(bounds.lower.b)
+  prove factorials_of(over[9], over[10], over[11]) == bounds.upper.gaps_above(bounds.lower.c)
+  unfold bounds.under_root()
+}
+
+proof fn under_matches(series: Series, shape: Shape, weights: [Count; 2]) {
+  spec (under, bounds) = (series.root_under, shape.bounds())
+
+  require has_root_of(series, shape, weights)
+
+  claim factorials(under) == bounds.under_root().under * (factorial(under[4]) * factorial(under[5]))
+
+  prove factorials(under) == factorial(under[0]) * factorials(under[1..])
+  three_more_factorials(under, 1)
+  prove factorials(under[4..]) == factorial(under[4]) * factorial(under[5]) by {
+    unfold factorials(under[4..]) 3
+  }
+
+  prove factorials_of(0, 0, 0) == 1
+  prove bounds.under_root().under
+      == factorial(under[0]) * factorials_of(under[1], under[2], under[3]) by {
+    unfold bounds.under_root()
+  }
+}

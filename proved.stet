@@ -1,12 +1,17 @@
 // The laws of the selection rules, the symmetries and the tables. The package's users can't import
 // this file.
 
+part laws/values, laws/value_lemmas
+
+import ./src/factorial { factorial }
+import ./src/racah { Bounds, Triple, factorials_of }
+import ./src/rational { Rational }
 import ./src/rule { Rule }
-import ./src/shape { Kind, of_three_j }
+import ./src/shape { Kind, of_six_j, of_three_j }
 import ./src/spin { Spin }
 import ./src/symbol { Symbol, clebsch_gordan, recoupling, six_j, three_j }
 import ./src/tables { ExactTable, FloatTable }
-import ./src/value { is_same_number }
+import ./src/value { Value, is_same_number }
 
 spec fn is_triad(a: Spin, b: Spin, c: Spin) -> Bool {
   (a.twice - b.twice).abs() <= c.twice <= a.twice + b.twice

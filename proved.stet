@@ -330,3 +330,32 @@ pub proof fn tables_hold_six_js_up_to_their_spin(
   claim if floats.is_for(kind, max_spin) { floats.holds(symbol) == is_held }
   claim if values.is_for(kind, max_spin) { values.holds(symbol) == is_held }
 }
+
+// A coefficient is a plain symbol if its normalizing factor is 1.
+pub proof fn tables_hold_only_plain_clebsch_gordans(
+  floats: FloatTable,
+  values: ExactTable,
+  j: [Spin; 3],
+  m: [Spin; 3],
+) {
+  spec symbol = clebsch_gordan(j, m)
+
+  claim if floats.holds(symbol) or values.holds(symbol) {
+    symbol.broken_rule() is not none or j[2].twice == 0
+  }
+}
+
+pub proof fn tables_hold_only_plain_recouplings(
+  floats: FloatTable,
+  values: ExactTable,
+  j: [Spin; 3],
+  j12: Spin,
+  j23: Spin,
+  all: Spin,
+) {
+  spec symbol = recoupling(j, j12, j23, all)
+
+  claim if floats.holds(symbol) or values.holds(symbol) {
+    symbol.broken_rule() is not none or (j12.twice == 0 and j23.twice == 0)
+  }
+}

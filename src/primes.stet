@@ -45,6 +45,8 @@ pub fn SmallPrimes.below(self, end: Size) -> [u32] {
 }
 
 fn sieve_first_segment() -> SmallPrimes {
+  claim result.list == between(0, segment_size)
+
   var primes = List<u32>(), is_composite = List.filled(segment_size, false)
   prove between(0, 2).size == 0 by { unfold between(0, 2) 3 }
   for n in 2..segment_size {

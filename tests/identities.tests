@@ -101,3 +101,11 @@ test "a coefficient's double is that of its exact value" (twice: [Medium; 3], ch
     expect symbol.to_float().bits() == symbol.exact().to_float().bits()
   }
 }
+
+test "a closed form holds where the primes run into another segment of the sieve" {
+  // <j j, 1 0 | j j> squared is j / (j + 1), and its largest factorial is of 2j + 2.
+  twice = each(65_532..65_537) + each(0, 65_536)
+  j = half(twice)
+  square = clebsch_gordan([j, whole(1), j], [j, whole(0), j]).exact().squared()
+  expect square.mul(Fraction.whole(twice + 2)) == Fraction.whole(twice)
+}

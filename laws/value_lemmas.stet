@@ -34,7 +34,6 @@ proof fn three_j_shape_has_the_value(a: [Int; 3], b: [Int; 3]) {
       racah.shifting_keeps_the_value(bounds, sorted, -first)
     } else {
       prove is_shifted(backward, sorted, 0) and is_negated == (last % 2 != 0)
-      racah.shifting_keeps_the_value(backward, sorted, 0)
     }
   } else {
     prove is_shifted(bounds, backward, -first) and (last - first) % 2 != 0
@@ -65,8 +64,6 @@ proof fn three_j_roots_match(j: [Spin; 3], m: [Spin; 3]) {
   racah.factorials_commute(Triple { a: x.a, b: y.a, c: z.a }, Triple { a: x.a, b: z.a, c: y.a })
   racah.factorials_commute(Triple { a: x.b, b: y.b, c: z.b }, Triple { a: y.b, b: x.b, c: z.b })
   racah.factorials_commute(Triple { a: x.c, b: y.c, c: z.c }, Triple { a: x.c, b: z.c, c: y.c })
-  unfold bounds.under_root()
-  prove bounds.under_root().under == factorial((j1 + j2 + j3) / 2 + 1)
   prove bounds.under_root().over
     == factorials_of(x.a, z.a, y.a) * factorials_of(y.b, x.b, z.b) * factorials_of(x.c, z.c, y.c)
 }
@@ -129,15 +126,6 @@ proof fn gaps_regroup(w: Triple, x: Triple, y: Triple, z: Triple) {
       * factorials_of(z.a, z.b, z.c)
     == factorials_of(z.a, x.b, y.c) * factorials_of(y.a, w.b, z.c) * factorials_of(x.a, z.b, w.c)
       * factorials_of(w.a, y.b, x.c)
-
-  unfold factorials_of(w.a, w.b, w.c)
-  unfold factorials_of(x.a, x.b, x.c)
-  unfold factorials_of(y.a, y.b, y.c)
-  unfold factorials_of(z.a, z.b, z.c)
-  unfold factorials_of(z.a, x.b, y.c)
-  unfold factorials_of(y.a, w.b, z.c)
-  unfold factorials_of(x.a, z.b, w.c)
-  unfold factorials_of(w.a, y.b, x.c)
 }
 
 proof fn six_j_roots_match(top: [Spin; 3], bottom: [Spin; 3]) {
@@ -163,7 +151,6 @@ proof fn six_j_roots_match(top: [Spin; 3], bottom: [Spin; 3]) {
   unfold bounds.under_root()
   prove bounds.under_root().over == six_j_root(top, bottom).over
   unfold factorials_of(lower.a + 1, lower.b + 1, lower.c + 1)
-  prove bounds.under_root().under == six_j_root(top, bottom).under
 }
 
 proof fn six_j_follows_the_formula(top: [Spin; 3], bottom: [Spin; 3]) {

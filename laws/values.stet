@@ -96,12 +96,6 @@ pub proof fn clebsch_gordan_is_exact(j: [Spin; 3], m: [Spin; 3]) {
 
   three_j_follows_the_formula(j, bottom)
   clebsch_gordan_is_weighted(j, m)
-  weighting_keeps_the_value(
-    clebsch_gordan(j, m),
-    three_j(j, bottom),
-    three_j_formula(j, bottom),
-    weight,
-  )
 }
 
 // It's (-1)^(j1 + j2 + j3 + total) sqrt((2 j12 + 1) (2 j23 + 1)) times a 6j symbol.

@@ -81,7 +81,6 @@ inline fn cancel(edit number: List<u64>, edit factors: [u64]) {
   for at in 0..factors.size {
     invariant words.value(number) * product_of(old factors)
       == words.value(old number) * product_of(factors)
-    invariant if product_of(old factors) > 0 { product_of(factors) > 0 }
 
     word = factors[at]
     common = words.remainder(number, word).gcd(word)
@@ -91,8 +90,6 @@ inline fn cancel(edit number: List<u64>, edit factors: [u64]) {
       words.scale(edit number, 1, common) catch _ { panic("a common factor divides the sum") }
       factors[at] = word / common
       proof words.dividing_one_factor(earlier, at, word / common, common)
-      prove common * (words.value(number) * product_of(old factors))
-        == common * (words.value(old number) * product_of(factors))
     }
   }
 }

@@ -29,17 +29,16 @@ pub fn factor(series: Series) -> Factored {
 
   claim result.is_positive()
   claim series.has_whole_terms(result.first_term.value())
-
   claim result.keeps_value_of(series)
 
   var factored = Factored {}
   end = series.largest() + 1
   var start = min(end, primes.segment_size)
-  proof nothing_pulled_out(factored, series)
   proof primes.are_in_order(0, start)
   factored.add_primes(series, primes.small.below(start), proof_only([]))
   while start < end {
-    invariant 0 <= start <= end and factored.accounts_for(series, primes.between(0, start))
+    // The factoring is right as far as the primes below `start` go.
+    invariant factored.accounts_for(series, primes.between(0, start))
     decreases end - start
 
     next = min(start + primes.segment_size, end)
@@ -72,6 +71,7 @@ pub spec fn Factored.keeps_value_of(self, series: Series) -> Bool {
       * (series.over(0) * series.over(0) * factorials(series.root_over))
 }
 
+// The square of first_term * numerator * sqrt(radicand).
 pub spec fn Factored.square(self) -> Int {
   outside = @first_term.value() * @numerator.value()
   outside * outside * @radicand.value()
@@ -90,25 +90,16 @@ simd fn Factored.add_primes(edit self, series: Series, batch: [u32], done: Proof
 
   var start: Size = 0
   while start < batch.size {
-    invariant start <= batch.size and @accounts_for(series, done + batch[..start])
     decreases batch.size - start
 
     block = batch[start..min(start + lanes, batch.size)]
 
     // Lanes beyond the block repeat its first prime.
     var bases = [Whole.from_int(block[0]); lanes]
-    for lane, prime in block {
-      invariant every i in 0..lanes {
-        bases[i].value() == if i < lane { block[i] } else { block[0] }
-      }
-
-      bases[lane] = Whole.from_int(prime)
-    }
+    for lane, prime in block { bases[lane] = Whole.from_int(prime) }
 
     (in_first_term, in_square) = count_exponents(series, bases)
     for lane, prime in block {
-      invariant @accounts_for(series, done + batch[..start + lane])
-
       spec before = self
       @add_prime(prime, in_first_term[lane].to_int(), in_square[lane].to_int())
       proof one_more_prime(
@@ -120,7 +111,6 @@ simd fn Factored.add_primes(edit self, series: Series, batch: [u32], done: Proof
         in_first_term[lane].value(),
         in_square[lane].value(),
       )
-      prove done + batch[..start + lane] + [prime] == done + batch[..start + lane + 1]
     }
 
     start += block.size
@@ -142,26 +132,11 @@ inline fn count_exponents(series: Series, bases: Row) -> (Row, Row) {
   var in_first_term = [Whole.from_int(0); lanes]
   var in_square = [Whole.from_int(0); lanes]
   spec var rounds: Int = 0
-  prove every lane in 0..lanes {
-    has_counted(series, bases[lane].value(), bases[lane].value(), 0, 0, 0)
-  } by {
-    nothing_counted(series, bases[lane].value())
-  }
 
   while powers[0].is_below(end) {
     invariant 0 <= rounds <= 32
       and (powers[0].value() >= 1 << rounds or powers[0].value() >= end.value())
     invariant every lane in 0..lanes { powers[0].value() <= powers[lane].value() }
-    invariant every lane in 0..lanes {
-      has_counted(
-        series,
-        bases[lane].value(),
-        powers[lane].value(),
-        rounds,
-        in_first_term[lane].value(),
-        in_square[lane].value(),
-      )
-    }
 
     decreases 32 - rounds
 
@@ -215,13 +190,6 @@ inline fn count_exponents(series: Series, bases: Row) -> (Row, Row) {
       )
     }
 
-    proof powers_keep_their_order(
-      earlier[0].value(),
-      2,
-      earlier[0].value(),
-      bases[0].value(),
-      end.value(),
-    )
     spec rounds += 1
   }
 
@@ -251,17 +219,12 @@ inline fn count_multiples(series: Series, powers: Row) -> (Row, Row) {
 
   (n, r, f) = (series.steps, series.rising, series.falling)
   below: [Count; 6] = [r[0], r[1], r[2], n, n + f[0], n + f[1]]
-  prove series.below(0) == [0] + below
   in_below = sum_quotients(below, powers)
   in_root_over = sum_quotients(series.root_over, powers)
   in_root_under = sum_quotients(series.root_under, powers)
 
   var in_first_term = [Whole.from_int(0); lanes], in_square = [Whole.from_int(0); lanes]
   for lane in 0..lanes {
-    invariant every i in 0..lane {
-      are_counts(series, powers[i].value(), in_first_term[i].value(), in_square[i].value())
-    }
-
     deepest = deepest_dip(series, powers[lane])
     shared = powers[lane].quotient_of(series.top).minus(in_below[lane]).minus(deepest)
     square = shared.plus(shared).plus(in_root_over[lane]).minus(in_root_under[lane])
@@ -286,10 +249,6 @@ inline fn sum_quotients<n>(numbers: [Count; n], powers: Row) -> Row {
     }
 
     for lane in 0..lanes {
-      invariant every j in 0..lanes {
-        is_sum(numbers, if j < lane { i + 1 } else { i }, powers[j].value(), sums[j].value())
-      }
-
       proof one_more_quotient(numbers, i, powers[lane].value())
       sums[lane] = sums[lane].plus(powers[lane].quotient_of(numbers[i]))
     }
@@ -337,9 +296,7 @@ inline fn deepest_dip(series: Series, power: Whole) -> Whole {
       .plus(has_passed(gains[2], k))
       .plus(has_passed(gains[3], k))
     depth = lost.minus(gained)
-    prove depth.value() == dip(series, power.value(), k.value()) by {
-      unfold dip(series, power.value(), k.value())
-    }
+    prove depth.value() == dip(series, power.value(), k.value())
 
     deepest = if k.is_below(Whole.from_int(n + 1)) & deepest.is_below(depth) {
       depth

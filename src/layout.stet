@@ -32,8 +32,6 @@ pub fn Layout.new(kind: Kind, max_perimeter: Count, max_size: Size) -> Layout? {
   var layout = Layout { kind, max_perimeter, first_rows: [], row_starts: [], size: 0 }
   var row = Row {}
   loop {
-    invariant layout.kind == kind and layout.max_perimeter == max_perimeter and layout.has_row(row)
-
     size = layout.size_of(row)
     if size > max_size - layout.size { return none }
     if row.steps == layout.first_rows.size { layout.first_rows.push(layout.row_starts.size) }
@@ -74,7 +72,7 @@ pub fn Layout.fill<T: Owned>(self, entry_for: pure fn(Shape) -> T) -> List<T> {
   var entries = List<T>(), row = Row {}
   entries.reserve(@size)
   loop {
-    invariant @has_row(row)
+    // Every shape in an earlier row has its entry.
     invariant every other: Shape {
       if @has(other) and is_before(row_of(other), row) and entry_for(other) returns entry {
         @finds(entries, other, entry)

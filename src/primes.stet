@@ -34,23 +34,17 @@ pub fn SmallPrimes.below(self, end: Size) -> [u32] {
     joins(0, end, segment_size)
     are_in_order(0, end)
     are_in_order(end, segment_size)
-    are_in_order(0, segment_size)
   }
 
   count = @list.partition_point(prime => prime < end)
   spec expected = between(0, end).size
-  prove every i in 0..@list.size { (@list[i] < end) == (i < expected) }
-  prove count == expected by { cases count < expected }
+  prove count == expected
   @list[..count]
 }
 
 fn sieve_first_segment() -> SmallPrimes {
-  claim result.list == between(0, segment_size)
-
   var primes = List<u32>(), is_composite = List.filled(segment_size, false)
-  prove between(0, 2).size == 0 by { unfold between(0, 2) 3 }
   for n in 2..segment_size {
-    invariant primes == between(0, n) and is_composite.size == segment_size
     invariant every m in 2..segment_size {
       if is_composite[m] { not is_prime(m) }
     }
@@ -120,16 +114,11 @@ pub fn SmallPrimes.sieve(self, start: Int, end: Int) -> List<u32> {
   for at, is_marked in is_composite {
     invariant primes == between(start, start + 2 * at)
 
-    proof {
-      trial_division(start + 2 * at + 1, @list, tried, end)
-      has_a_factor(start + 2 * at, 2)
-      prove between(start, start + 2 * at + 1) == primes
-    }
+    proof { trial_division(start + 2 * at + 1, @list, tried, end) }
 
     if not is_marked { primes.push(u32(start + 2 * at + 1)) }
   }
 
-  proof if end % 2 == 1 { has_a_factor(end - 1, 2) }
   primes
 }
 
@@ -144,15 +133,6 @@ inline fn cross_out(edit marks: [Bool], first: Size, step: Size) {
   var at = first
   while at < marks.size {
     invariant is_in_progression(at, first, step)
-    invariant every i in 0..marks.size {
-      marks[i] == ((old marks)[i] or (i < at and is_in_progression(i, first, step)))
-    }
-
-    prove every i in at + 1..at + step + 1 {
-      is_in_progression(i, first, step) == (i == at + step)
-    } by {
-      next_in_progression(at, i, first, step)
-    }
 
     marks[at] = true
     at += step

@@ -28,33 +28,22 @@ pub proof fn equality_chains(a: Rational, b: Rational, c: Rational) {
   require a.equals(b), b.equals(c)
 
   claim a.equals(c)
-
-  prove b.under * (a.over * c.under) == b.under * (c.over * a.under)
 }
 
 pub proof fn sums_are_equal(a: Rational, b: Rational, c: Rational, d: Rational) {
   require a.equals(c), b.equals(d)
 
   claim a.plus(b).equals(c.plus(d))
-
-  prove (a.over * c.under) * (b.under * d.under) == (c.over * a.under) * (b.under * d.under)
-  prove (b.over * d.under) * (a.under * c.under) == (d.over * b.under) * (a.under * c.under)
 }
 
 pub proof fn products_are_equal(a: Rational, b: Rational, c: Rational, d: Rational) {
   require a.equals(c), b.equals(d)
 
   claim a.times(b).equals(c.times(d))
-
-  prove (a.over * c.under) * (b.over * d.under) == (c.over * a.under) * (d.over * b.under)
 }
 
 pub proof fn squares_are_equal(a: Rational, b: Rational) {
   require a.equals(b)
 
   claim a.signed_square().equals(b.signed_square())
-
-  prove (a.over < 0) == (b.over < 0)
-
-  products_are_equal(a, a.negated_if(a.over < 0), b, b.negated_if(b.over < 0))
 }

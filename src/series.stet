@@ -184,7 +184,6 @@ inline fn step(edit term: List<u64>, up: (u64, u64), down: (u64, u64), edit tota
     words.multiply(edit term, up.0)
     prove words.value(term) * up.1 == product
     words.scale(edit term, up.1, down.0)
-    prove words.value(term) == product / down.0
     words.scale_and_add(edit term, 1, down.1, edit total)
   }
 }

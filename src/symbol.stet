@@ -126,12 +126,6 @@ pub fn Allowed.exact(self) -> Value {
   unsigned = product.to_value()
   proof {
     rational.equality_chains(unsigned.signed_square(), square, series.signed_square())
-    rational.equality_chains(
-      unsigned.signed_square(),
-      series.signed_square(),
-      @shape.signed_square(@weights),
-    )
-    prove unsigned.is_zero() == (@signed_square().over == 0)
   }
 
   @signed_value(unsigned)

@@ -18,7 +18,6 @@ pub inline fn Whole.from_int(n: Int) -> Whole {
 
   claim result.value() == n
 
-  proof has_value(F64(n), n)
   Whole(F64(n))
 }
 
@@ -27,7 +26,6 @@ pub inline fn Whole.to_int(self) -> Int {
 
   claim result == @value()
 
-  proof has_value(F64(self), @value())
   F64(self).to_int() else panic("a Whole is small")
 }
 
@@ -37,7 +35,6 @@ pub inline fn Whole.plus(self, other: Whole) -> Whole {
   claim result.value() == @value() + other.value()
 
   proof sums_are_exact(F64(self), @value(), F64(other), other.value())
-  proof has_value(F64(self) + F64(other), @value() + other.value())
   Whole(F64(self) + F64(other))
 }
 
@@ -47,7 +44,6 @@ pub inline fn Whole.minus(self, other: Whole) -> Whole {
   claim result.value() == @value() - other.value()
 
   proof sums_are_exact(F64(self), @value(), F64(other), other.value())
-  proof has_value(F64(self) - F64(other), @value() - other.value())
   Whole(F64(self) - F64(other))
 }
 

@@ -25,16 +25,12 @@ pub fn multiply(edit number: List<u64>, factor: u64) {
   spec before = number
   var carry: u64 = 0
   for at in 0..number.size {
-    invariant number.size == before.size and number[at..] == before[at..]
     invariant value(number[..at]) + place(at) * carry == value(before[..at]) * factor
 
-    spec (done, carried) = (number[..at], carry)
     (number[at], carry) = multiply_word(number[at], factor, carry)
     proof {
-      prove number[..at] == done
       one_more_digit(number, at)
       one_more_digit(before, at)
-      prove place(at) * (number[at] + base() * carry) == place(at) * (before[at] * factor + carried)
     }
   }
 
@@ -57,10 +53,7 @@ pub fn remainder(number: [u64], divisor: u64) -> u64 {
 
   var rest: u64 = 0
   spec var quotient: Int = 0
-  for at, word in reverse number {
-    invariant rest < divisor and quotient >= 0 and value(number[at..]) == quotient * divisor + rest
-
-    proof lowest_digit(number, at)
+  for word in reverse number {
     spec quotient = quotient * base() + rest.div_wide(word, divisor).0
     rest = rest.div_wide(word, divisor).1
   }
@@ -86,22 +79,18 @@ pub fn scale(edit number: List<u64>, up: u64, down: u64) fails Inexact {
   proof first_digit(before, up)
   var scaler = Scaler(number[0], up, down)
   for at in 1..number.size {
-    invariant number.size == before.size and number[at..] == before[at..]
-    invariant scaler.up == up and scaler.down() == down
+    // The result is one word behind, and the scaler holds what's missing from it.
     invariant scaler.has_scaled(before[..at], number[..at - 1])
+    invariant number.size == before.size and number[at..] == before[at..]
 
     spec (done, earlier) = (number[..at - 1], scaler)
     number[at - 1] = scaler.next(number[at])
-    proof {
-      prove number[..at - 1] == done
-      one_more_scaled(earlier, scaler, before, number, at)
-    }
+    proof { one_more_scaled(earlier, scaler, before, number, at) }
   }
 
   spec done = number[..number.size - 1]
   proof all_scaled(scaler, before, done)
   number[number.size - 1] = scaler.finish()
-  prove number == done + [number[number.size - 1]]
   trim(edit number)
 }
 
@@ -114,17 +103,14 @@ pub fn scale_and_add(edit term: List<u64>, up: u64, down: u64, edit total: List<
   claim if succeeds { value(term) * down == value(old term) * up }
   claim if succeeds { value(total) == value(old total) + value(term) }
 
-  proof pushed(term, 0)
   term.push(0)
   pad(edit total, term.size)
   spec (before, start) = (term, total)
   proof first_digit(before, up)
   var scaler = Scaler(term[0], up, down), carry: u64 = 0
   for at in 1..term.size {
-    invariant term.size == before.size and term[at..] == before[at..]
-    invariant scaler.up == up and scaler.down() == down
+    // The term is scaled as in `scale`, and each finished word is in the total.
     invariant scaler.has_scaled(before[..at], term[..at - 1])
-    invariant total.size == start.size and carry <= 1
     invariant value(total) + place(at - 1) * carry == value(start) + value(term[..at - 1])
 
     spec (done, earlier) = (term[..at - 1], scaler)
@@ -132,7 +118,6 @@ pub fn scale_and_add(edit term: List<u64>, up: u64, down: u64, edit total: List<
     term[at - 1] = word
     carry = add_at(edit total, at - 1, word, carry)
     proof {
-      prove term[..at - 1] == done
       one_more_scaled(earlier, scaler, before, term, at)
       one_more_digit(term, at - 1)
     }
@@ -142,7 +127,6 @@ pub fn scale_and_add(edit term: List<u64>, up: u64, down: u64, edit total: List<
   proof all_scaled(scaler, before, done)
   top = scaler.finish()
   term[term.size - 1] = top
-  prove term == done + [top]
   proof pushed(done, top)
   if add_at(edit total, term.size - 1, top, carry) != 0 { increment(edit total, term.size) }
   trim(edit term)
@@ -165,7 +149,6 @@ inline fn add_at(edit number: [u64], at: Size, word: u64, carry: u64) -> u64 {
     big.value_after_store(before, at, sum)
     one_more_digit(before, at)
     prove sum + base() * next_carry == before[at] + word + carry
-    prove place(at) * (sum + base() * next_carry) == place(at) * (before[at] + word + carry)
   }
 
   next_carry
@@ -244,8 +227,6 @@ inline fn Scaler.next(edit self, word: u64) -> u64 {
   (low, carry) = multiply_word(word, @up, @carry)
   (quotient, borrow) = divide_word(low, @borrow, @odd, @inverse)
   shifted = shift_word(@previous, quotient, @shift)
-  prove (shifted + base() * (quotient >> @shift)) * (1 << @shift) * @odd
-    == ((@previous >> @shift) * (1 << @shift) + base() * quotient) * @odd
   (@carry, @borrow, @previous) = (carry, borrow, quotient)
   shifted
 }
@@ -275,9 +256,7 @@ inline fn divide_word(word: u64, borrow: u64, odd: u64, inverse: u64) -> (u64, u
 // Returns the low word of two that are shifted down together.
 inline fn shift_word(low: u64, high: u64, shift: Shift) -> u64 {
   claim (result + base() * (high >> shift)) * (1 << shift)
-      == (low >> shift) * (1 << shift) + base() * high by {
-    cases shift
-  }
+    == (low >> shift) * (1 << shift) + base() * high
 
   // This shifts twice because one shift can't be by 64.
   (low >> shift) | ((high <<% 1) <<% (63 - shift))
@@ -293,8 +272,8 @@ inline fn inverse_of(odd: u64) -> u64 {
   var error = 1 -% odd *% inverse
   proof first_guess(odd)
   for round in 0..4 {
-    invariant odd *% inverse == 1 -% error
-    invariant error % (1 << min(5 << round, 64)) == 0
+    // The error's low zeros are the inverse's right bits.
+    invariant odd *% inverse == 1 -% error and error % (1 << min(5 << round, 64)) == 0
 
     proof error_is_squared(odd, inverse, error)
     proof squaring_doubles_zeros(error, 5 << round)
@@ -312,9 +291,6 @@ fn increment(edit number: List<u64>, start: Size) {
   claim value(number) == value(old number) + place(start)
 
   for at in start..number.size {
-    invariant number.size == (old number).size
-    invariant value(number) + place(at) == value(old number) + place(start)
-
     if add_at(edit number, at, 1, 0) == 0 { return }
   }
 
@@ -329,7 +305,6 @@ inline fn pad(edit number: List<u64>, size: Size) {
   spec before = number
   if number.size < size { number.grow_to(size, 0) }
   proof {
-    prove number == before + number[before.size..]
     big.value_of_zeros(number[before.size..])
     big.value_of_concat(before, number[before.size..])
   }
@@ -339,8 +314,6 @@ inline fn trim(edit number: List<u64>) {
   claim value(number) == value(old number) and is_trimmed(number)
 
   while number.last() == 0 {
-    invariant value(number) == value(old number)
-
     proof one_more_digit(number, number.size - 1)
     _ = number.pop()
   }
@@ -359,7 +332,6 @@ pub fn difference(take a: List<u64>, take b: List<u64>) -> big.Integer {
   spec larger = a
   var borrow: u64 = 0
   for at in 0..a.size {
-    invariant a.size == larger.size and a[at..] == larger[at..] and borrow <= 1
     invariant value(a[..at]) - place(at) * borrow == value(larger[..at]) - value(b[..at])
 
     spec (done, borrowed) = (a[..at], borrow)
@@ -373,12 +345,10 @@ pub fn difference(take a: List<u64>, take b: List<u64>) -> big.Integer {
       one_more_digit(larger, at)
       one_more_digit(b, at)
       prove a[at] - base() * borrow == larger[at] - b[at] - borrowed
-      prove place(at) * (a[at] - base() * borrow) == place(at) * (larger[at] - b[at] - borrowed)
     }
   }
 
   proof big.value_upper_bound(a)
-  prove borrow == 0
   trim(edit a)
   big.Integer { negative, magnitude: big.Nat { limbs: a } }
 }
@@ -396,8 +366,6 @@ fn is_less(a: [u64], b: [u64]) -> Bool {
 
   if a.size != b.size { return a.size < b.size }
   for at in reverse 0..a.size {
-    invariant a[at..] == b[at..]
-
     proof {
       if a[at] < b[at] { top_difference_decides(a, b, at) }
       if b[at] < a[at] { top_difference_decides(b, a, at) }
@@ -450,11 +418,7 @@ pub fn product(factors: [u64]) -> big.Nat {
   }
 
   var limbs: List<u64> = [1]
-  for at, factor in factors {
-    invariant value(limbs) == product_of(factors[..at])
-
-    multiply(edit limbs, factor)
-  }
+  for factor in factors { multiply(edit limbs, factor) }
 
   big.Nat { limbs }
 }

@@ -14,7 +14,6 @@ proof fn factors_and_total_give_the_value(series: Series, factored: factoring.Fa
 
   series.total_is_the_scaled_sum(first, series.steps + 1)
   outside = Rational { over: over * over * radicand, under: under * under }
-  prove outside.equals(series.scale(first).times(series.scale(first)).times(series.under_root()))
   scaled_squares(
     total,
     series.scale(first),
@@ -23,7 +22,6 @@ proof fn factors_and_total_give_the_value(series: Series, factored: factoring.Fa
     series.under_root(),
   )
   splits_square(total, over, under, radicand)
-  unfold series.signed_square()
 }
 
 proof fn splits_square(total: Int, over: Int, under: Int, radicand: Int) {
@@ -32,8 +30,6 @@ proof fn splits_square(total: Int, over: Int, under: Int, radicand: Int) {
   claim value.signed_square(total * over, under, radicand)
     == Rational { over: total }.signed_square()
       .times(Rational { over: over * over * radicand, under: under * under })
-
-  prove (total * over).abs() == total.abs() * over
 }
 
 proof fn scaled_squares(
@@ -51,16 +47,9 @@ proof fn scaled_squares(
   claim square.times(outside).equals(sum.signed_square().times(root))
 
   scaled = Rational { over: total }.times(scale)
-  rational.squares_are_equal(scaled, sum)
   rational.products_are_equal(scaled.signed_square(), root, sum.signed_square(), root)
   rational.products_are_equal(square, outside, square, scale.times(scale).times(root))
-  prove (total * scale.over).abs() == total.abs() * scale.over
   prove square.times(scale.times(scale).times(root)) == scaled.signed_square().times(root)
-  rational.equality_chains(
-    square.times(outside),
-    scaled.signed_square().times(root),
-    sum.signed_square().times(root),
-  )
 }
 
 proof fn cancelling_keeps_the_value(
@@ -81,8 +70,5 @@ proof fn cancelling_keeps_the_value(
 
   before = Rational { over: sum * over, under }
   after = Rational { over: new_sum * over, under: new_under }
-  root = Rational { over: radicand }
   prove new_size > 0 and after.equals(before)
-  rational.squares_are_equal(after, before)
-  rational.products_are_equal(after.signed_square(), root, before.signed_square(), root)
 }

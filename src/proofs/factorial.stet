@@ -24,10 +24,7 @@ pub proof fn one_more_power(numbers: [Int], p: Int, q: Int) {
 
   claim exponent(numbers, p, q) == multiples(numbers, q) + exponent(numbers, p, q * p)
 
-  if numbers.size > 0 {
-    prove q * p > q
-    one_more_power(numbers[1..], p, q)
-  }
+  if numbers.size > 0 { one_more_power(numbers[1..], p, q) }
 }
 
 pub proof fn no_more_powers(numbers: [Int], p: Int, q: Int) {
@@ -44,10 +41,7 @@ pub proof fn factorials_join(a: [Int], b: [Int]) {
 
   claim factorials(a + b) == factorials(a) * factorials(b)
 
-  if a.size > 0 {
-    prove (a + b)[1..] == a[1..] + b
-    factorials_join(a[1..], b)
-  }
+  if a.size > 0 { factorials_join(a[1..], b) }
 }
 
 pub proof fn multiples_join(a: [Int], b: [Int], q: Int) {
@@ -56,10 +50,7 @@ pub proof fn multiples_join(a: [Int], b: [Int], q: Int) {
 
   claim multiples(a + b, q) == multiples(a, q) + multiples(b, q)
 
-  if a.size > 0 {
-    prove (a + b)[1..] == a[1..] + b
-    multiples_join(a[1..], b, q)
-  }
+  if a.size > 0 { multiples_join(a[1..], b, q) }
 }
 
 proof fn share_of_nothing(numbers: [Int], list: [Int]) {
@@ -68,10 +59,7 @@ proof fn share_of_nothing(numbers: [Int], list: [Int]) {
 
   claim share(numbers, list) == 1
 
-  if list.size > 0 {
-    share_of_nothing(numbers, list[..list.size - 1])
-    prove exponent(numbers, list[list.size - 1], list[list.size - 1]) == 0
-  }
+  if list.size > 0 { share_of_nothing(numbers, list[..list.size - 1]) }
 }
 
 proof fn share_splits(numbers: [Int], list: [Int]) {
@@ -83,7 +71,6 @@ proof fn share_splits(numbers: [Int], list: [Int]) {
   if list.size > 0 {
     p = list[list.size - 1]
     share_splits(numbers, list[..list.size - 1])
-    prove exponent(numbers, p, p) == exponent([numbers[0]], p, p) + exponent(numbers[1..], p, p)
     power_of_sum(max(p, 1), exponent([numbers[0]], p, p), exponent(numbers[1..], p, p))
   }
 }
@@ -134,11 +121,8 @@ proof fn share_steps(x: Int, end: Int) {
     p = end - 1
     share_steps(x, p)
     if is_prime(p) {
-      primes.is_at_least_two(p)
       exponent_steps(x, p)
       one_more_prime([x], between(0, p), p)
-      one_more_prime([x - 1], between(0, p), p)
-      prove exponent([x], p, p) == exponent([x - 1], p, p) + valuation(x, p)
       power_of_sum(p, exponent([x - 1], p, p), valuation(x, p))
     }
   }
@@ -148,8 +132,6 @@ pub proof fn one_more_prime(numbers: [Int], list: [Int], p: Int) {
   require p >= 2
 
   claim share(numbers, list + [p]) == share(numbers, list) * p.power(exponent(numbers, p, p))
-
-  prove (list + [p])[..list.size] == list
 }
 
 proof fn exponent_shifts(x: Int, p: Int, q: Int) {
@@ -157,9 +139,6 @@ proof fn exponent_shifts(x: Int, p: Int, q: Int) {
   decreases x - q + 1
 
   claim exponent_in(x, p, q * p) == exponent_in(x / p, p, q)
-
-  prove x / p / q == x / (q * p)
-  prove (q * p > x) == (q > x / p)
 
   if q * p <= x { exponent_shifts(x, p, q * p) }
 }
@@ -171,10 +150,6 @@ proof fn exponent_steps(x: Int, p: Int) {
   claim exponent_in(x, p, p) == exponent_in(x - 1, p, p) + valuation(x, p)
 
   exponent_shifts(x, p, p)
-  exponent_shifts(x - 1, p, p)
-  prove exponent_in(x, p, p) == x / p + exponent_in(x / p, p, p)
-  prove exponent_in(x - 1, p, p) == (x - 1) / p + exponent_in((x - 1) / p, p, p)
-  prove (x - 1) / p == if x % p == 0 { x / p - 1 } else { x / p }
   if x % p == 0 { exponent_steps(x / p, p) }
 }
 
@@ -188,8 +163,6 @@ proof fn is_product_of_primes(n: Int, end: Int) {
     one_has_no_factors(end)
   } else {
     q = primes.least_factor(n)
-    primes.least_factor_is_prime(n)
-    prove n == n / q * q and 1 <= n / q < n
     is_product_of_primes(n / q, end)
     smooth_part_of_multiple(n / q, q, end)
   }
@@ -200,10 +173,7 @@ proof fn one_has_no_factors(end: Int) {
 
   claim smooth_part(1, end) == 1
 
-  if end > 0 {
-    prove valuation(1, end - 1) == 0
-    one_has_no_factors(end - 1)
-  }
+  if end > 0 { one_has_no_factors(end - 1) }
 }
 
 proof fn smooth_part_of_multiple(n: Int, q: Int, end: Int) {
@@ -215,13 +185,7 @@ proof fn smooth_part_of_multiple(n: Int, q: Int, end: Int) {
   if end > 0 {
     p = end - 1
     smooth_part_of_multiple(n, q, p)
-    if p == q {
-      prove n * q % q == 0 and n * q / q == n
-      prove valuation(n * q, q) == valuation(n, q) + 1
-      prove q.power(valuation(n * q, q)) == q * q.power(valuation(n, q))
-    } else if is_prime(p) {
-      other_prime_adds_nothing(n, q, p)
-    }
+    if p == q {} else if is_prime(p) { other_prime_adds_nothing(n, q, p) }
   }
 }
 
@@ -231,14 +195,10 @@ proof fn other_prime_adds_nothing(n: Int, q: Int, p: Int) {
 
   claim valuation(n * q, p) == valuation(n, p)
 
-  primes.is_at_least_two(p)
   primes.is_at_least_two(q)
   if n % p == 0 {
-    prove n * q == (n / p * q) * p
-    prove n * q % p == 0 and n * q / p == n / p * q
     other_prime_adds_nothing(n / p, q, p)
   } else {
-    if q % p == 0 { primes.has_a_factor(q, p) }
     prove n * q == (n / p * q) * p + n % p * q
     euclid(n % p, q, p)
     prove n * q % p != 0
@@ -253,8 +213,6 @@ proof fn euclid(a: Int, b: Int, p: Int) {
   claim a * b % p != 0
 
   if a > 1 and a * b % p == 0 {
-    if p % a == 0 { primes.has_a_factor(p, a) }
-    prove a * b == a * b / p * p
     prove p % a * b == (b - p / a * (a * b / p)) * p
     euclid(p % a, b, p)
   }

@@ -57,44 +57,18 @@ proof fn deepest_is_at_a_loss(series: Series, q: Int, k: Int, deepest: Int) {
   require c > series.steps or dip(series, q, c) <= deepest
 
   claim dip(series, q, k) <= deepest
-
-  unfold dip(series, q, a)
-  unfold dip(series, q, b)
-  unfold dip(series, q, c)
-  unfold dip(series, q, k)
 }
 
 proof fn rising_quotient(x: Int, k: Int, q: Int) {
   require x >= 0, k >= 0, q > 0
 
   claim (x + k) / q == x / q + k / q + passed(q - x % q, k % q)
-
-  prove x + k == (x / q + k / q) * q + (x % q + k % q)
 }
 
 proof fn falling_quotient(x: Int, k: Int, q: Int) {
   require x >= k >= 0, q > 0
 
   claim (x - k) / q == x / q - k / q - passed(x % q + 1, k % q)
-
-  prove x - k == (x / q - k / q) * q + (x % q - k % q)
-}
-
-proof fn multiples_below(series: Series, k: Int, q: Int) {
-  spec (n, r, f) = (series.steps, series.rising, series.falling)
-
-  require q > 0
-
-  claim multiples(series.below(k), q)
-    == k / q
-      + (r[0] + k) / q
-      + (r[1] + k) / q
-      + (r[2] + k) / q
-      + (n - k) / q
-      + (n + f[0] - k) / q
-      + (n + f[1] - k) / q
-
-  unfold multiples(series.below(k), q) 8
 }
 
 proof fn count_repeats(series: Series, k: Int, q: Int) {
@@ -104,10 +78,6 @@ proof fn count_repeats(series: Series, k: Int, q: Int) {
 
   claim multiples(lost(series, k), q) - multiples(gained(series, k), q) == dip(series, q, k % q)
 
-  factorial.multiples_join([series.top], series.below(k), q)
-  factorial.multiples_join([series.top + k], series.below(0), q)
-  multiples_below(series, k, q)
-  multiples_below(series, 0, q)
   rising_quotient(series.top, k, q)
   rising_quotient(r[0], k, q)
   rising_quotient(r[1], k, q)
@@ -115,7 +85,6 @@ proof fn count_repeats(series: Series, k: Int, q: Int) {
   falling_quotient(n, k, q)
   falling_quotient(n + f[0], k, q)
   falling_quotient(n + f[1], k, q)
-  unfold dip(series, q, k % q)
 }
 
 // Says that this is the sum of the first `count` numbers' quotients by q.
@@ -130,10 +99,6 @@ proof fn one_more_quotient(numbers: [Int], i: Int, q: Int) {
   require 0 <= i < numbers.size, q > 0
 
   claim multiples(numbers[..i + 1], q) == multiples(numbers[..i], q) + numbers[i] / q
-
-  prove numbers[..i + 1] == numbers[..i] + [numbers[i]]
-
-  factorial.multiples_join(numbers[..i], [numbers[i]], q)
 }
 
 // Says that these counts of the multiples of q keep every term whole, and the value as it was.
@@ -161,14 +126,7 @@ proof fn counts_add_up(series: Series, q: Int, below: [Int], first: Int, square:
     first + multiples(gained(series, k), q) >= multiples(lost(series, k), q)
   } by {
     count_repeats(series, k, q)
-    prove 0 <= k % q <= k
   }
-
-  factorial.multiples_join([0], below, q)
-  factorial.multiples_join([series.top], [series.top] + series.root_over, q)
-  factorial.multiples_join([series.top], series.root_over, q)
-  factorial.multiples_join(series.below(0), series.below(0) + series.root_under, q)
-  factorial.multiples_join(series.below(0), series.root_under, q)
 }
 
 // All the powers of a prime.
@@ -222,25 +180,11 @@ proof fn powers_keep_their_order(q: Int, p: Int, larger_q: Int, larger_p: Int, e
   claim next_power(q, p, end) <= next_power(larger_q, larger_p, end)
 }
 
-proof fn nothing_counted(series: Series, p: Int) {
-  require is_divisor(p)
-
-  claim has_counted(series, p, p, 0, 0, 0)
-
-  unfold has_counted_up_to(series, p, p, 0, 0)
-}
-
 proof fn power_is_counted(numbers: [Int], p: Int, q: Int, end: Int) {
   require p >= 2, q >= 1, are_below(numbers, end)
 
   claim exponent(numbers, p, q)
     == multiples(numbers, q) + exponent(numbers, p, next_power(q, p, end))
-
-  factorial.one_more_power(numbers, p, q)
-  if q * p > end {
-    factorial.no_more_powers(numbers, p, q * p)
-    factorial.no_more_powers(numbers, p, end)
-  }
 }
 
 proof fn one_more_round(
@@ -267,17 +211,9 @@ proof fn one_more_round(
   } by {
     terms_are_bounded(series, k, end)
     power_is_counted(gained(series, k), p, q, end)
-    power_is_counted(lost(series, k), p, q, end)
-    unfold in_term(series, k, p, q)
-    unfold in_term(series, k, p, next)
   }
 
   square_is_bounded(series, end)
-  power_is_counted(square_over(series), p, q, end)
-  power_is_counted(square_under(series), p, q, end)
-  unfold in_whole_square(series, p, q)
-  unfold in_whole_square(series, p, next)
-  unfold has_counted_up_to(series, p, next, first + more_first, square + more_square)
 }
 
 proof fn all_counted(series: Series, p: Int, q: Int, rounds: Int, first: Int, square: Int) {
@@ -288,19 +224,11 @@ proof fn all_counted(series: Series, p: Int, q: Int, rounds: Int, first: Int, sq
 
   claim are_exponents(series, p, first, square)
 
-  unfold has_counted_up_to(series, p, q, first, square)
   prove every k in 0..series.steps + 1 { in_term(series, k, p, q) == 0 } by {
-    terms_are_bounded(series, k, q)
     factorial.no_more_powers(gained(series, k), p, q)
-    factorial.no_more_powers(lost(series, k), p, q)
-    unfold in_term(series, k, p, q)
   }
 
   square_is_bounded(series, q)
-  factorial.no_more_powers(square_over(series), p, q)
-  factorial.no_more_powers(square_under(series), p, q)
-  unfold in_whole_square(series, p, q)
-  unfold are_exponents(series, p, first, square)
 }
 
 // All the primes.
@@ -336,18 +264,6 @@ spec fn Factored.accounts_for(self, series: Series, done: [Int]) -> Bool {
       == under * under * share(square_over(series), done)
 }
 
-proof fn nothing_pulled_out(factored: Factored, series: Series) {
-  require factored == Factored {}
-
-  claim factored.accounts_for(series, [])
-
-  prove every k in 0..series.steps + 1 { is_whole_in(series, 1, k, []) } by {
-    unfold is_whole_in(series, 1, k, [])
-  }
-
-  unfold factored.accounts_for(series, [])
-}
-
 proof fn one_more_prime(
   before: Factored,
   after: Factored,
@@ -362,7 +278,6 @@ proof fn one_more_prime(
 
   claim after.accounts_for(series, done + [p])
 
-  unfold before.accounts_for(series, done)
   unfold are_exponents(series, p, first, square)
   prove every k in 0..series.steps + 1 {
     is_whole_in(series, after.first_term.value(), k, done + [p])
@@ -373,7 +288,6 @@ proof fn one_more_prime(
   half = square.floor_div(2)
   (added, taken) = (2 * (first + max(half, 0)) + square.floor_mod(2), 2 * max(-half, 0))
   square_gains(before, after, p, first, square)
-  unfold in_whole_square(series, p, p)
   stays_equal(
     before.square(),
     before.denominator.value() * before.denominator.value(),
@@ -385,7 +299,6 @@ proof fn one_more_prime(
     taken,
   )
   prove after.is_positive()
-  unfold after.accounts_for(series, done + [p])
 }
 
 proof fn square_gains(before: Factored, after: Factored, p: Int, first: Int, square: Int) {
@@ -459,22 +372,8 @@ proof fn stays_whole(series: Series, first: Int, k: Int, done: [Int], p: Int, co
   claim is_whole_in(series, first * p.power(count), k, done + [p])
 
   (xs, ys, left) = (gained(series, k), lost(series, k), count + in_term(series, k, p, p))
-  unfold is_whole_in(series, first, k, done)
-  unfold in_term(series, k, p, p)
   term = first * share(xs, done) / share(ys, done)
   stays_equal(first, term, xs, ys, done, p, count, left)
-  is_multiple(
-    first * p.power(count) * share(xs, done + [p]),
-    term * p.power(left),
-    share(ys, done + [p]),
-  )
-  unfold is_whole_in(series, first * p.power(count), k, done + [p])
-}
-
-proof fn is_multiple(n: Int, times: Int, divisor: Int) {
-  require divisor > 0, n == times * divisor
-
-  claim n % divisor == 0
 }
 
 proof fn all_pulled_out(factored: Factored, series: Series, end: Int) {
@@ -486,14 +385,12 @@ proof fn all_pulled_out(factored: Factored, series: Series, end: Int) {
 
   claim factored.is_positive() and series.has_whole_terms(first) and factored.keeps_value_of(series)
 
-  unfold factored.accounts_for(series, primes.between(0, end))
   prove every k in 0..series.steps + 1 { series.has_term(first, k, series.term(first, k)) } by {
     term_is_whole(series, first, k, end)
   }
 
   square_is_bounded(series, end)
   factorial.legendre(square_over(series), end)
-  factorial.legendre(square_under(series), end)
   square_as_factorials(series)
 }
 
@@ -503,13 +400,8 @@ proof fn square_as_factorials(series: Series) {
   claim factorials(square_under(series))
     == series.under(0) * series.under(0) * factorials(series.root_under)
 
-  unfold series.over(0)
   unfold series.under(0)
-  prove factorials([series.top]) == series.over(0)
-  factorial.factorials_join([series.top], [series.top] + series.root_over)
   factorial.factorials_join([series.top], series.root_over)
-  factorial.factorials_join(series.below(0), series.below(0) + series.root_under)
-  factorial.factorials_join(series.below(0), series.root_under)
 }
 
 proof fn term_is_whole(series: Series, first: Int, k: Int, end: Int) {
@@ -518,21 +410,6 @@ proof fn term_is_whole(series: Series, first: Int, k: Int, end: Int) {
 
   claim series.has_term(first, k, series.term(first, k))
 
-  unfold is_whole_in(series, first, k, primes.between(0, end))
-  terms_are_bounded(series, k, end)
   factorial.legendre(gained(series, k), end)
   factorial.legendre(lost(series, k), end)
-  factorial.factorials_join([series.top + k], series.below(0))
-  factorial.factorials_join([series.top], series.below(k))
-  prove factorials(gained(series, k)) == series.under(0) * series.over(k) by {
-    unfold series.under(0)
-    unfold series.over(k)
-  }
-
-  prove factorials(lost(series, k)) == series.over(0) * series.under(k) by {
-    unfold series.over(0)
-    unfold series.under(k)
-  }
-
-  unfold series.term(first, k)
 }

@@ -43,7 +43,7 @@ spec fn Layout.room_in(self, row: Row) -> Int {
 proof fn one_more_sum(sum: Int) {
   require sum >= 0
 
-  claim sums_below(sum + 1) == sums_below(sum) + sum / 2 + 1 by { cases sum % 2 == 0 }
+  claim sums_below(sum + 1) == sums_below(sum) + sum / 2 + 1
 }
 
 proof fn smaller_sums_come_first(small: Int, large: Int) {
@@ -52,10 +52,7 @@ proof fn smaller_sums_come_first(small: Int, large: Int) {
 
   claim if small < large { sums_below(small) + small / 2 < sums_below(large) }
 
-  if small < large {
-    one_more_sum(large - 1)
-    smaller_sums_come_first(small, large - 1)
-  }
+  if small < large { smaller_sums_come_first(small, large - 1) }
 }
 
 proof fn row_has_room(layout: Layout, shape: Shape, low: Int, high: Int) {
@@ -65,7 +62,6 @@ proof fn row_has_room(layout: Layout, shape: Shape, low: Int, high: Int) {
 
   claim is_pair_before(shape.upper, low, high)
 
-  smaller_sums_come_first(sum, layout.max_perimeter - 3 * row.steps - row.sum() + 1)
   smaller_sums_come_first(sum, row.lower[1] + row.lower[2])
   smaller_sums_come_first(low + high, sum)
 }

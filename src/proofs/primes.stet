@@ -6,16 +6,12 @@ pub proof fn is_at_least_two(p: Int) {
   require is_prime(p)
 
   claim p >= 2
-
-  unfold is_prime(p)
 }
 
 pub proof fn has_a_factor(n: Int, divisor: Int) {
   require 2 <= divisor < n, n % divisor == 0
 
   claim not is_prime(n)
-
-  unfold is_prime(n)
 }
 
 // The least divisor of n that's at least `from`.
@@ -43,25 +39,14 @@ pub proof fn least_factor_is_prime(n: Int) {
   claim 2 <= p <= n and n % p == 0 and is_prime(p)
   claim is_prime(n) or p * p <= n
 
-  unfold least_factor(n)
   rest = n / p
-  prove n == rest * p
-  prove every divisor in 2..p { p % divisor != 0 } by { divides_multiple(p, divisor, rest) }
-  unfold is_prime(p)
-  if p < n {
-    prove rest >= 2
-    divides_multiple(rest, rest, p)
-    prove n % rest == 0
-    prove rest >= factor_from(n, 2)
-  }
+  if p < n { prove n % rest == 0 }
 }
 
 pub proof fn divides_multiple(n: Int, divisor: Int, times: Int) {
   require divisor > 0, n % divisor == 0
 
   claim n * times % divisor == 0
-
-  prove n * times == (n / divisor * times) * divisor
 }
 
 pub proof fn joins(start: Int, middle: Int, end: Int) {
@@ -86,10 +71,7 @@ pub proof fn are_in_order(start: Int, end: Int) {
     every i in 0..k { list[i] < list[k] }
   }
 
-  if start < end {
-    are_in_order(start, end - 1)
-    unfold is_prime(end - 1)
-  }
+  if start < end { are_in_order(start, end - 1) }
 }
 
 // A prime comes just after all those below it.
@@ -99,8 +81,6 @@ proof fn place_of_prime(p: Int, end: Int) {
   require is_prime(p), 0 <= p < end
 
   claim at < between(0, end).size and between(0, end)[at] == p
-
-  joins(0, p + 1, end)
 }
 
 proof fn odd_small_primes(list: [u32]) {
@@ -109,11 +89,8 @@ proof fn odd_small_primes(list: [u32]) {
   claim list.size > 0 and list[0] == 2
   claim every i in 1..list.size { 2 < list[i] < segment_size and list[i] % 2 == 1 }
 
-  unfold is_prime(2)
-  prove between(0, 2).size == 0 by { unfold between(0, 2) 3 }
   place_of_prime(2, segment_size)
   are_in_order(0, segment_size)
-  prove every i in 1..list.size { list[i] % 2 == 1 } by { has_a_factor(list[i], 2) }
 }
 
 // Says that one of the divisors in places 1..count divides n.
@@ -141,11 +118,7 @@ proof fn found_factor_is_proper(n: Int, divisors: [u32], count: Int) {
 
   claim not is_prime(n)
 
-  if n % divisors[count - 1] == 0 {
-    has_a_factor(n, divisors[count - 1])
-  } else {
-    found_factor_is_proper(n, divisors, count - 1)
-  }
+  if n % divisors[count - 1] == 0 {} else { found_factor_is_proper(n, divisors, count - 1) }
 }
 
 proof fn trial_division(n: Int, list: [u32], tried: Int, end: Int) {
@@ -160,7 +133,6 @@ proof fn trial_division(n: Int, list: [u32], tried: Int, end: Int) {
     p = least_factor(n)
     at = between(0, p).size
     least_factor_is_prime(n)
-    prove p < segment_size
     place_of_prime(p, segment_size)
     are_in_order(0, segment_size)
     prove tried == list.size or p < list[tried]
@@ -174,16 +146,6 @@ spec fn is_in_progression(n: Int, first: Int, step: Int) -> Bool {
   step > 0 and n >= first and (n - first) % step == 0
 }
 
-proof fn next_in_progression(at: Int, n: Int, first: Int, step: Int) {
-  require is_in_progression(at, first, step), at < n <= at + step
-
-  claim is_in_progression(n, first, step) == (n == at + step)
-
-  unfold is_in_progression(at, first, step)
-  unfold is_in_progression(n, first, step)
-  prove n - first == (at - first) / step * step + (n - at)
-}
-
 proof fn multiples_from_square(m: Int, n: Int) {
   require m >= 2, n >= 2
 
@@ -191,9 +153,7 @@ proof fn multiples_from_square(m: Int, n: Int) {
   claim if not is_prime(m) and least_factor(m) == n { is_in_progression(m, n * n, n) }
 
   least_factor_is_prime(m)
-  unfold is_in_progression(m, n * n, n)
   prove m < n * n or (m - n * n) % n == m % n
-  if is_in_progression(m, n * n, n) { has_a_factor(m, n) }
 }
 
 proof fn least_odd_multiplier(start: Size, prime: Size) {
@@ -218,16 +178,5 @@ proof fn odd_multiples(start: Int, prime: Int, times: Int, at: Int) {
 
   claim is_in_progression(at, first, prime) == (n % prime == 0)
 
-  unfold is_in_progression(at, first, prime)
-  prove times * prime == 2 * (times / 2 * prime) + prime
   prove n == times * prime + 2 * (at - first)
-  if n % prime == 0 {
-    quotient = n / prime
-    prove n == 2 * (quotient / 2 * prime) + quotient % 2 * prime
-    prove quotient % 2 == 1
-    prove quotient >= times
-    prove at - first == (quotient / 2 - times / 2) * prime
-  }
-
-  if is_in_progression(at, first, prime) { prove n == (times + 2 * ((at - first) / prime)) * prime }
 }

@@ -17,16 +17,6 @@ pub proof fn factorials_commute(x: Triple, y: Triple) {
   require x.is_like(y)
 
   claim factorials_of(x.a, x.b, x.c) == factorials_of(y.a, y.b, y.c)
-
-  unfold factorials_of(x.a, x.b, x.c)
-  unfold factorials_of(y.a, y.b, y.c)
-  products_commute(x.factorials(), y.factorials())
-}
-
-proof fn products_commute(x: Triple, y: Triple) {
-  require x.is_like(y)
-
-  claim x.a * x.b * x.c == y.a * y.b * y.c
 }
 
 proof fn sums_shift(x: Bounds, y: Bounds, shift: Int, start: Int, count: Int) {
@@ -65,8 +55,6 @@ proof fn sums_reverse(x: Bounds, y: Bounds, pivot: Int, start: Int, count: Int) 
     last = start + count - 1
     sums_reverse(x, y, pivot, start, count - 1)
     sum_from_the_front(y, pivot - last, count)
-    prove y.size(pivot - last) == x.size(last)
-    cases count % 2 == 0
   }
 }
 
@@ -83,14 +71,6 @@ proof fn gaps_shift(a: Triple, b: Triple, c: Triple, d: Triple, shift: Int) {
   factorials_commute(d.plus(-c.a), b.plus(shift - c.a))
   factorials_commute(d.plus(-c.b), b.plus(shift - c.b))
   factorials_commute(d.plus(-c.c), b.plus(shift - c.c))
-  products_commute(
-    Triple {
-      a: b.gaps_above(c.a - shift),
-      b: b.gaps_above(c.b - shift),
-      c: b.gaps_above(c.c - shift),
-    },
-    Triple { a: b.gaps_above(a.a), b: b.gaps_above(a.b), c: b.gaps_above(a.c) },
-  )
 }
 
 proof fn gaps_reverse(a: Triple, b: Triple, pivot: Int) {
@@ -98,9 +78,6 @@ proof fn gaps_reverse(a: Triple, b: Triple, pivot: Int) {
 
   claim all_gaps(c, d) == all_gaps(a, b)
 
-  prove d.gaps_above(c.a) == a.gaps_below(b.a)
-    and d.gaps_above(c.b) == a.gaps_below(b.b)
-    and d.gaps_above(c.c) == a.gaps_below(b.c)
   factorials_transpose(b.plus(-a.a), b.plus(-a.b), b.plus(-a.c))
 }
 
@@ -134,17 +111,6 @@ proof fn products_transpose(x: Triple, y: Triple, z: Triple, rows: Triple, colum
   require columns.a == x.a * y.a * z.a, columns.b == x.b * y.b * z.b, columns.c == x.c * y.c * z.c
 
   claim rows.a * rows.b * rows.c == columns.a * columns.b * columns.c
-
-  pairs = Triple { a: x.a * y.a, b: x.b * y.b, c: x.c * y.c }
-  products_pair(x, y, rows.a, rows.b, pairs)
-  products_pair(pairs, z, rows.a * rows.b, rows.c, columns)
-}
-
-proof fn products_pair(x: Triple, y: Triple, all_x: Int, all_y: Int, pairs: Triple) {
-  require all_x == x.a * x.b * x.c, all_y == y.a * y.b * y.c
-  require pairs.a == x.a * y.a, pairs.b == x.b * y.b, pairs.c == x.c * y.c
-
-  claim all_x * all_y == pairs.a * pairs.b * pairs.c
 }
 
 // Only a 3j symbol's bounds can be shifted, but either kind's can be reordered.
@@ -154,14 +120,6 @@ pub proof fn shifting_keeps_the_value(x: Bounds, y: Bounds, shift: Int) {
 
   claim y.signed_square() == x.signed_square()
 
-  prove y.first() == x.first() + shift and y.last() == x.last() + shift
-  prove every z in x.first()..x.last() + 1 { y.size(z + shift) == x.size(z) } by {
-    factorials_commute(y.lower.taken_from(z + shift), x.lower.taken_from(z))
-    factorials_commute(y.upper.plus(-z - shift), x.upper.plus(-z))
-    unfold y.size(z + shift)
-    unfold x.size(z)
-  }
-
   sums_shift(x, y, shift, x.first(), x.last() - x.first() + 1)
   prove y.under_root() == x.under_root() by {
     gaps_shift(x.lower, x.upper, y.lower, y.upper, shift)
@@ -169,13 +127,7 @@ pub proof fn shifting_keeps_the_value(x: Bounds, y: Bounds, shift: Int) {
       factorials_commute(y.upper.plus(-fourth), x.upper.plus(-fourth))
       factorials_commute(y.lower.plus(1), x.lower.plus(1))
     }
-
-    unfold y.under_root()
-    unfold x.under_root()
   }
-
-  unfold y.signed_square()
-  unfold x.signed_square()
 }
 
 pub spec fn Bounds.reversed(self, pivot: Int) -> Bounds {
@@ -191,16 +143,11 @@ pub proof fn reversing_keeps_the_size(x: Bounds, pivot: Int) {
   claim y.signed_square() == x.signed_square().negated_if(count % 2 == 0)
 
   prove y.first() == pivot - x.last() and y.last() == pivot - x.first()
-  prove every z in x.first()..x.last() + 1 { y.size(pivot - z) == x.size(z) } by {
-    unfold y.size(pivot - z)
-    unfold x.size(z)
-  }
 
   sums_reverse(x, y, pivot, x.first(), count)
   prove y.under_root() == x.under_root() by {
     gaps_reverse(x.lower, x.upper, pivot)
     unfold y.under_root()
-    unfold x.under_root()
   }
 
   unfold y.signed_square()
@@ -222,24 +169,14 @@ pub proof fn trading_keeps_the_value(x: Bounds) {
   prove y.first() == x.first() and y.last() == x.last()
   prove every z in x.first()..x.last() + 1 { y.size(z + 0) == x.size(z) } by {
     factorials_trade(z - a.a, z - a.b, z - a.c, z - fourth)
-    unfold y.size(z)
-    unfold x.size(z)
   }
 
   sums_shift(x, y, 0, x.first(), x.last() - x.first() + 1)
   prove y.under_root() == x.under_root() by {
     factorials_trade(a.a + 1, a.b + 1, a.c + 1, fourth + 1)
-    unfold y.under_root()
-    unfold x.under_root()
   }
-
-  unfold y.signed_square()
-  unfold x.signed_square()
 }
 
 proof fn factorials_trade(a: Int, b: Int, c: Int, d: Int) {
   claim factorials_of(a, b, c) * factorial(d) == factorials_of(d, b, c) * factorial(a)
-
-  unfold factorials_of(a, b, c)
-  unfold factorials_of(d, b, c)
 }

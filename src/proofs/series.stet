@@ -22,11 +22,6 @@ spec fn Series.shrinking(self, left: Int) -> Int {
 
 proof fn under_splits(series: Series, k: Int) {
   claim series.under(k) == series.growing(k) * series.shrinking(series.steps - k)
-
-  unfold series.under(k)
-  unfold series.growing(k)
-  unfold series.shrinking(series.steps - k)
-  unfold factorials(series.below(k)) 8
 }
 
 proof fn growing_steps(series: Series, k: Int) {
@@ -36,11 +31,6 @@ proof fn growing_steps(series: Series, k: Int) {
 
   claim series.growing(next)
     == series.growing(k) * (next * ((r[1] + next) * (r[2] + next)) * (r[0] + next))
-
-  unfold series.growing(k)
-  unfold series.growing(next)
-  factorials_step(k, r[0] + k, r[1] + k)
-  prove factorial(r[2] + next) == factorial(r[2] + k) * (r[2] + next)
 }
 
 proof fn shrinking_steps(series: Series, left: Int) {
@@ -50,17 +40,6 @@ proof fn shrinking_steps(series: Series, left: Int) {
 
   claim series.shrinking(left)
     == series.shrinking(left - 1) * (left * ((f[0] + left) * (f[1] + left)))
-
-  unfold series.shrinking(left)
-  unfold series.shrinking(left - 1)
-  factorials_step(left - 1, f[0] + left - 1, f[1] + left - 1)
-}
-
-proof fn factorials_step(a: Int, b: Int, c: Int) {
-  require a >= 0, b >= 0, c >= 0
-
-  claim factorial(a + 1) * factorial(b + 1) * factorial(c + 1)
-    == factorial(a) * factorial(b) * factorial(c) * ((a + 1) * (b + 1) * (c + 1))
 }
 
 // `over / under` is (top + k + 1) / (r0 + k + 1), perhaps in lower terms.
@@ -74,13 +53,11 @@ proof fn ratio_of_terms(series: Series, k: Int, over: Int, under: Int) {
   claim series.is_ratio(k, up, down)
 
   under_splits(series, k)
-  under_splits(series, next)
   growing_steps(series, k)
   shrinking_steps(series, left)
   gained = next * ((r[1] + next) * (r[2] + next))
   lost = left * ((f[0] + left) * (f[1] + left))
   ratio_from_parts(series, k, over, under, gained, lost)
-  prove up == over * lost and down == under * gained
 }
 
 proof fn ratio_from_parts(series: Series, k: Int, over: Int, under: Int, gained: Int, lost: Int) {
@@ -94,9 +71,6 @@ proof fn ratio_from_parts(series: Series, k: Int, over: Int, under: Int, gained:
   claim series.is_ratio(k, over * lost, under * gained)
 
   prove series.over(k + 1) == series.over(k) * top
-  shared = series.over(k) * growing * shrinking * lost * gained
-  prove series.over(k + 1) * series.under(k) * (under * gained) == shared * (under * top)
-  prove series.over(k) * series.under(k + 1) * (over * lost) == shared * (over * r0)
 }
 
 proof fn cancels(factor: Int, a: Int, b: Int) {
@@ -109,8 +83,6 @@ pub proof fn only_size(series: Series, first: Int, k: Int, size: Int) {
   require series.has_term(first, k, size)
 
   claim series.term(first, k) == size
-
-  unfold series.term(first, k)
 }
 
 proof fn next_term(series: Series, first: Int, k: Int, up: Int, down: Int) {
@@ -123,7 +95,6 @@ proof fn next_term(series: Series, first: Int, k: Int, up: Int, down: Int) {
 
   next_size(series, first, k, up, down, series.term(first, k + 1))
   next_size(series, first, k, up, down, product / down)
-  if product % down == 0 { only_size(series, first, k + 1, product / down) }
 }
 
 proof fn next_size(series: Series, first: Int, k: Int, up: Int, down: Int, size: Int) {
@@ -136,11 +107,8 @@ proof fn next_size(series: Series, first: Int, k: Int, up: Int, down: Int, size:
   (scale, target) = (series.over(0) * series.under(k + 1), first * series.under(0))
   prove target * (series.over(k + 1) * series.under(k) * down)
     == target * (series.over(k) * series.under(k + 1) * up)
-  prove (term * series.over(0) * series.under(k)) * (series.under(k + 1) * up)
-    == (target * series.over(k)) * (series.under(k + 1) * up)
   cancels(series.under(k), target * series.over(k + 1) * down, scale * (term * up))
   cancels(scale, size * down, term * up)
-  cancels(down, size * scale, target * series.over(k + 1))
 }
 
 proof fn dividing_twice(n: Int, a: Int, b: Int) {
@@ -168,13 +136,11 @@ pub proof fn Series.total_is_the_scaled_sum(self, first: Int, count: Int) {
   if count > 0 {
     k = count - 1
     @total_is_the_scaled_sum(first, k)
-    prove @has_term(first, k, @term(first, k))
     (before, term) = (
       Rational { over: @total(first, k) },
       Rational { over: @term(first, k) }.negated_if(count % 2 == 0),
     )
     size = @size(k).negated_if(count % 2 == 0)
-    prove term.times(scale).equals(size)
     scaled_sums_add(before.over, term.over, scale, @partial_sum(k), size)
   }
 }
@@ -183,9 +149,6 @@ proof fn scaled_sums_add(a: Int, b: Int, scale: Rational, x: Rational, y: Ration
   require Rational { over: a }.times(scale).equals(x), Rational { over: b }.times(scale).equals(y)
 
   claim Rational { over: a + b }.times(scale).equals(x.plus(y))
-
-  prove (a * scale.over * x.under) * y.under == (x.over * scale.under) * y.under
-  prove (b * scale.over * y.under) * x.under == (y.over * scale.under) * x.under
 }
 
 spec fn has_terms_of(series: Series, shape: Shape) -> Bool {
@@ -238,9 +201,7 @@ proof fn follows_the_formula(series: Series, shape: Shape, weights: [Count; 2]) 
     sum.signed_square(),
     bounds.under_root().times(weight),
   )
-  unfold series.signed_square()
   unfold bounds.signed_square()
-  prove shape.signed_square(weights) == sum.signed_square().times(bounds.under_root().times(weight))
 }
 
 proof fn sums_match(series: Series, shape: Shape, count: Int) {
@@ -275,16 +236,7 @@ proof fn terms_match(series: Series, shape: Shape, k: Int) {
   (r, f, left) = (series.rising, series.falling, series.steps - k)
   (growing, shrinking) =
     (factorials_of(r[0] + k, r[1] + k, r[2] + k), factorials_of(left, f[0] + left, f[1] + left))
-  prove series.under(k) == growing * shrinking * factorial(k) by {
-    under_splits(series, k)
-    prove series.growing(k) == factorial(k) * growing
-    prove series.shrinking(left) == shrinking
-  }
-
-  prove bounds.first() == if shape.kind == :six_j { shape.perimeter() } else { 0 }
-  prove bounds.lower.gaps_below(z) == growing and bounds.upper.gaps_above(z) == shrinking
-  unfold bounds.size(z)
-  unfold series.over(k)
+  prove series.under(k) == growing * shrinking * factorial(k) by { under_splits(series, k) }
 }
 
 proof fn three_more_factorials(numbers: [Int], at: Int) {
@@ -292,9 +244,6 @@ proof fn three_more_factorials(numbers: [Int], at: Int) {
 
   claim factorials(numbers[at..])
     == factorials_of(numbers[at], numbers[at + 1], numbers[at + 2]) * factorials(numbers[at + 3..])
-
-  unfold factorials(numbers[at..]) 3
-  unfold factorials_of(numbers[at], numbers[at + 1], numbers[at + 2])
 }
 
 proof fn roots_match(series: Series, shape: Shape, weights: [Count; 2]) {
@@ -306,9 +255,7 @@ proof fn roots_match(series: Series, shape: Shape, weights: [Count; 2]) {
 
   (over, under) = (series.root_over, series.root_under)
   spare = factorial(under[4]) * factorial(under[5])
-  prove factorials(over[12..]) == weights[0] * weights[1] * spare by {
-    unfold factorials(over[12..]) 3
-  }
+  prove factorials(over[12..]) == weights[0] * weights[1] * spare
 
   prove factorials(over) == root.over * factorials(over[12..]) by {
     over_matches(series, shape, weights)
@@ -333,7 +280,6 @@ proof fn over_matches(series: Series, shape: Shape, weights: [Count; 2]) {
   prove factorials_of(over[3], over[4], over[5]) == bounds.upper.gaps_above(bounds.lower.a)
   prove factorials_of(over[6], over[7], over[8]) == bounds.upper.gaps_above(bounds.lower.b)
   prove factorials_of(over[9], over[10], over[11]) == bounds.upper.gaps_above(bounds.lower.c)
-  unfold bounds.under_root()
 }
 
 proof fn under_matches(series: Series, shape: Shape, weights: [Count; 2]) {
@@ -343,15 +289,7 @@ proof fn under_matches(series: Series, shape: Shape, weights: [Count; 2]) {
 
   claim factorials(under) == bounds.under_root().under * (factorial(under[4]) * factorial(under[5]))
 
-  prove factorials(under) == factorial(under[0]) * factorials(under[1..])
-  three_more_factorials(under, 1)
-  prove factorials(under[4..]) == factorial(under[4]) * factorial(under[5]) by {
-    unfold factorials(under[4..]) 3
-  }
-
   prove factorials_of(0, 0, 0) == 1
   prove bounds.under_root().under
-      == factorial(under[0]) * factorials_of(under[1], under[2], under[3]) by {
-    unfold bounds.under_root()
-  }
+    == factorial(under[0]) * factorials_of(under[1], under[2], under[3])
 }

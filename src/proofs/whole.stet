@@ -12,27 +12,12 @@ spec fn value_of(float: F64) -> Int {
 
 spec fn holds(float: F64, n: Int) -> Bool { is_small(n) and float == F64(n) }
 
-proof fn has_value(float: F64, n: Int) {
-  require holds(float, n)
-
-  claim value_of(float) == n and float.to_int() == n
-
-  unfold value_of(float)
-}
-
 proof fn sums_are_exact(x: F64, a: Int, y: F64, b: Int) {
   require holds(x, a), holds(y, b)
 
   claim x + y == F64(a + b) and x - y == F64(a - b)
 
-  converted_sums_are_exact(a, b)
   equal_numbers_have_equal_sums(x, y, F64(a), F64(b))
-}
-
-proof fn converted_sums_are_exact(a: Int, b: Int) {
-  require is_small(a), is_small(b)
-
-  claim F64(a) + F64(b) == F64(a + b) and F64(a) - F64(b) == F64(a - b)
 }
 
 proof fn equal_numbers_have_equal_sums(x: F64, y: F64, z: F64, w: F64) {
@@ -53,7 +38,6 @@ proof fn floor_holds(x: F64, n: Int) {
   claim holds(x.floor(), n) and value_of(x.floor()) == n
 
   floor_is_whole(x)
-  has_value(x.floor(), n)
 }
 
 proof fn product_is_exact(x: F64, a: Int, y: F64, b: Int, limit: Int) {
@@ -114,7 +98,6 @@ proof fn quotient_is_exact(x: Count, divisor: F64, q: Int) {
 
   claim holds(estimate.floor(), x / q) and value_of(estimate.floor()) == x / q
 
-  prove identical(divisor, F64(q))
   quotient_is_close(x, divisor, q)
   floor_holds(estimate, x / q)
 }
@@ -134,7 +117,6 @@ proof fn remainder_is_exact(x: Count, divisor: F64, q: Int, quotient: F64, n: In
 
   claim holds(remainder, x % q) and value_of(remainder) == x % q
 
-  product_is_close(quotient, n, divisor, q, n * q)
   difference_is_close(x, quotient * divisor, n * q, x % q)
   floor_holds(F64(x) + 0.5 - quotient * divisor, x % q)
 }

@@ -7,34 +7,22 @@ proof fn one_more_digit(digits: [u64], at: Int) {
 
   claim value(digits[..at + 1]) == value(digits[..at]) + place(at) * digits[at]
   claim place(at + 1) == base() * place(at)
-
-  big.prefix_value_step(digits, at)
-  big.limb_place_value(at)
 }
 
 proof fn lowest_digit(digits: [u64], at: Int) {
   require 0 <= at < digits.size
 
   claim value(digits[at..]) == digits[at] + base() * value(digits[at + 1..])
-
-  big.value_split_at_limb(digits, at)
 }
 
 proof fn pushed(digits: [u64], top: u64) {
   claim value(digits + [top]) == value(digits) + place(digits.size) * top
-
-  big.value_after_push(digits, top)
 }
 
 proof fn shorter_is_less(a: [u64], b: [u64]) {
   require a.size < b.size, is_trimmed(b)
 
   claim value(a) < value(b)
-
-  big.value_upper_bound(a)
-  big.value_split_at_limb(b, b.size - 1)
-  big.place_value_of_sum(2 * a.size, 2 * (b.size - 1 - a.size))
-  prove place(a.size) <= place(b.size - 1)
 }
 
 proof fn top_difference_decides(a: [u64], b: [u64], at: Int) {
@@ -44,7 +32,6 @@ proof fn top_difference_decides(a: [u64], b: [u64], at: Int) {
 
   big.value_split_at_limb(a, at)
   big.value_split_at_limb(b, at)
-  mul_monotonic(value(a[at..]) + 1, value(b[at..]), place(at))
 }
 
 pub proof fn product_splits(factors: [u64], at: Int) {
@@ -56,8 +43,6 @@ pub proof fn product_splits(factors: [u64], at: Int) {
   if at < factors.size {
     rest = factors[..factors.size - 1]
     product_splits(rest, at)
-    prove rest[..at] == factors[..at]
-    prove product_of(factors[at..]) == product_of(rest[at..]) * factors[factors.size - 1]
   }
 }
 
@@ -68,12 +53,7 @@ pub proof fn dividing_one_factor(factors: [u64], at: Int, quotient: u64, divisor
   claim product_of(factors.with_item_at(at, quotient)) * divisor == product_of(factors)
 
   (rest, changed) = (factors[..factors.size - 1], factors.with_item_at(at, quotient))
-  if at < rest.size {
-    dividing_one_factor(rest, at, quotient, divisor)
-    prove changed[..rest.size] == rest.with_item_at(at, quotient)
-  } else {
-    prove changed[..rest.size] == rest
-  }
+  if at < rest.size { dividing_one_factor(rest, at, quotient, divisor) }
 }
 
 // Says that some multiple of `down` is `low` plus whole words above the lowest.
@@ -114,14 +94,12 @@ proof fn odd_part(down: u64) {
 
   spec shift = down.trailing_zeros()
 
-  claim shift < 64 and (down >> shift) % 2 == 1 and (down >> shift) * (1 << shift) == down by {
-    cases shift
-  }
+  claim shift < 64 and (down >> shift) % 2 == 1 and (down >> shift) * (1 << shift) == down
 }
 
 proof fn low_bits(word: u64, shift: Shift) {
   claim (word.trailing_zeros() >= shift) == (word % (1 << shift) == 0) by { cases shift }
-  claim (word >> shift) * (1 << shift) + word % (1 << shift) == word by { cases shift }
+  claim (word >> shift) * (1 << shift) + word % (1 << shift) == word
 }
 
 proof fn odd_factor_has_no_twos(n: Int, odd: Int, twos: Int) {
@@ -131,14 +109,8 @@ proof fn odd_factor_has_no_twos(n: Int, odd: Int, twos: Int) {
   claim n % (1 << twos) == 0
 
   if twos > 0 {
-    half = 1 << (twos - 1)
-    q = n * odd / (1 << twos)
-    prove n * odd == 2 * (half * q)
-    prove n * odd == 2 * (n * (odd / 2)) + n
     prove n == 2 * (n / 2)
-    prove n / 2 * odd == half * q
     odd_factor_has_no_twos(n / 2, odd, twos - 1)
-    prove n == (n / 2 / half) * (1 << twos)
   }
 }
 
@@ -175,8 +147,6 @@ proof fn one_more_scaled(earlier: Scaler, later: Scaler, given: [u64], returned:
 
   one_more_digit(given, at)
   one_more_digit(returned, at - 1)
-  prove place(at - 1) * (returned[at - 1] * later.down() + base() * later.pending())
-    == place(at - 1) * (earlier.pending() + base() * given[at] * later.up)
 }
 
 // A borrow that's left at the end is less than the odd part, so that can't divide it.
@@ -194,9 +164,7 @@ proof fn all_scaled(scaler: Scaler, given: [u64], returned: [u64]) {
   if value(given) * scaler.up % scaler.down() == 0 {
     q = value(given) * scaler.up / scaler.down()
     multiple = (whole - q) * (1 << scaler.shift)
-    prove multiple * scaler.odd == place(given.size) * scaler.borrow
     place_is_power_of_two(given.size)
-    prove multiple >= 0
     odd_factor_has_no_twos(multiple, scaler.odd, 64 * given.size)
     times = multiple / place(given.size)
     prove multiple == times * place(given.size)
@@ -211,7 +179,6 @@ proof fn place_is_power_of_two(at: Int) {
 
   if at > 0 {
     place_is_power_of_two(at - 1)
-    big.limb_place_value(at - 1)
     shift_of_sum(64 * (at - 1), 64)
   }
 }
@@ -228,18 +195,13 @@ proof fn first_guess(odd: u64) {
   claim (1 -% odd *% ((odd *% 3) ^ 2)) % 32 == 0
 
   guess = (odd *% 3) ^ 2
-  prove guess % 32 == ((odd % 32 * 3) % 32) ^ 2
-  prove (odd % 32) * (guess % 32) % 32 == 1 by { cases odd % 32 }
-  prove odd * guess == 32 * (odd / 32 * guess + odd % 32 * (guess / 32)) + (odd % 32) * (guess % 32)
+  prove (odd % 32) * (guess % 32) % 32 == 1
 }
 
 proof fn error_is_squared(odd: u64, inverse: u64, error: u64) {
   require odd *% inverse == 1 -% error
 
   claim odd *% (inverse *% (1 +% error)) == 1 -% error *% error
-
-  prove odd *% (inverse *% (1 +% error)) == (odd *% inverse) *% (1 +% error)
-  prove (1 -% error) *% (1 +% error) == 1 -% error *% error
 }
 
 proof fn squaring_doubles_zeros(error: u64, zeros: Int) {
@@ -249,5 +211,4 @@ proof fn squaring_doubles_zeros(error: u64, zeros: Int) {
 
   rest = error / (1 << zeros)
   prove error == rest * (1 << zeros)
-  prove error * error == rest * rest * (1 << (2 * zeros)) by { cases zeros }
 }

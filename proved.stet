@@ -164,6 +164,14 @@ proof fn shifting_keeps_the_shape(a: [Int; 3], b: [Int; 3], c: [Int; 3], d: [Int
   claim is_alike(a, b, c, d, shift)
 }
 
+proof fn swapping_keeps_the_shape(a: [Int; 3], b: [Int; 3], c: [Int; 3], d: [Int; 3], shift: Int) {
+  require are_bounds(a, b), are_bounds(c, d)
+  require c[0] == a[1] + shift, c[1] == a[0] + shift, c[2] == a[2] + shift
+  require d[0] == b[0] + shift, d[1] == b[1] + shift, d[2] == b[2] + shift
+
+  claim is_alike(a, b, c, d, shift)
+}
+
 proof fn reversing_keeps_the_shape(a: [Int; 3], b: [Int; 3], c: [Int; 3], d: [Int; 3], shift: Int) {
   require are_bounds(a, b), are_bounds(c, d)
   require c[0] == shift - b[0], d[0] == shift - a[0]
@@ -257,6 +265,12 @@ pub proof fn three_j_transposes(j: [Spin; 3], m: [Spin; 3], k: [Spin; 3], n: [Sp
   require 2 * n[2].twice == j[2].twice - j[1].twice - m[1].twice + m[2].twice
 
   claim three_j(k, n) == three_j(j, m)
+
+  // The first two lower bounds change places, and all the bounds are shifted.
+  (a, b) = (lower_bounds(j, m), upper_bounds(j, m))
+  prove can_couple(k, n)
+  swapping_keeps_the_shape(a, b, lower_bounds(k, n), upper_bounds(k, n), -a[1])
+  alike_sums_give_alike_symbols(j, m, k, n, -a[1], false)
 }
 
 // These four generate all 144 symmetries of a 6j symbol.

@@ -96,29 +96,57 @@ pub fn SmallPrimes.sieve(self, start: Int, end: Int) -> List<u32> {
 
     prime = Int(@list[i])
     if prime * prime >= end { break }
-    times = start.ceil_div(prime) | 1
-    proof least_odd_multiplier(start, prime)
-    first_odd_multiple = times * prime
-    cross_out(edit is_composite, (first_odd_multiple - start) / 2, prime)
-    prove every at in 0..is_composite.size {
-      is_in_progression(at, (first_odd_multiple - start) / 2, prime)
-        == ((start + 2 * at + 1) % prime == 0)
-    } by {
-      odd_multiples(start, prime, times, at)
-    }
-
+    cross_out_odd_multiples(edit is_composite, start, prime)
     spec tried += 1
   }
 
+  prove every at in 0..is_composite.size { is_composite[at] != is_prime(start + 2 * at + 1) } by {
+    trial_division(start + 2 * at + 1, @list, tried, end)
+  }
+
+  unmarked(is_composite, start, end)
+}
+
+inline fn cross_out_odd_multiples(edit marks: [Bool], start: Size, prime: Size) {
+  proved require start % 2 == 0, prime % 2 == 1
+
+  claim every at in 0..marks.size {
+    marks[at] == ((old marks)[at] or (start + 2 * at + 1) % prime == 0)
+  }
+
+  times = start.ceil_div(prime) | 1
+  proof least_odd_multiplier(start, prime)
+  first = (times * prime - start) / 2
+  cross_out(edit marks, first, prime)
+  prove every at in 0..marks.size {
+    is_in_progression(at, first, prime) == ((start + 2 * at + 1) % prime == 0)
+  } by {
+    odd_multiples(start, prime, times, at)
+  }
+}
+
+// Returns the odd numbers in start..end that aren't marked.
+fn unmarked(marks: [Bool], start: Size, end: Size) -> List<u32> {
+  proved require 4 <= start <= end, start % 2 == 0, marks.size == (end - start) / 2
+  proved require every at in 0..marks.size { marks[at] != is_prime(start + 2 * at + 1) }
+
+  claim result == between(start, end)
+
   var primes = List<u32>()
-  for at, is_marked in is_composite {
+  for at, is_marked in marks {
     invariant primes == between(start, start + 2 * at)
 
-    proof { trial_division(start + 2 * at + 1, @list, tried, end) }
+    // An even number adds nothing to the list.
+    proof {
+      has_a_factor(start + 2 * at, 2)
+      prove between(start, start + 2 * at + 1) == primes
+    }
 
     if not is_marked { primes.push(u32(start + 2 * at + 1)) }
   }
 
+  // Nor does the last number, if it's even.
+  proof if end % 2 == 1 { has_a_factor(end - 1, 2) }
   primes
 }
 

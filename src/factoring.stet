@@ -141,7 +141,6 @@ inline fn count_exponents(series: Series, bases: Row) -> (Row, Row) {
     decreases 32 - rounds
 
     spec earlier = powers
-    prove rounds < 32
     (firsts, squares) = count_multiples(series, powers)
     for lane in 0..lanes {
       invariant every i in 0..lanes {

@@ -37,8 +37,6 @@ pub fn SmallPrimes.below(self, end: Size) -> [u32] {
   }
 
   count = @list.partition_point(prime => prime < end)
-  spec expected = between(0, end).size
-  prove count == expected
   @list[..count]
 }
 
@@ -53,7 +51,6 @@ fn sieve_first_segment() -> SmallPrimes {
       if not is_prime(m) and least_factor(m) < n { is_composite[m] }
     }
 
-    proof least_factor_is_prime(n)
     prove every m in 2..segment_size {
       if least_factor(m) == n { is_prime(n) }
     } by {
@@ -89,7 +86,6 @@ pub fn SmallPrimes.sieve(self, start: Int, end: Int) -> List<u32> {
   proof odd_small_primes(@list)
   spec var tried: Int = 1
   for i in 1..@list.size {
-    invariant is_composite.size == (end - start) / 2 and tried == i
     invariant every at in 0..is_composite.size {
       is_composite[at] == has_factor_in(start + 2 * at + 1, @list, i)
     }
@@ -115,7 +111,6 @@ inline fn cross_out_odd_multiples(edit marks: [Bool], start: Size, prime: Size) 
   }
 
   times = start.ceil_div(prime) | 1
-  proof least_odd_multiplier(start, prime)
   first = (times * prime - start) / 2
   cross_out(edit marks, first, prime)
   prove every at in 0..marks.size {

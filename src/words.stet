@@ -81,7 +81,6 @@ pub fn scale(edit number: List<u64>, up: u64, down: u64) fails Inexact {
   for at in 1..number.size {
     // The result is one word behind, and the scaler holds what's missing from it.
     invariant scaler.has_scaled(before[..at], number[..at - 1])
-    invariant number.size == before.size and number[at..] == before[at..]
 
     spec (done, earlier) = (number[..at - 1], scaler)
     number[at - 1] = scaler.next(number[at])

@@ -205,7 +205,6 @@ proof fn one_more_round(
 
   claim has_counted(series, p, next, rounds + 1, first + more_first, square + more_square)
 
-  unfold has_counted_up_to(series, p, q, first, square)
   prove every k in 0..series.steps + 1 {
     more_first + in_term(series, k, p, q) >= in_term(series, k, p, next)
   } by {
@@ -278,7 +277,6 @@ proof fn one_more_prime(
 
   claim after.accounts_for(series, done + [p])
 
-  unfold are_exponents(series, p, first, square)
   prove every k in 0..series.steps + 1 {
     is_whole_in(series, after.first_term.value(), k, done + [p])
   } by {
@@ -401,7 +399,6 @@ proof fn square_as_factorials(series: Series) {
     == series.under(0) * series.under(0) * factorials(series.root_under)
 
   unfold series.under(0)
-  factorial.factorials_join([series.top], series.root_over)
 }
 
 proof fn term_is_whole(series: Series, first: Int, k: Int, end: Int) {

@@ -156,19 +156,6 @@ proof fn multiples_from_square(m: Int, n: Int) {
   prove m < n * n or (m - n * n) % n == m % n
 }
 
-proof fn least_odd_multiplier(start: Size, prime: Size) {
-  spec times = start.ceil_div(prime) | 1
-
-  require prime > 0
-
-  claim times % 2 == 1 and (times - 2) * prime < start <= times * prime
-
-  least = start.ceil_div(prime)
-  prove times == least / 2 * 2 + 1
-  prove (least - 1) * prime < start <= least * prime
-  cases least % 2 == 0
-}
-
 // `times` is the least odd number for which times * prime is at least `start`.
 proof fn odd_multiples(start: Int, prime: Int, times: Int, at: Int) {
   spec (first, n) = ((times * prime - start) / 2, start + 2 * at + 1)

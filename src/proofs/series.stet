@@ -289,7 +289,6 @@ proof fn under_matches(series: Series, shape: Shape, weights: [Count; 2]) {
 
   claim factorials(under) == bounds.under_root().under * (factorial(under[4]) * factorial(under[5]))
 
-  prove factorials_of(0, 0, 0) == 1
   prove bounds.under_root().under
     == factorial(under[0]) * factorials_of(under[1], under[2], under[3])
 }

@@ -108,10 +108,7 @@ proof fn odd_factor_has_no_twos(n: Int, odd: Int, twos: Int) {
 
   claim n % (1 << twos) == 0
 
-  if twos > 0 {
-    prove n == 2 * (n / 2)
-    odd_factor_has_no_twos(n / 2, odd, twos - 1)
-  }
+  if twos > 0 { odd_factor_has_no_twos(n / 2, odd, twos - 1) }
 }
 
 proof fn lacks_twos(low: Int, quotient: u64, odd: u64, shift: Shift, high: Int) {
@@ -207,7 +204,7 @@ proof fn error_is_squared(odd: u64, inverse: u64, error: u64) {
 proof fn squaring_doubles_zeros(error: u64, zeros: Int) {
   require zeros is 5 | 10 | 20 | 40, error % (1 << zeros) == 0
 
-  claim (error *% error) % (1 << min(2 * zeros, 64)) == 0 by { cases zeros }
+  claim (error *% error) % (1 << min(2 * zeros, 64)) == 0
 
   rest = error / (1 << zeros)
   prove error == rest * (1 << zeros)

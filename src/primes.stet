@@ -122,6 +122,9 @@ inline fn cross_out_odd_multiples(edit marks: [Bool], start: Size, prime: Size) 
 
 // Returns the odd numbers in start..end that aren't marked.
 fn unmarked(marks: [Bool], start: Size, end: Size) -> List<u32> {
+  // With no guard left in the loop, it's vectorized.
+  require start + 2 * marks.size <= 1 << 32
+
   proved require 4 <= start <= end, start % 2 == 0, marks.size == (end - start) / 2
   proved require every at in 0..marks.size { marks[at] != is_prime(start + 2 * at + 1) }
 

@@ -3,6 +3,11 @@ import ./samples
 import ./symbol { Symbol }
 
 type Weight = Int where 0 <= it <= 16
+type Word = u64 where it > 0
+
+// A double's last 52 bits, and how far a number is from it to the next, in 1024ths.
+type Mantissa = u64 where it < 1 << 52
+type Way = Int where 0 < it < 1024
 
 // Returns the square of the midpoint between two doubles, with its sign.
 fn midpoint_squared(a: F64, b: F64) -> Ratio {
@@ -108,6 +113,36 @@ test "a symbol that's near a midpoint is rounded by its exact value" {
     :allowed(allowed) = samples.six_j(rows.top, rows.bottom).form else panic("it breaks no rule")
     expect evaluate(Series.of(allowed.shape)).estimate_size() is none
   }
+}
+
+// Checks the number that's this far from one double to the next, as a product with a spare factor.
+fn check_estimate(below: F64, way: Way, spare: Word) {
+  above = below.nextafter(2.0)
+  sum = times_2_to_1200(below).mul_int(1024 - way).add(times_2_to_1200(above).mul_int(way))
+  product = Product {
+    sum,
+    numerator: Factors { words: [spare] },
+    denominator: Factors { words: List.filled(22, u64(1) << 55) + [spare, spare] },
+    radicand: Factors { words: [spare, spare] },
+  }
+
+  expected: F64? = if way < 512 { below } else if way > 512 { above } else { none }
+  expect product.estimate_size() == expected
+}
+
+test "at every size, only a product that's near a midpoint is left to exact arithmetic" (
+  mantissa: Mantissa,
+  way: Way,
+  spare: Word,
+) {
+  for exponent in 0..1023 {
+    check_estimate(F64.from_bits(u64(exponent) << 52 | mantissa), way, spare)
+  }
+}
+
+test "that holds next to zero and to the smallest normal double" {
+  below = F64.from_bits(each(0, 1, (1 << 52) - 2, (1 << 52) - 1, 1 << 52))
+  check_estimate(below, each(1, 255, 257, 511, 512, 513, 767, 769, 1023), 3)
 }
 
 test "a product at a midpoint, or a hair from one, is rounded by its exact value" {

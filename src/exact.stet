@@ -109,12 +109,7 @@ simd fn Product.estimate_size(self) -> F64? {
   (under, under_exponent) = estimate_product(@denominator.words)
   (radicand, radicand_exponent) = estimate_product(@radicand.words)
   exponent = sum_exponent + over_exponent - under_exponent + radicand_exponent / 2
-  digits = try sum.mul(over).div(under).mul(radicand.sqrt()).rounded()
-
-  // A subnormal number has fewer bits, so scaling down to one would round a second time.
-  size = digits.ldexp(exponent)
-  is_subnormal = size <= F64.smallest_normal() and digits.ldexp(exponent + 2) > 0.0
-  if is_subnormal { none } else { size }
+  sum.mul(over).div(under).mul(radicand.sqrt()).rounded_at(exponent)
 }
 
 // Returns the product as a pair below 2^256, and the even power of 2 to multiply that by.

@@ -68,6 +68,17 @@ pub inline fn Pair.rounded(self) -> F64? {
   if @high + (@low - error) == @high + (@low + error) { @high } else { none }
 }
 
+// The same, for that number times 2^exponent.
+pub inline fn Pair.rounded_at(self, exponent: Int) -> F64? {
+  // Measure it in units of the smallest normal double, which is 2^-1022.
+  units = Pair { high: @high.ldexp(exponent + 1022), low: @low.ldexp(exponent + 1022) }
+  if units.high >= 1.0 { return (try @rounded()).ldexp(exponent) }
+
+  // A subnormal double has fewer bits, so scaling down to one would round a second time. But in
+  // those units, they're spaced just as the doubles from 1 to 2 are.
+  ((try units.add(Pair { high: 1.0 }).rounded()) - 1.0) * F64.smallest_normal()
+}
+
 // `large` has to be 0 or at least as large as `small`.
 inline fn normalized(large: F64, small: F64) -> Pair {
   high = large + small

@@ -2,7 +2,7 @@
 
 import big { Nat }
 import random
-import wigner { FloatTable, Fraction, half, whole }
+import wigner { FloatTable, Fraction, Symbol, half, whole }
 
 fn check(what: Str, holds: Bool) {
   if not holds { panic("wrong: {what}") }
@@ -72,10 +72,37 @@ fn check_table(max_spin: Int) {
   )
 }
 
+// This has only one term, but its value has about as many digits as the spin is large.
+fn stretched(j: Int) -> Symbol {
+  wigner.three_j([whole(j), whole(j), whole(2 * j)], [whole(0); 3])
+}
+
+// Returns how long the work takes. Its answer is used, so that it can't be dropped.
+fn seconds_for(work: fn() -> Bool) -> F64 {
+  start = Clock.monotonic()
+  if not work() { panic("the work that was timed went wrong") }
+  (Clock.monotonic() - start).float_seconds()
+}
+
+// With 16 times the spin, work that grows as the square takes 256 times as long, and work that
+// grows as long multiplication does about 30 times. A busy machine gets three tries.
+fn check_growth(what: Str, seconds_at: fn(Int) -> F64) {
+  is_gentle = [1, 2, 3].any(_ => seconds_at(800_000) < 100.0 * seconds_at(50_000))
+  check("the time for {what} grows far more slowly than the square of the spin", is_gentle)
+}
+
+fn check_times() {
+  check_growth("squared()", j => {
+    value = stretched(j).exact()
+    seconds_for(() => not value.squared().numerator.is_zero())
+  })
+}
+
 fn main() {
   check_long_three_j(20_000)
   check_long_six_j(10_000, 2.7703136404705368e-8)
   check_long_six_j(70_000, -2.4864006202707202e-8)
   check_table(16)
   check_largest_spin()
+  check_times()
 }

@@ -2,7 +2,7 @@
 
 import big { Nat }
 import random
-import wigner { FloatTable, Fraction, Symbol, half, whole }
+import wigner { FloatTable, Fraction, Symbol, Value, half, whole }
 
 fn check(what: Str, holds: Bool) {
   if not holds { panic("wrong: {what}") }
@@ -91,11 +91,31 @@ fn check_growth(what: Str, seconds_at: fn(Int) -> F64) {
   check("the time for {what} grows far more slowly than the square of the spin", is_gentle)
 }
 
-fn check_times() {
-  check_growth("squared()", j => {
+fn check_value_time(what: Str, work: fn(Value) -> Bool) {
+  check_growth(what, j => {
     value = stretched(j).exact()
-    seconds_for(() => not value.squared().numerator.is_zero())
+    seconds_for(() => work(value))
   })
+}
+
+// The two fractions share some of their factors, and each has some of its own.
+fn check_fraction_time(what: Str, work: fn(Fraction, Fraction) -> Fraction) {
+  check_growth(what, j => {
+    (:nonzero(a), :nonzero(b)) =
+      (stretched(j).exact(), stretched(j + j / 3).exact()) else panic("a single term isn't zero")
+    seconds_for(() => not work(a.fraction, b.fraction).numerator.is_zero())
+  })
+}
+
+// Every call that works on long numbers is here.
+fn check_times() {
+  check_growth("a symbol's double", j => seconds_for(() => stretched(j).to_float() > 0.0))
+  check_growth("exact()", j => seconds_for(() => not stretched(j).exact().is_zero()))
+  check_value_time("a value's double", value => value.to_float() > 0.0)
+  check_value_time("printing", value => "{value}".size > 1)
+  check_fraction_time("add", (a, b) => a.add(b))
+  check_fraction_time("mul", (a, b) => a.mul(b))
+  check_value_time("squared()", value => not value.squared().numerator.is_zero())
 }
 
 fn main() {

@@ -1,6 +1,7 @@
 // Exact values, each of which has only one form, so that `==` compares them as numbers.
 
 import big { Integer, Nat }
+import ./gcd
 import ./rational { Rational }
 import ./rule { Rule }
 
@@ -105,7 +106,7 @@ pub fn Fraction.mul(self, other: Fraction) -> Fraction {
 }
 
 fn reduced(numerator: Integer, denominator: Nat) -> Fraction {
-  common = numerator.magnitude.gcd(denominator)
+  common = gcd.of(numerator.magnitude, denominator)
   Fraction {
     numerator: Integer.from_sign_and_magnitude(
       numerator.negative,

@@ -17,7 +17,12 @@ pub type Value =
 pub data Surd { fraction: Fraction, radicand: Nat }
 
 // A fraction in lowest terms.
-pub data Fraction { numerator: Integer, denominator: Nat } where denominator.limbs.size > 0
+pub data Fraction { numerator: Integer, denominator: Nat } where not denominator.is_zero()
+
+// The number that the fraction stands for, for claims.
+pub spec fn Fraction.rational(self) -> Rational {
+  Rational { over: @numerator.value(), under: @denominator.value() }
+}
 
 // The square of the value, with the value's sign. Claims use it to say which number this is.
 pub spec fn Value.signed_square(self) -> Rational {
@@ -81,6 +86,10 @@ pub fn Value.to_float(self) -> F64 {
 
 // Returns the value's square, which for a normalized coefficient is a probability.
 pub fn Value.squared(self) -> Fraction {
+  spec signed = @signed_square()
+
+  claim result.rational().equals(signed.negated_if(signed.over < 0))
+
   :nonzero(surd) = self else return Fraction.whole(0)
   Fraction { numerator, denominator } = surd.fraction
   reduced(numerator.magnitude.pow(2).mul(surd.radicand).to_integer(), denominator.pow(2))
@@ -93,27 +102,45 @@ pub Fraction is Shown {
 }
 
 pub fn Fraction.whole(n: Int) -> Fraction {
+  claim result.rational() == Rational { over: n }
+
   Fraction { numerator: Integer.from_int(n), denominator: Nat.from_u64(1) }
 }
 
 pub fn Fraction.add(self, other: Fraction) -> Fraction {
+  claim result.rational().equals(@rational().plus(other.rational()))
+
   sum = multiplied(@numerator, other.denominator).add(multiplied(other.numerator, @denominator))
   reduced(sum, @denominator.mul(other.denominator))
 }
 
 pub fn Fraction.mul(self, other: Fraction) -> Fraction {
+  claim result.rational().equals(@rational().times(other.rational()))
+
   reduced(@numerator.mul(other.numerator), @denominator.mul(other.denominator))
 }
 
 fn reduced(numerator: Integer, denominator: Nat) -> Fraction {
+  claim result.numerator.value() * denominator.value()
+    == numerator.value() * result.denominator.value()
+
   common = gcd.of(numerator.magnitude, denominator)
   Fraction {
     numerator: Integer.from_sign_and_magnitude(
       numerator.negative,
-      divided(numerator.magnitude, common),
+      without_factor(numerator.magnitude, common),
     ),
-    denominator: divided(denominator, common),
+    denominator: without_factor(denominator, common),
   }
+}
+
+// Nothing is proved of a gcd, so this checks that it divides.
+fn without_factor(number: Nat, factor: Nat) -> Nat {
+  claim result.value() * factor.value() == number.value()
+
+  division = number.div_rem(factor) else panic("a common factor isn't zero")
+  if not division.remainder.is_zero() { panic("a common factor divides both sides") }
+  division.quotient
 }
 
 fn multiplied(number: Integer, factor: Nat) -> Integer {

@@ -41,7 +41,7 @@ fn halve(take a: Nat, take b: Nat) -> (Remainder, Remainder) {
     if jump < min_jump_bits or smaller.size.bit_length() <= goal { continue }
     skipped = larger.size.bit_length() - 2 * jump
 
-    // allow(deep-input): each call halves the numbers' length.
+    // allow(may-not-terminate): each call halves the numbers' length.
     (first, second) = halve(larger.size.shr(skipped), smaller.size.shr(skipped))
     var high = first.applied_to(larger, smaller), low = second.applied_to(larger, smaller)
     if high.size.compare(low.size) < 0 { swap(edit high, edit low) }

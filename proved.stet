@@ -9,9 +9,10 @@ import ./src/rational { Rational }
 import ./src/rule { Rule }
 import ./src/shape { Kind, of_six_j, of_three_j }
 import ./src/spin { Spin }
-import ./src/symbol { Symbol, clebsch_gordan, recoupling, six_j, three_j }
+import ./src/symbol { Symbol }
 import ./src/tables { ExactTable, FloatTable }
 import ./src/value { Value, is_same_number }
+import ./wigner { clebsch_gordan, recoupling, six_j, three_j }
 
 spec fn is_triad(a: Spin, b: Spin, c: Spin) -> Bool {
   (a.twice - b.twice).abs() <= c.twice <= a.twice + b.twice

@@ -55,30 +55,37 @@ bench/main.stet gave these times on one core of a 2 GHz Xeon. They're for 6j sym
 | All 1,000 | 0.3 ms | 0.4 ms |
 | All 50,000 | 0.7 s | 0.8 s |
 
-The longest sums take time that grows as the square of the spins. Even a short one takes time in proportion to them, which is 10 s or more at the largest spin. A table grows as the fifth power of its spin for 3j symbols, and the sixth for 6j. A 6j table up to spin 20 has 3.3 million entries, and takes under a second to fill with doubles.
+The longest sums take time that grows as the square of the spins. Even a short one takes time in proportion to them, which is 10 s or more at the largest spin.
+
+With spins in the millions, an exact value can have millions of digits. It can then take tens of times as long as its double, which is about 40 s for 10,000 terms at spin 100 million, and `squared()` can take 15 times as long again. One double in several thousand is so near a midpoint that it needs the exact value too.
+
+A table grows as the fifth power of its spin for 3j symbols, and the sixth for 6j. A 6j table up to spin 20 has 3.3 million entries, and takes under a second to fill with doubles.
 
 ## How it works
 1. The selection rules are applied, and the bounds of Racah's sum are sorted into a *shape* that all symmetric symbols share (src/symbol.stet, src/shape.stet).
 2. Prime factors common to every term are counted and pulled out (src/factoring.stet, src/primes.stet, src/whole.stet).
 3. What's left is summed. One pass over a term's words multiplies it, divides it exactly and adds it to a total (src/series.stet, src/words.stet). The double of a small symbol skips the primes, and sums binomial coefficients in two words (src/small.stet).
 4. A double is estimated to at least 66 bits, and is settled exactly if that leaves its rounding in doubt (src/exact.stet).
+5. Squares, sums and products of fractions are reduced by a gcd that halves long numbers (src/value.stet, src/gcd.stet).
 
 ## What's proved
 These hold for all spins, of every call that returns. The laws are in proved.stet and laws/values.stet, and the claims that they rest on are in src/. They assume the claims of Stet's `big` package.
 - **An exact value is right, with its sign.** `exact()` of a 3j or 6j symbol equals Racah's formula, and of a Clebsch-Gordan or recoupling coefficient equals that times its phase and normalizing factor. It's a zero exactly when the formula gives 0, so the symbols that the parity rule forbids really are zero. The formulas are written out in laws/values.stet and src/racah.stet. That they're the textbook's is for a reader to check, and for the tests against SymPy.
 - **So are the steps on the way.** The sieve lists exactly the primes. The factors that are pulled out leave every term whole, so no division in a sum leaves a remainder. The long-integer multiplication, division, addition and subtraction are exact, and a division that would leave a remainder always fails.
 - **A zero names its cause.** A symbol or a coefficient is called forbidden exactly when it breaks a selection rule, and names the first that it breaks, in the order that NOTES.md gives. `exact()` passes that verdict on, so a zero by a rule is never reported as cancellation, or the reverse.
-- **Symmetric symbols agree exactly.** If one of Regge's symmetries relates two allowed 3j or 6j symbols, `exact()` gives them equal values, or opposite ones as the symmetry requires. So does `to_float()`.
+- **Symmetric symbols agree exactly.** If one of Regge's symmetries relates two allowed 3j or 6j symbols, `exact()` gives them equal values, or opposite ones as the symmetry requires. So does `to_float()`. There's a law for each of four symmetries of either kind, which combine to give the rest.
+- **Arithmetic on fractions is exact.** `squared()`, and Fraction's `add` and `mul`, give the right number.
 - **A table gives what evaluating gives.** It answers every forbidden symbol, and exactly those 3j or 6j symbols that are of its kind and within its spin. It returns none for any other, and for an allowed coefficient whose normalizing factor isn't 1.
 
 The proofs about doubles, for opposite symbols and for tables, don't tell 0.0 from -0.0.
 
 ## What's only tested
 - **That a double is the nearest,** and the sign of a zero double. Doubles and exact values are compared with a plain version of Racah's formulas for every 3j symbol up to spin 4, every 6j symbol up to spin 3, random larger ones and some that are very near a midpoint between doubles. Exact values are also compared with SymPy's. test/large.stet checks a few with spins from 10,000 up to the largest allowed.
-- **That a value is in its one form:** in lowest terms, with no square under the root.
-- **That squared coefficients in a complete set total exactly one.** The coefficients are proved, but this identity isn't, and nor are `squared()` and Fraction's `add` and `mul`.
-- That a table has no entries beyond one for each set of symmetric symbols, and that one that's too large is refused.
-- That a call ends without a panic, and the reading, printing and listing of spins and values.
+- **That a value or a fraction is in its one form:** in lowest terms, with no square under the root.
+- **That squared coefficients in a complete set total exactly one.** The coefficients and the arithmetic are proved, but this identity isn't.
+- That a table has no entries beyond one for each set of symmetric symbols, and that it's refused just when it's too large.
+- That a call ends without a panic, and how its time grows with the spins.
+- Making, reading and listing spins, and printing spins and values.
 
 ## What's checked at run time
 These would panic if they failed, and the proofs above rely on them.

@@ -1,0 +1,91 @@
+// The nine spins of a 9j symbol, and the 72 ways to arrange them.
+
+import ./spin { max_twice }
+
+// Twice a spin that isn't negative.
+pub type Cell = Int where 0 <= it <= max_twice
+
+pub data Square { rows: [[Cell; 3]; 3] }
+
+// An order for the three rows, or for the three columns.
+pub table Order | first: Line | second: Line | third: Line | is_odd: Bool {
+  abc           | 0           | 1            | 2           | false
+  bca           | 1           | 2            | 0           | false
+  cab           | 2           | 0            | 1           | false
+  bac           | 1           | 0            | 2           | true
+  acb           | 0           | 2            | 1           | true
+  cba           | 2           | 1            | 0           | true
+}
+
+pub type Line = Int where 0 <= it < 3
+
+// The rows and the columns are put in these orders, and then the square may be transposed.
+pub data Symmetry { rows: Order = :abc, columns: Order = :abc, is_transposed: Bool = false }
+
+pub inline fn Square.arranged(self, symmetry: Symmetry) -> Square {
+  (r, c) = (symmetry.rows, symmetry.columns)
+  square = Square {
+    rows: [
+      reordered(@rows[r.first], c),
+      reordered(@rows[r.second], c),
+      reordered(@rows[r.third], c),
+    ],
+  }
+
+  if symmetry.is_transposed { square.transposed() } else { square }
+}
+
+inline fn reordered(row: [Cell; 3], order: Order) -> [Cell; 3] {
+  [row[order.first], row[order.second], row[order.third]]
+}
+
+inline fn Square.transposed(self) -> Square {
+  [[a, b, c], [d, e, f], [g, h, i]] = @rows
+  Square { rows: [[a, d, g], [b, e, h], [c, f, i]] }
+}
+
+// Says whether the symmetry changes the symbol's sign.
+pub fn Square.is_negated_by(self, symmetry: Symmetry) -> Bool {
+  symmetry.rows.is_odd != symmetry.columns.is_odd and @has_odd_total()
+}
+
+// Says whether swapping two equal rows or columns would change the symbol's sign.
+pub fn Square.is_own_opposite(self) -> Bool {
+  @has_odd_total() and (@has_equal_rows() or @transposed().has_equal_rows())
+}
+
+inline fn Square.has_odd_total(self) -> Bool {
+  [[a, b, c], [d, e, f], [g, h, i]] = @rows
+  (a + b + c + d + e + f + g + h + i) % 4 != 0
+}
+
+inline fn Square.has_equal_rows(self) -> Bool {
+  @rows[0] == @rows[1] or @rows[0] == @rows[2] or @rows[1] == @rows[2]
+}
+
+// Compares the spins in reading order, as a dictionary compares letters.
+pub inline fn Square.is_before(self, other: Square) -> Bool {
+  [[a, b, c], [d, e, f], [g, h, i]] = @rows
+  [[j, k, l], [m, n, o], [p, q, r]] = other.rows
+  (a, b, c, d, e, f, g, h, i) < (j, k, l, m, n, o, p, q, r)
+}
+
+// Returns a symmetry that gives the standard arrangement, which is the last of the 72.
+pub fn Square.to_standard(self) -> Symmetry {
+  [[a, b, c], [d, e, f], [g, h, i]] = @rows
+  largest = max(max(max(a, b), max(c, d)), max(max(e, f), max(g, max(h, i))))
+
+  var best = Symmetry {}, last = self
+  for rows in Order.all {
+    for columns in Order.all {
+      if @rows[rows.first][columns.first] < largest { continue }
+      for is_transposed in [false, true] {
+        symmetry = Symmetry { rows, columns, is_transposed }
+        square = @arranged(symmetry)
+        if last.is_before(square) { (best, last) = (symmetry, square) }
+      }
+    }
+  }
+
+  best
+}

@@ -120,7 +120,7 @@ pub fn Fraction.mul(self, other: Fraction) -> Fraction {
   reduced(@numerator.mul(other.numerator), @denominator.mul(other.denominator))
 }
 
-fn reduced(numerator: Integer, denominator: Nat) -> Fraction {
+pub fn reduced(numerator: Integer, denominator: Nat) -> Fraction {
   claim result.numerator.value() * denominator.value()
     == numerator.value() * result.denominator.value()
 
@@ -135,7 +135,7 @@ fn reduced(numerator: Integer, denominator: Nat) -> Fraction {
 }
 
 // Nothing is proved of a gcd, so this checks that it divides.
-fn without_factor(number: Nat, factor: Nat) -> Nat {
+pub fn without_factor(number: Nat, factor: Nat) -> Nat {
   claim result.value() * factor.value() == number.value()
 
   division = number.div_rem(factor) else panic("a common factor isn't zero")
@@ -143,7 +143,7 @@ fn without_factor(number: Nat, factor: Nat) -> Nat {
   division.quotient
 }
 
-fn multiplied(number: Integer, factor: Nat) -> Integer {
+pub fn multiplied(number: Integer, factor: Nat) -> Integer {
   Integer.from_sign_and_magnitude(number.negative, number.magnitude.mul(factor))
 }
 

@@ -1,4 +1,4 @@
-// Exact Wigner 3j and 6j symbols, for whole and half-whole spins.
+// Exact Wigner 3j, 6j and 9j symbols, for whole and half-whole spins.
 
 pub module
 
@@ -41,6 +41,11 @@ pub fn three_j(j: [Spin; 3], m: [Spin; 3]) -> Symbol { symbol.three_j(j, m) }
 
 // Returns the 6j symbol with these two rows.
 pub fn six_j(top: [Spin; 3], bottom: [Spin; 3]) -> Symbol { symbol.six_j(top, bottom) }
+
+// Returns the 9j symbol with these three rows.
+pub fn nine_j(top: [Spin; 3], middle: [Spin; 3], bottom: [Spin; 3]) -> Symbol {
+  symbol.nine_j(top, middle, bottom)
+}
 
 // Returns the Clebsch-Gordan coefficient <j1 m1, j2 m2 | j3 m3>, for which m3 has to be m1 + m2.
 // The squares total 1 over all m1 and m2, and also over all j3.

@@ -29,6 +29,58 @@ test six_j_text {
   "20 20 20", "20 20 20"   => "-33188637458619/6598917336119836"
 }
 
+fn nine_j_of(text: Str) -> Symbol {
+  [top, middle, bottom] = text.split(';').list() else panic("a 9j symbol has three rows")
+  nine_j(row(top), row(middle), row(bottom))
+}
+
+fn nine_j_text(rows: Str) -> Text { "{nine_j_of(rows).exact()}" }
+
+test nine_j_text {
+  "0 0 0; 0 0 0; 0 0 0"                   => "1"
+  "1 1/2 1/2; 1 1/2 3/2; 1 1 1"           => "1/12"
+  "1 1 1; 1 1 1; 1 1 0"                   => "1/18"
+  "3 7/2 7/2; 5/2 2 3/2; 9/2 5/2 4"       => "419/646800*sqrt(110)"
+  "5/2 2 3/2; 3 7/2 7/2; 9/2 5/2 4"       => "-419/646800*sqrt(110)"
+  "8 8 8; 8 8 8; 8 8 8"                   => "57234457/93271169290"
+  "17/2 19/2 7; 25/2 8 17/2; 8 21/2 19/2" => "11232115495301/39929553143172000"
+  "15 15 30; 15 3 15; 15 18 20"           => "2329/1388132267982376*sqrt(1209517679370)"
+}
+
+test "a 9j symbol's double is the nearest, however much its terms cancel" {
+  (rows, expected) = each(
+    ("1 1/2 1/2; 1 1/2 3/2; 1 1 1", 0.08333333333333333),
+    ("3 7/2 7/2; 5/2 2 3/2; 9/2 5/2 4", 0.006794231715882707),
+    ("56 87/2 187/2; 67/2 42 81/2; 173/2 167/2 68", -5.300314452482799e-24),
+    ("200 200 200; 200 200 200; 200 200 200", 1.2783353005450656e-7),
+  )
+
+  expect nine_j_of(rows).to_float() == expected and nine_j_of(rows).exact().to_float() == expected
+}
+
+test "transposing keeps a 9j symbol, and swapping two rows of an odd one negates it" {
+  original = nine_j_of("3 7/2 7/2; 5/2 2 3/2; 9/2 5/2 4")
+  expect nine_j_of("3 5/2 9/2; 7/2 2 5/2; 7/2 3/2 4") == original
+  expect nine_j_of("5/2 2 3/2; 3 7/2 7/2; 9/2 5/2 4") == original.negated()
+  expect original != original.negated()
+}
+
+const nine_j_zeros: List<(Text, Value)> = [
+  ("1 1 1; 1 1 1; 1 1 -1", :forbidden(:negative_spin)),
+  ("1 1 1; 1 1 1; 1 1 3", :forbidden(:triangle)),
+  ("1 1 2; 1 1 2; 1 2 2", :forbidden(:parity)),
+  ("1 1 1; 1 1 2; 2 2 2", :forbidden(:parity)),
+  ("1/2 1 3/2; 1 3/2 3/2; 3/2 5/2 2", :cancelled),
+]
+
+test "a 9j symbol that's zero says why, and its double is 0.0" {
+  for (rows, zero) in nine_j_zeros {
+    for symbol in [nine_j_of(rows), nine_j_of(rows).negated()] {
+      expect symbol.exact() == zero and symbol.to_float().bits() == 0
+    }
+  }
+}
+
 test "a refusal says what's wrong" {
   expect "{SpinError.malformed}".contains("-3/2")
   expect "{SpinError.too_large}".contains("2147483647/2")

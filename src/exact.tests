@@ -1,8 +1,10 @@
+import arrays
 import ./model { Ratio }
 import ./samples
 import ./symbol { Symbol }
 
 type Weight = Int where 0 <= it <= 16
+type Loops = Int where 0 <= it <= 4
 type Word = u64 where it > 0
 
 // A double's last 52 bits, and how far a number is from it to the next, in 1024ths.
@@ -50,6 +52,10 @@ fn check_six_j(rows: samples.Rows) {
   check(symbol, model.six_j(rows.top, rows.bottom), (rows.top.sum() + rows.bottom.sum()) / 2 + 1)
 }
 
+fn check_nine_j(rows: [[Int; 3]; 3]) {
+  check(samples.nine_j(rows), model.nine_j(rows), rows.sum(row => row.sum()) / 2 + 1)
+}
+
 test "every 3j symbol up to j = 4 agrees with Racah's formula" {
   for rows in samples.small_three_js(8) { check_three_j(rows) }
 }
@@ -58,12 +64,21 @@ test "every 6j symbol up to j = 3 agrees with Racah's formula" {
   for rows in samples.small_six_js(6) { check_six_j(rows) }
 }
 
+// This has each arrangement, and the symbols that the parity rule forbids.
+test "every 9j symbol up to j = 2 agrees with its sum of 6j symbols" {
+  for rows in samples.small_nine_js(4) { check_nine_j(rows) }
+}
+
 test "a larger 3j symbol agrees with Racah's formula" (a: [Weight; 3], b: [Weight; 3]) {
   check_three_j(samples.three_j_of([a[0], a[1], a[2]], [b[0], b[1], b[2]]))
 }
 
 test "a larger 6j symbol agrees with Racah's formula" (a: [Weight; 4], b: [Weight; 3]) {
   check_six_j(samples.six_j_of([a[0], a[1], a[2], a[3]], [b[0], b[1], b[2]]))
+}
+
+test "a larger 9j symbol agrees with its sum of 6j symbols" (short: [Loops; 9], long: [Loops; 6]) {
+  check_nine_j(samples.nine_j_of(arrays.map(short, n => Int(n)), arrays.map(long, n => Int(n))))
 }
 
 test "a zero says whether a rule or cancellation caused it" {

@@ -1,5 +1,5 @@
-// Racah's formulas as DLMF 34.2.4 and 34.4.2 give them, with whole factorials and no symmetry. This
-// calls none of the package's code. Every number passed in is twice a spin.
+// Racah's formulas as DLMF 34.2.4, 34.4.2 and 34.6.2 give them, with whole factorials and no
+// symmetry. This calls none of the package's code. Every number passed in is twice a spin.
 
 import big { Integer }
 
@@ -22,6 +22,36 @@ pub fn three_j(j: [Int; 3], m: [Int; 3]) -> Ratio {
 // Returns the square of an allowed 6j symbol, with the symbol's sign.
 pub fn six_j(j: [Int; 3], l: [Int; 3]) -> Ratio {
   (j1, j2, j3, l1, l2, l3) = (j[0], j[1], j[2], l[0], l[1], l[2])
+  root = delta(j1, j2, j3).mul(delta(j1, l2, l3)).mul(delta(l1, j2, l3)).mul(delta(l1, l2, j3))
+  signed_square(six_j_sum(j, l)).mul(root)
+}
+
+// Returns the square of a 9j symbol whose rows and columns are triangles, with the symbol's sign.
+pub fn nine_j(rows: [[Int; 3]; 3]) -> Ratio {
+  [[a, b, c], [d, e, f], [g, h, i]] = rows
+  var sum = ratio([], []).times(0)
+  for x in 0..=a + i {
+    if not (couples(a, i, x) and couples(d, h, x) and couples(b, f, x)) { continue }
+
+    // Each triad with x is under the roots of two 6j symbols.
+    term = delta(a, i, x)
+      .mul(delta(d, h, x))
+      .mul(delta(b, f, x))
+      .mul(six_j_sum([a, d, g], [h, i, x]))
+      .mul(six_j_sum([b, e, h], [d, x, f]))
+      .mul(six_j_sum([c, f, i], [x, a, b]))
+    sum = sum.plus(term.times(phase(2 * x) * (x + 1)))
+  }
+
+  of_rows = delta(a, b, c).mul(delta(d, e, f)).mul(delta(g, h, i))
+  of_columns = delta(a, d, g).mul(delta(b, e, h)).mul(delta(c, f, i))
+  signed_square(sum).mul(of_rows).mul(of_columns)
+}
+
+fn couples(a: Int, b: Int, c: Int) -> Bool { (a - b).abs() <= c <= a + b and (a + b + c) % 2 == 0 }
+
+fn six_j_sum(j: [Int; 3], l: [Int; 3]) -> Ratio {
+  (j1, j2, j3, l1, l2, l3) = (j[0], j[1], j[2], l[0], l[1], l[2])
   var sum = ratio([], []).times(0)
   for s in 0..=j1 + j2 + l1 + l2 by 2 {
     under = [
@@ -37,8 +67,7 @@ pub fn six_j(j: [Int; 3], l: [Int; 3]) -> Ratio {
     if under.all(n => n >= 0) { sum = sum.plus(ratio([s + 2], under).times(phase(s))) }
   }
 
-  root = delta(j1, j2, j3).mul(delta(j1, l2, l3)).mul(delta(l1, j2, l3)).mul(delta(l1, l2, j3))
-  signed_square(sum).mul(root)
+  sum
 }
 
 fn delta(a: Int, b: Int, c: Int) -> Ratio {

@@ -23,6 +23,10 @@ pub fn spins(twice: [Int; 3]) -> [Spin; 3] {
 pub fn three_j(j: [Int; 3], m: [Int; 3]) -> Symbol { symbol.three_j(spins(j), spins(m)) }
 pub fn six_j(top: [Int; 3], bottom: [Int; 3]) -> Symbol { symbol.six_j(spins(top), spins(bottom)) }
 
+pub fn nine_j(rows: [[Int; 3]; 3]) -> Symbol {
+  symbol.nine_j(spins(rows[0]), spins(rows[1]), spins(rows[2]))
+}
+
 // Returns every three numbers from `low` to `high`.
 pub fn triples(low: Int, high: Int) -> List<[Int; 3]> {
   var all = List<[Int; 3]>()
@@ -65,6 +69,23 @@ pub fn small_six_js(limit: Int) -> List<Rows> {
   all
 }
 
+// Returns the 9j symbols with no spin above `limit` that pass every rule, except perhaps parity.
+pub fn small_nine_js(limit: Int) -> List<[[Int; 3]; 3]> {
+  var all = List<[[Int; 3]; 3]>()
+  rows = triples(0, limit).filter(j => is_triad(j[0], j[1], j[2]))
+  for top in rows {
+    for middle in rows {
+      for bottom in rows {
+        if [0, 1, 2].all(i => is_triad(top[i], middle[i], bottom[i])) {
+          all.push([top, middle, bottom])
+        }
+      }
+    }
+  }
+
+  all
+}
+
 pub fn is_triad(a: Int, b: Int, c: Int) -> Bool {
   (a - b).abs() <= c <= a + b and (a + b + c) % 2 == 0
 }
@@ -86,4 +107,23 @@ pub fn six_j_of(faces: [Int; 4], circuits: [Int; 3]) -> Rows {
   (w, x, y, z) = (faces[0], faces[1], faces[2], faces[3])
   (r, s, t) = (circuits[1] + circuits[2], circuits[0] + circuits[2], circuits[0] + circuits[1])
   Rows { top: [y + z + r, x + z + s, x + y + t], bottom: [w + x + r, w + y + s, w + z + t] }
+}
+
+// Returns a 9j symbol that passes every rule, except perhaps parity, by laying spin-1/2 loops
+// through its spins. A short loop misses one row and one column, and a long one misses a diagonal.
+pub fn nine_j_of(short: [Int; 9], long: [Int; 6]) -> [[Int; 3]; 3] {
+  var rows = [[0; 3]; 3]
+  for row in 0..3 {
+    for column in 0..3 {
+      for at, count in short {
+        if at / 3 != row and at % 3 != column { rows[row][column] += count }
+      }
+
+      for at, count in long {
+        if (at + row * (1 + at / 3)) % 3 != column { rows[row][column] += count }
+      }
+    }
+  }
+
+  rows
 }

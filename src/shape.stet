@@ -86,7 +86,20 @@ pub inline fn of_six_j(lower_bounds: [Int; 4], upper_bounds: [Int; 3]) -> (Shape
   (shape, is_odd(first))
 }
 
+// The same, from twice each spin of an allowed 6j symbol.
+pub inline fn of_six_j_rows(top: [Count; 3], bottom: [Count; 3]) -> (Shape, Bool) {
+  ([a, b, c], [d, e, f]) = (top, bottom)
+  lower_bounds = [(a + b + c) / 2, (a + e + f) / 2, (d + b + f) / 2, (d + e + c) / 2]
+  upper_bounds = [(a + b + d + e) / 2, (b + c + e + f) / 2, (a + c + d + f) / 2]
+  of_six_j(lower_bounds, upper_bounds)
+}
+
 pub fn is_odd(n: Int) -> Bool { n % 2 != 0 }
+
+// This takes twice each spin.
+pub inline fn is_triangle(a: Int, b: Int, c: Int) -> Bool {
+  c <= a + b and a <= b + c and b <= a + c and not is_odd(a + b + c)
+}
 
 inline fn sort3(a: Int, b: Int, c: Int) -> (Int, Int, Int) {
   (low, high) = (min(a, b), max(a, b))

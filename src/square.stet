@@ -1,5 +1,6 @@
 // The nine spins of a 9j symbol, and the 72 ways to arrange them.
 
+import ./shape { is_triangle }
 import ./spin { max_twice }
 
 // Twice a spin that isn't negative.
@@ -42,6 +43,17 @@ inline fn reordered(row: [Cell; 3], order: Order) -> [Cell; 3] {
 inline fn Square.transposed(self) -> Square {
   [[a, b, c], [d, e, f], [g, h, i]] = @rows
   Square { rows: [[a, d, g], [b, e, h], [c, f, i]] }
+}
+
+// Says whether each row and each column is a triangle with a whole perimeter.
+pub fn Square.has_triangles(self) -> Bool {
+  [[a, b, c], [d, e, f], [g, h, i]] = @rows
+  is_triangle(a, b, c)
+    and is_triangle(d, e, f)
+    and is_triangle(g, h, i)
+    and is_triangle(a, d, g)
+    and is_triangle(b, e, h)
+    and is_triangle(c, f, i)
 }
 
 // Says whether the symmetry changes the symbol's sign.

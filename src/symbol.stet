@@ -1,15 +1,18 @@
-// Applies the selection rules to a symbol's spins, and reduces it to a shape and a sign.
+// Applies the selection rules to a symbol's spins, and reduces it to a shape and a sign. A 9j
+// symbol has a square in place of a shape.
 
 import ./exact
+import ./nine_j { NineJ }
 import ./rational { Rational }
 import ./rule { Rule }
-import ./shape as shapes { Count, Shape, is_odd }
+import ./shape as shapes { Count, Shape, is_odd, is_triangle }
 import ./small
 import ./spin { Spin }
+import ./square { Square }
 import ./series { Series }
 import ./value { Value }
 
-pub type Form = forbidden(Rule) | allowed(Allowed)
+pub type Form = forbidden(Rule) | allowed(Allowed) | nine_j(NineJ)
 
 // The value is that of the shape, times the square root of each weight.
 pub data Allowed { shape: Shape, is_negated: Bool, weights: [Count; 2] = [1, 1] }
@@ -66,10 +69,26 @@ pub fn six_j(top: [Spin; 3], bottom: [Spin; 3]) -> Symbol {
     return forbidden(:triangle)
   }
 
-  lower_bounds = [(a + b + c) / 2, (a + e + f) / 2, (d + b + f) / 2, (d + e + c) / 2]
-  upper_bounds = [(a + b + d + e) / 2, (b + c + e + f) / 2, (a + c + d + f) / 2]
-  (shape, is_negated) = shapes.of_six_j(lower_bounds, upper_bounds)
+  (shape, is_negated) = shapes.of_six_j_rows([a, b, c], [d, e, f])
   Symbol { form: :allowed(Allowed { shape, is_negated }) }
+}
+
+// Returns the 9j symbol with these three rows.
+pub fn nine_j(top: [Spin; 3], middle: [Spin; 3], bottom: [Spin; 3]) -> Symbol {
+  (a, b, c) = (top[0].twice, top[1].twice, top[2].twice)
+  (d, e, f) = (middle[0].twice, middle[1].twice, middle[2].twice)
+  (g, h, i) = (bottom[0].twice, bottom[1].twice, bottom[2].twice)
+  if min(min(min(a, b), min(c, d)), min(min(e, f), min(g, min(h, i)))) < 0 {
+    return forbidden(:negative_spin)
+  }
+
+  given = Square { rows: [[a, b, c], [d, e, f], [g, h, i]] }
+  if not given.has_triangles() { return forbidden(:triangle) }
+  if given.is_own_opposite() { return forbidden(:parity) }
+
+  symmetry = given.to_standard()
+  (square, is_negated) = (given.arranged(symmetry), given.is_negated_by(symmetry))
+  Symbol { form: :nine_j(NineJ { square, is_negated }) }
 }
 
 // Returns <j1 m1, j2 m2 | j3 m3>.
@@ -100,18 +119,29 @@ pub fn Symbol.exact(self) -> Value {
   match @form {
     :forbidden(rule) => :forbidden(rule)
     :allowed(allowed) => allowed.exact()
+    :nine_j(nine) => nine.exact()
   }
 }
 
-// Returns the same double as `exact().to_float()`, but sooner. Both kinds of zero give 0.0.
+// Returns the same double as `exact().to_float()`, but sooner unless it's a 9j symbol. Both kinds
+// of zero give 0.0.
 pub fn Symbol.to_float(self) -> F64 {
-  if @form is :allowed(allowed) { allowed.to_float() } else { 0.0 }
+  match @form {
+    :forbidden(_) => 0.0
+    :allowed(allowed) => allowed.to_float()
+    :nine_j(nine) => nine.to_float()
+  }
 }
 
 // Returns minus the symbol.
 pub fn Symbol.negated(self) -> Symbol {
-  :allowed(allowed) = @form else return self
-  Symbol { form: :allowed(Allowed { ..allowed, is_negated: not allowed.is_negated }) }
+  match @form {
+    :forbidden(_) => self
+    :allowed(allowed) => {
+      Symbol { form: :allowed(Allowed { ..allowed, is_negated: not allowed.is_negated }) }
+    }
+    :nine_j(nine) => Symbol { form: :nine_j(NineJ { ..nine, is_negated: not nine.is_negated }) }
+  }
 }
 
 pub fn Allowed.exact(self) -> Value {
@@ -176,9 +206,5 @@ fn Symbol.weighted(self, phase: Int, a: Int, b: Int) -> Symbol {
 
 fn forbidden(rule: Rule) -> Symbol { Symbol { form: :forbidden(rule) } }
 
-// These two take twice each spin.
+// This takes twice each spin.
 inline fn is_projection(j: Int, m: Int) -> Bool { -j <= m <= j and not is_odd(j + m) }
-
-inline fn is_triangle(a: Int, b: Int, c: Int) -> Bool {
-  c <= a + b and a <= b + c and b <= a + c and not is_odd(a + b + c)
-}

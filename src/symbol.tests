@@ -36,6 +36,45 @@ test "each selection rule of a 6j symbol is named" {
   expect samples.six_j([2, 2, 2], [2, 2, 2]).broken_rule() is none
 }
 
+test "a 9j symbol names the first rule that it breaks, wherever that is" {
+  (row, column) = (each(0..3), each(0..3))
+  for (twice, rule) in [(-2, Rule.negative_spin), (6, Rule.triangle), (1, Rule.triangle)] {
+    var rows = [[2; 3]; 3]
+    expect samples.nine_j(rows).broken_rule() == :parity
+    rows[row][column] = twice
+    expect samples.nine_j(rows).broken_rule() == rule
+  }
+}
+
+test "a 9j symbol needs triangles in its columns as well as its rows" {
+  expect samples.nine_j([[2, 2, 0], [2, 2, 0], [2, 2, 4]]).broken_rule() == :triangle
+  expect samples.nine_j([[2, 2, 2], [2, 2, 2], [0, 0, 4]]).broken_rule() == :triangle
+}
+
+test "the parity rule takes the odd 9j symbols with two equal rows or columns" {
+  for rows in samples.small_nine_js(4) {
+    has_equal_lines = [(0, 1), (0, 2), (1, 2)].any(((a, b)) => {
+      rows[a] == rows[b] or rows.all(row => row[a] == row[b])
+    })
+
+    has_odd_total = rows.sum(row => row.sum()) % 4 == 2
+    expected: Rule? = if has_odd_total and has_equal_lines { :parity } else { none }
+    expect samples.nine_j(rows).broken_rule() == expected
+  }
+}
+
+// These three generate all 72 symmetries.
+test "the arrangements of a 9j symbol compare equal, with the proper sign" {
+  for rows in samples.small_nine_js(4) {
+    [[a, b, c], [d, e, f], [g, h, i]] = rows
+    original = samples.nine_j(rows)
+    swapped = if rows.sum(row => row.sum()) % 4 == 0 { original } else { original.negated() }
+    expect samples.nine_j([[a, d, g], [b, e, h], [c, f, i]]) == original
+    expect samples.nine_j([rows[1], rows[0], rows[2]]) == swapped
+    expect samples.nine_j([rows[0], rows[2], rows[1]]) == swapped
+  }
+}
+
 test "the parity rule takes the odd symbols with two equal lines in their Regge squares" {
   for rows in samples.small_three_js(8) {
     (j, m) = (rows.top, rows.bottom)

@@ -87,8 +87,11 @@ pub fn FloatTable.get(self, symbol: Symbol) -> F64? {
     is_same_number(found, float)
   }
 
-  :allowed(allowed) = symbol.form else return 0.0
-  allowed.signed_float(@entries[try place_of(@layout, allowed)])
+  match symbol.form {
+    :forbidden(_) => 0.0
+    :allowed(allowed) => allowed.signed_float(@entries[try place_of(@layout, allowed)])
+    :nine_j(_) => none
+  }
 }
 
 // Returns what `symbol.exact()` would, or none where `FloatTable.get` does.
@@ -99,6 +102,7 @@ pub fn ExactTable.get(self, symbol: Symbol) -> Value? {
   match symbol.form {
     :forbidden(rule) => Value.forbidden(rule)
     :allowed(allowed) => allowed.signed_value(@entries[try place_of(@layout, allowed)])
+    :nine_j(_) => none
   }
 }
 
@@ -124,6 +128,6 @@ spec fn is_for(layout: Layout, kind: Kind, max_spin: Spin) -> Bool {
 }
 
 spec fn is_held(layout: Layout, symbol: Symbol) -> Bool {
-  :allowed(allowed) = symbol.form else return true
+  :allowed(allowed) = symbol.form else return symbol.form is :forbidden(_)
   allowed.weights[0] == 1 and allowed.weights[1] == 1 and layout.has(allowed.shape)
 }

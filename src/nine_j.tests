@@ -1,0 +1,35 @@
+import arrays
+import ./samples
+import ./spin { max_twice }
+
+type Loops = Int where 0 <= it <= 3
+
+test "all 72 arrangements have the same sum, and none has fewer terms than the chosen one" (
+  short: [Loops; 9],
+  long: [Loops; 6],
+) {
+  rows = samples.nine_j_of(arrays.map(short, n => Int(n)), arrays.map(long, n => Int(n)))
+  given = Square { rows: arrays.map(rows, row => arrays.map(row, n => square.Cell(n))) }
+  (expected, fewest) = (evaluate(given), count_terms(given.arranged(to_fewest_terms(given))))
+  for row_order in Order.all {
+    for columns in Order.all {
+      for is_transposed in [false, true] {
+        symmetry = Symmetry { rows: row_order, columns, is_transposed }
+        total = sum_terms(given.arranged(symmetry))
+        expect expected == if given.is_negated_by(symmetry) { total.negated() } else { total }
+        expect count_terms(given.arranged(symmetry)) >= fewest >= 1
+      }
+    }
+  }
+}
+
+test "every term has a series at the largest spins, though x goes up to twice as far" {
+  j = max_twice - 1
+  x = each(0, j, j + 2, 2 * j)
+  (top, bottom) = each(([j, j, j], [j, j, x]), ([j, j, j], [j, x, j]), ([j, j, j], [x, j, j]))
+  series = Series.of(
+    shapes.of_six_j_rows(arrays.map(top, n => Count(n)), arrays.map(bottom, n => Count(n))).0,
+    [x + 1, x + 1],
+  )
+  expect series.largest() == min(2 * j, 3 * j / 2 + x / 2) + 1
+}

@@ -57,3 +57,11 @@ pub fn clebsch_gordan(j: [Spin; 3], m: [Spin; 3]) -> Symbol { symbol.clebsch_gor
 pub fn recoupling(j: [Spin; 3], j12: Spin, j23: Spin, total: Spin) -> Symbol {
   symbol.recoupling(j, j12, j23, total)
 }
+
+// Returns the overlap of two ways to couple four spins, <(a b) c, (d e) f; i | (a d) g, (b e) h;
+// i>, from the rows a b c, d e f and g h i. It's a normalized 9j symbol. The squares total 1 over
+// all c and f, and also over all g and h. The rows l1 s1 j1, l2 s2 j2 and L S J give the
+// coefficient that changes LS coupling to jj coupling.
+pub fn four_spin_recoupling(top: [Spin; 3], middle: [Spin; 3], bottom: [Spin; 3]) -> Symbol {
+  symbol.four_spin_recoupling(top, middle, bottom)
+}

@@ -29,9 +29,14 @@ test six_j_text {
   "20 20 20", "20 20 20"   => "-33188637458619/6598917336119836"
 }
 
-fn nine_j_of(text: Str) -> Symbol {
+fn rows_of(text: Str) -> [[Spin; 3]; 3] {
   [top, middle, bottom] = text.split(';').list() else panic("a 9j symbol has three rows")
-  nine_j(row(top), row(middle), row(bottom))
+  [row(top), row(middle), row(bottom)]
+}
+
+fn nine_j_of(text: Str) -> Symbol {
+  [top, middle, bottom] = rows_of(text)
+  nine_j(top, middle, bottom)
 }
 
 fn nine_j_text(rows: Str) -> Text { "{nine_j_of(rows).exact()}" }
@@ -78,6 +83,31 @@ test "a 9j symbol that's zero says why, and its double is 0.0" {
     for symbol in [nine_j_of(rows), nine_j_of(rows).negated()] {
       expect symbol.exact() == zero and symbol.to_float().bits() == 0
     }
+  }
+}
+
+// The coefficient for a p electron and a d electron, where `totals` is L, S and J.
+fn ls_to_jj(j1: Str, j2: Str, totals: Str) -> Symbol {
+  four_spin_recoupling(row("1 1/2 {j1}"), row("2 1/2 {j2}"), row(totals))
+}
+
+fn ls_to_jj_text(j1: Str, j2: Str, totals: Str) -> Text { "{ls_to_jj(j1, j2, totals).exact()}" }
+
+test ls_to_jj_text {
+  "1/2", "3/2", "1 0 1" => "1/3*sqrt(3)"
+  "1/2", "3/2", "1 1 1" => "1/6*sqrt(6)"
+  "1/2", "3/2", "2 1 1" => "1/2*sqrt(2)"
+  "3/2", "3/2", "2 1 1" => "-1/5*sqrt(10)"
+  "3/2", "5/2", "2 1 1" => "-1/10*sqrt(10)"
+}
+
+test "a coefficient of four spins is zero for the same cause as its 9j symbol" {
+  expect ls_to_jj("1/2", "5/2", "2 1 1").exact() == :forbidden(:triangle)
+  expect ls_to_jj("-1/2", "3/2", "2 1 1").exact() == :forbidden(:negative_spin)
+  for (rows, zero) in nine_j_zeros {
+    [top, middle, bottom] = rows_of(rows)
+    coefficient = four_spin_recoupling(top, middle, bottom)
+    expect coefficient.exact() == zero and coefficient.to_float().bits() == 0
   }
 }
 

@@ -6,14 +6,25 @@
 import ./exact
 import ./series { Series }
 import ./shape as shapes { Count, is_odd }
+import ./spin { max_twice }
 import ./square { Order, Square, Symmetry }
 import ./surds
 import ./value { Value }
 
-// The value is that of the square's symbol, or minus that.
-pub data NineJ { square: Square, is_negated: Bool = false }
+// 2j + 1, for some spin j.
+pub type Weight = Int where 1 <= it <= max_twice + 1
 
-pub fn NineJ.exact(self) -> Value { @signed_value(evaluate(@square)) }
+// The value is that of the square's symbol, times the square root of each weight.
+pub data NineJ { square: Square, is_negated: Bool = false, weights: [Weight; 4] = [1, 1, 1, 1] }
+
+pub fn NineJ.exact(self) -> Value {
+  var size = evaluate(@square)
+  for weight in @weights {
+    if weight > 1 { size = surds.product(size, surds.root(weight)) }
+  }
+
+  @signed_value(size)
+}
 
 pub fn NineJ.to_float(self) -> F64 { @exact().to_float() }
 

@@ -1,6 +1,5 @@
 import arrays
 import ./samples
-import ./spin { max_twice }
 
 type Loops = Int where 0 <= it <= 3
 

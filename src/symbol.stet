@@ -2,7 +2,7 @@
 // symbol has a square in place of a shape.
 
 import ./exact
-import ./nine_j { NineJ }
+import ./nine_j { NineJ, Weight }
 import ./rational { Rational }
 import ./rule { Rule }
 import ./shape as shapes { Count, Shape, is_odd, is_triangle }
@@ -101,6 +101,22 @@ pub fn clebsch_gordan(j: [Spin; 3], m: [Spin; 3]) -> Symbol {
 pub fn recoupling(j: [Spin; 3], j12: Spin, j23: Spin, total: Spin) -> Symbol {
   phase = (j[0].twice + j[1].twice + j[2].twice + total.twice) / 2
   six_j([j[0], j[1], j12], [j[2], total, j23]).weighted(phase, j12.twice + 1, j23.twice + 1)
+}
+
+// Returns <(a b) c, (d e) f; i | (a d) g, (b e) h; i>, from the rows a b c, d e f and g h i.
+pub fn four_spin_recoupling(top: [Spin; 3], middle: [Spin; 3], bottom: [Spin; 3]) -> Symbol {
+  plain = nine_j(top, middle, bottom)
+  :nine_j(nine) = plain.form else return plain
+
+  // They're sorted so that symmetric coefficients compare equal.
+  var weights: [Weight; 4] = [
+    top[2].twice + 1,
+    middle[2].twice + 1,
+    bottom[0].twice + 1,
+    bottom[1].twice + 1,
+  ]
+  weights.sort()
+  Symbol { form: :nine_j(NineJ { ..nine, weights }) }
 }
 
 // Returns the first selection rule that makes the symbol zero. If there's none, the symbol may

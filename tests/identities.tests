@@ -1,8 +1,12 @@
 // Laws that tie many symbols together, checked through the package's public names.
 
-import wigner { Fraction, Spin, Symbol, clebsch_gordan, half, recoupling, whole }
+import arrays
+import wigner {
+  Fraction, Spin, Symbol, clebsch_gordan, four_spin_recoupling, half, recoupling, whole,
+}
 
 type Small = Int where 0 <= it <= 5
+type Modest = Int where 0 <= it <= 12
 type Medium = Int where 0 <= it <= 60
 
 fn total_of_squares(symbols: [Symbol]) -> Fraction {
@@ -21,6 +25,27 @@ fn over_totals(j1: Spin, j2: Spin, m1: Spin, m2: Spin) -> List<Symbol> {
 
 fn over_pairings(j: [Spin; 3], j23: Spin, total: Spin) -> List<Symbol> {
   j[0].couplings(j[1]).map(j12 => recoupling(j, j12, j23, total))
+}
+
+// Returns the coefficients for every c and f, and then those for every g and h.
+fn over_both_couplings(rows: [[Spin; 3]; 3]) -> [List<Symbol>; 2] {
+  [[a, b, _], [d, e, _], [_, _, i]] = rows
+  [
+    a.couplings(b)
+      .flat_map(c => d.couplings(e).map(f => four_spin_recoupling([a, b, c], [d, e, f], rows[2]))),
+    a.couplings(d)
+      .flat_map(g => b.couplings(e).map(h => four_spin_recoupling(rows[0], rows[1], [g, h, i]))),
+  ]
+}
+
+// Couples four spins in both ways to the same total.
+fn couple_four(twice: [Int; 4], choices: [u8; 5]) -> [[Spin; 3]; 3] {
+  [a, b, d, e] = arrays.map(twice, n => half(n))
+  (c, f) = (pick(a.couplings(b), choices[0]), pick(d.couplings(e), choices[1]))
+  i = pick(c.couplings(f), choices[2])
+  g = pick(a.couplings(d).filter(j => j.couplings(i).any(h => b.couplings(e).has(h))), choices[3])
+  h = pick(b.couplings(e).filter(j => g.couplings(i).has(j)), choices[4])
+  [[a, b, c], [d, e, f], [g, h, i]]
 }
 
 fn pick(spins: [Spin], choice: u8) -> Spin { spins[Int(choice) % spins.size] }
@@ -108,4 +133,66 @@ test "a closed form holds where the primes run into another segment of the sieve
   j = half(twice)
   square = clebsch_gordan([j, whole(1), j], [j, whole(0), j]).exact().squared()
   expect square.mul(Fraction.whole(twice + 2)) == Fraction.whole(twice)
+}
+
+test "the squares of the LS to jj coefficients of a p and a d electron total exactly 1" {
+  rows = [
+    [whole(1), half(1), half(1)],
+    [whole(2), half(1), half(3)],
+    [whole(2), whole(1), whole(1)],
+  ]
+  for symbols in over_both_couplings(rows) { expect total_of_squares(symbols) == Fraction.whole(1) }
+}
+
+test "squared coefficients of four spins total exactly 1, and their doubles are the nearest" (
+  twice: [Modest; 4],
+  choices: [u8; 5],
+) {
+  for symbols in over_both_couplings(couple_four(arrays.map(twice, n => Int(n)), choices)) {
+    expect total_of_squares(symbols) == Fraction.whole(1)
+    for symbol in symbols {
+      expect symbol.to_float().bits() == symbol.exact().to_float().bits()
+    }
+  }
+}
+
+test "they still total 1 when two of the four spins are huge" {
+  rows = couple_four([300_001, 1, 2, 200_000], [0, 1, 200, 1, 1])
+  for symbols in over_both_couplings(rows) { expect total_of_squares(symbols) == Fraction.whole(1) }
+}
+
+test "a coefficient of four spins is the overlap of the two coupled states" (
+  twice: [Small; 4],
+  choices: [u8; 5],
+) {
+  rows = couple_four(arrays.map(twice, n => Int(n)), choices)
+  [[a, b, c], [d, e, f], [g, h, i]] = rows
+
+  var overlap = 0.0
+  for ma in a.projections() {
+    for mb in b.projections() {
+      for md in d.projections() {
+        (mc, mg) = (half(ma.twice + mb.twice), half(ma.twice + md.twice))
+        (mf, mh) = (half(i.twice - mc.twice), half(i.twice - mg.twice))
+        me = half(mf.twice - md.twice)
+        overlap += clebsch_gordan([a, b, c], [ma, mb, mc]).to_float()
+          * clebsch_gordan([d, e, f], [md, me, mf]).to_float()
+          * clebsch_gordan([c, f, i], [mc, mf, i]).to_float()
+          * clebsch_gordan([a, d, g], [ma, md, mg]).to_float()
+          * clebsch_gordan([b, e, h], [mb, me, mh]).to_float()
+          * clebsch_gordan([g, h, i], [mg, mh, i]).to_float()
+      }
+    }
+  }
+
+  expect (four_spin_recoupling(rows[0], rows[1], rows[2]).to_float() - overlap).abs() < 1e-14
+}
+
+test "a coefficient of four spins equals the one that goes the other way" (
+  twice: [Medium; 4],
+  choices: [u8; 5],
+) {
+  [[a, b, c], [d, e, f], [g, h, i]] = couple_four(arrays.map(twice, n => Int(n)), choices)
+  expect four_spin_recoupling([a, b, c], [d, e, f], [g, h, i])
+    == four_spin_recoupling([a, d, g], [b, e, h], [c, f, i])
 }

@@ -56,6 +56,14 @@ pub fn Square.has_triangles(self) -> Bool {
     and is_triangle(c, f, i)
 }
 
+// Returns the largest total of a row's spins or a column's.
+pub fn Square.perimeter(self) -> Int {
+  [[a, b, c], [d, e, f], [g, h, i]] = @rows
+  of_rows = max(a + b + c, max(d + e + f, g + h + i))
+  of_columns = max(a + d + g, max(b + e + h, c + f + i))
+  max(of_rows, of_columns) / 2
+}
+
 // Says whether the symmetry changes the symbol's sign.
 pub fn Square.is_negated_by(self, symmetry: Symmetry) -> Bool {
   symmetry.rows.is_odd != symmetry.columns.is_odd and @has_odd_total()

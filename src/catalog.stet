@@ -4,6 +4,7 @@
 // form for its place. So the standard squares are listed in order, and found by bisection.
 
 import arrays
+import ./census
 import ./shape { Count, is_triangle }
 import ./square { Cell, Square }
 
@@ -14,6 +15,8 @@ data Key { rows: [[u8; 3]; 3] }
 
 // Returns none if there would be more than `max_size` squares.
 pub fn Catalog.new(max_perimeter: Count, max_size: Size) -> Catalog? {
+  if census.is_surely_too_large(max_perimeter, max_size) { return none }
+
   var catalog = Catalog { max_perimeter, keys: [] }
 
   // In a standard square, a is the largest spin, b is at least c and d, and d is at least g.

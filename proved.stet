@@ -7,10 +7,10 @@ import ./src/factorial { factorial }
 import ./src/racah { Bounds, Triple, factorials_of }
 import ./src/rational { Rational }
 import ./src/rule { Rule }
-import ./src/shape { Kind, of_six_j, of_three_j }
+import ./src/shape { of_six_j, of_three_j }
 import ./src/spin { Spin }
 import ./src/symbol { Symbol }
-import ./src/tables { ExactTable, FloatTable }
+import ./src/tables { ExactTable, FloatTable, Kind }
 import ./src/value { Value, is_same_number }
 import ./wigner { clebsch_gordan, recoupling, six_j, three_j }
 

@@ -4,7 +4,6 @@ pub module
 
 import ./src/rational
 import ./src/rule
-import ./src/shape
 import ./src/spin
 import ./src/symbol
 import ./src/tables
@@ -18,7 +17,7 @@ pub type Rule = rule.Rule
 pub type Value = value.Value
 pub type Surd = value.Surd
 pub type Fraction = value.Fraction
-pub type Kind = shape.Kind
+pub type Kind = tables.Kind
 pub type FloatTable = tables.FloatTable
 pub type ExactTable = tables.ExactTable
 pub type TooLarge = tables.TooLarge

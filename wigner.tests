@@ -111,6 +111,44 @@ test "a coefficient of four spins is zero for the same cause as its 9j symbol" {
   }
 }
 
+test "a 9j table of spin 2 holds the small 9j symbols, and nothing else" {
+  (floats, values) = (FloatTable(:nine_j, whole(2)), ExactTable(:nine_j, whole(2)))
+  expect floats.size() == 868 and values.size() == 868
+
+  for (rows, under) in [("1 1/2 1/2; 1 1/2 3/2; 1 1 1", 12), ("1 1 1; 1 1 1; 1 1 0", 18)] {
+    symbol = nine_j_of(rows)
+    expect floats.get(symbol) == 1.0 / F64(under)
+    expect values.get(symbol) is some(value) and "{value}" == "1/{under}"
+    expect FloatTable(:six_j, whole(2)).get(symbol) is none
+    expect ExactTable(:six_j, whole(2)).get(symbol) is none
+  }
+
+  for (rows, zero) in nine_j_zeros {
+    for symbol in [nine_j_of(rows), nine_j_of(rows).negated()] {
+      expect floats.get(symbol)?.bits() == 0 and values.get(symbol) == zero
+    }
+  }
+
+  for missing in [
+    nine_j_of("3 7/2 7/2; 5/2 2 3/2; 9/2 5/2 4"),
+    ls_to_jj("1/2", "3/2", "1 0 1"),
+    ls_to_jj("1/2", "3/2", "1 1 1"),
+    ls_to_jj("1/2", "3/2", "2 1 1"),
+    six_j(row("1 1 1"), row("1 1 1")),
+  ] {
+    expect floats.get(missing) is none and values.get(missing) is none
+  }
+}
+
+test "a 9j table is refused just when it has too many entries" {
+  expect FloatTable(:nine_j, whole(2), max_entries: 868).size() == 868
+  expect ExactTable(:nine_j, whole(2), max_entries: 868).size() == 868
+  expect FloatTable(:nine_j, whole(2), max_entries: 867) fails TooLarge { max_entries: 867 }
+  expect ExactTable(:nine_j, whole(2), max_entries: 867) fails TooLarge { max_entries: 867 }
+  expect FloatTable(:nine_j, whole(1000)) fails TooLarge { max_entries: 100_000_000 }
+  expect ExactTable(:nine_j, whole(1000)) fails TooLarge { max_entries: 5_000_000 }
+}
+
 test "a refusal says what's wrong" {
   expect "{SpinError.malformed}".contains("-3/2")
   expect "{SpinError.too_large}".contains("2147483647/2")

@@ -28,6 +28,11 @@ pub fn NineJ.exact(self) -> Value {
 
 pub fn NineJ.to_float(self) -> F64 { @exact().to_float() }
 
+// Turns the double of the square into that of the symbol. Subtracting keeps a zero positive.
+pub inline fn NineJ.signed_float(self, float: F64) -> F64 {
+  if @is_negated { 0.0 - float } else { float }
+}
+
 // Turns the value of the square into that of the symbol.
 pub inline fn NineJ.signed_value(self, take value: Value) -> Value {
   if @is_negated { value.negated() } else { value }

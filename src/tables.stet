@@ -1,11 +1,16 @@
 // Tables of all the symbols of one kind up to some spin. Symbols that a symmetry relates share an
 // entry, and those that break a selection rule need none.
 
+import ./catalog { Catalog }
 import ./layout { Layout }
-import ./shape { Kind, Shape }
+import ./nine_j { NineJ }
+import ./shape { Shape }
 import ./spin { Spin }
+import ./square { Square }
 import ./symbol { Allowed, Symbol }
 import ./value { Value, is_same_number }
+
+pub type Kind = three_j | six_j | nine_j
 
 // Either of these takes about a gigabyte.
 const default_max_floats = 100_000_000
@@ -20,33 +25,36 @@ TooLarge is Shown {
   }
 }
 
-pub type FloatTable { layout: Layout, entries: List<F64> }
+// Says which entry is whose.
+type Index = shapes(Layout) | squares(Catalog)
+
+pub type FloatTable { index: Index, entries: List<F64> }
   claim every shape: Shape {
-    if @layout.has(shape) and plain(shape).to_float() returns entry {
-      @layout.finds(@entries, shape, entry)
+    if @index is :shapes(layout) and layout.has(shape) and plain(shape).to_float() returns entry {
+      layout.finds(@entries, shape, entry)
     }
   }
 
-pub type ExactTable { layout: Layout, entries: List<Value> }
+pub type ExactTable { index: Index, entries: List<Value> }
   claim every shape: Shape {
-    if @layout.has(shape) and plain(shape).exact() returns entry {
-      @layout.finds(@entries, shape, entry)
+    if @index is :shapes(layout) and layout.has(shape) and plain(shape).exact() returns entry {
+      layout.finds(@entries, shape, entry)
     }
   }
 
 // Says that the table was made for this kind and this spin.
 pub spec fn FloatTable.is_for(self, kind: Kind, max_spin: Spin) -> Bool {
-  is_for(@layout, kind, max_spin)
+  @index.is_for(kind, max_spin)
 }
 
 pub spec fn ExactTable.is_for(self, kind: Kind, max_spin: Spin) -> Bool {
-  is_for(@layout, kind, max_spin)
+  @index.is_for(kind, max_spin)
 }
 
 // Says that the table has an answer for this symbol. proved.stet says which those are, by their
 // spins.
-pub spec fn FloatTable.holds(self, symbol: Symbol) -> Bool { is_held(@layout, symbol) }
-pub spec fn ExactTable.holds(self, symbol: Symbol) -> Bool { is_held(@layout, symbol) }
+pub spec fn FloatTable.holds(self, symbol: Symbol) -> Bool { @index.holds(symbol) }
+pub spec fn ExactTable.holds(self, symbol: Symbol) -> Bool { @index.holds(symbol) }
 
 // Works out every symbol of this kind in which no three coupled spins total more than 3 * max_spin.
 // That includes all those with no spin above max_spin.
@@ -59,9 +67,13 @@ pub fn FloatTable.new(
 
   claim if succeeds { result.is_for(kind, max_spin) }
 
-  layout = layout_for(kind, max_spin, max_entries)
-  entries = layout.fill(shape => plain(shape).to_float())
-  FloatTable { layout, entries }
+  index = index_for(kind, max_spin, max_entries) else fail TooLarge { max_entries }
+  entries = match index {
+    :shapes(layout) => layout.fill(shape => plain(shape).to_float())
+    :squares(catalog) => catalog.fill(square => NineJ { square }.to_float())
+  }
+
+  FloatTable { index, entries }
 }
 
 // Holds the same symbols as `FloatTable.new` does.
@@ -74,9 +86,13 @@ pub fn ExactTable.new(
 
   claim if succeeds { result.is_for(kind, max_spin) }
 
-  layout = layout_for(kind, max_spin, max_entries)
-  entries = layout.fill(shape => plain(shape).exact())
-  ExactTable { layout, entries }
+  index = index_for(kind, max_spin, max_entries) else fail TooLarge { max_entries }
+  entries = match index {
+    :shapes(layout) => layout.fill(shape => plain(shape).exact())
+    :squares(catalog) => catalog.fill(square => NineJ { square }.exact())
+  }
+
+  ExactTable { index, entries }
 }
 
 // Returns what `symbol.to_float()` would. Returns none for an allowed symbol that's too large or of
@@ -89,8 +105,8 @@ pub fn FloatTable.get(self, symbol: Symbol) -> F64? {
 
   match symbol.form {
     :forbidden(_) => 0.0
-    :allowed(allowed) => allowed.signed_float(@entries[try place_of(@layout, allowed)])
-    :nine_j(_) => none
+    :allowed(allowed) => allowed.signed_float(@entries[try @index.place_of(allowed)])
+    :nine_j(nine) => nine.signed_float(@entries[try @index.place_of_nine_j(nine)])
   }
 }
 
@@ -101,8 +117,8 @@ pub fn ExactTable.get(self, symbol: Symbol) -> Value? {
 
   match symbol.form {
     :forbidden(rule) => Value.forbidden(rule)
-    :allowed(allowed) => allowed.signed_value(@entries[try place_of(@layout, allowed)])
-    :nine_j(_) => none
+    :allowed(allowed) => allowed.signed_value(@entries[try @index.place_of(allowed)])
+    :nine_j(nine) => nine.signed_value(@entries[try @index.place_of_nine_j(nine)])
   }
 }
 
@@ -112,22 +128,49 @@ pub fn FloatTable.size(self) -> Size { @entries.size }
 // Returns the number of entries that are stored.
 pub fn ExactTable.size(self) -> Size { @entries.size }
 
-fn layout_for(kind: Kind, max_spin: Spin, max_entries: Size) -> Layout fails TooLarge {
-  Layout.new(kind, 3 * max_spin.twice / 2, max_entries) else fail TooLarge { max_entries }
+fn index_for(kind: Kind, max_spin: Spin, max_entries: Size) -> Index? {
+  max_perimeter = 3 * max_spin.twice / 2
+  match kind {
+    :three_j => Index.shapes(try Layout.new(:three_j, max_perimeter, max_entries))
+    :six_j => Index.shapes(try Layout.new(:six_j, max_perimeter, max_entries))
+    :nine_j => Index.squares(try Catalog.new(max_perimeter, max_entries))
+  }
 }
 
 fn plain(shape: Shape) -> Allowed { Allowed { shape, is_negated: false } }
 
 // Scaling a stored double by a weight would round it twice, so weighted symbols aren't looked up.
-inline fn place_of(layout: Layout, allowed: Allowed) -> Size? {
+inline fn Index.place_of(self, allowed: Allowed) -> Size? {
+  :shapes(layout) = self else return none
   if allowed.weights == [1, 1] { layout.place_of(allowed.shape) } else { none }
 }
 
-spec fn is_for(layout: Layout, kind: Kind, max_spin: Spin) -> Bool {
-  layout.kind == kind and layout.max_perimeter == 3 * max_spin.twice / 2
+fn Index.place_of_nine_j(self, nine: NineJ) -> Size? {
+  :squares(catalog) = self else return none
+  if nine.weights == [1, 1, 1, 1] { catalog.place_of(nine.square) } else { none }
 }
 
-spec fn is_held(layout: Layout, symbol: Symbol) -> Bool {
-  :allowed(allowed) = symbol.form else return symbol.form is :forbidden(_)
-  allowed.weights[0] == 1 and allowed.weights[1] == 1 and layout.has(allowed.shape)
+spec fn Index.is_for(self, kind: Kind, max_spin: Spin) -> Bool {
+  max_perimeter = 3 * max_spin.twice / 2
+  match self {
+    :shapes(layout) => {
+      kind == (if layout.kind == :three_j { Kind.three_j } else { Kind.six_j })
+        and layout.max_perimeter == max_perimeter
+    }
+    :squares(catalog) => kind == :nine_j and catalog.max_perimeter == max_perimeter
+  }
+}
+
+spec fn Index.holds(self, symbol: Symbol) -> Bool {
+  match (symbol.form, self) {
+    (:forbidden(_), _) => true
+    (:allowed(allowed), :shapes(layout)) => {
+      allowed.weights[0] == 1 and allowed.weights[1] == 1 and layout.has(allowed.shape)
+    }
+    (:nine_j(nine), :squares(catalog)) => {
+      (every weight in nine.weights { weight == 1 })
+        and nine.square.perimeter() <= catalog.max_perimeter
+    }
+    else => false
+  }
 }

@@ -1,14 +1,24 @@
+import arrays
 import ./samples
 
 fn small_symbols(kind: Kind, limit: Int) -> List<Symbol> {
   match kind {
     :three_j => samples.small_three_js(limit).map(rows => samples.three_j(rows.top, rows.bottom))
     :six_j => samples.small_six_js(limit).map(rows => samples.six_j(rows.top, rows.bottom))
+    :nine_j => samples.small_nine_js(limit).map(rows => samples.nine_j(rows))
   }
 }
 
 test "a table gives what evaluating gives, for every symbol up to its spin" {
-  (kind, limit) = each((Kind.three_j, 0), (Kind.three_j, 11), (Kind.six_j, 1), (Kind.six_j, 7))
+  (kind, limit) = each(
+    (Kind.three_j, 0),
+    (Kind.three_j, 11),
+    (Kind.six_j, 1),
+    (Kind.six_j, 7),
+    (Kind.nine_j, 0),
+    (Kind.nine_j, 3),
+    (Kind.nine_j, 4),
+  )
   floats = FloatTable(kind, Spin { twice: limit })
   values = ExactTable(kind, Spin { twice: limit })
   expect floats.size() == values.size()
@@ -74,6 +84,26 @@ test "a 6j table holds a recoupling coefficient only if j12 and j23 are both 0" 
     coefficient = symbol.recoupling([top[0], top[1], bottom[0]], j12, j23, bottom[1])
     expect coefficient.broken_rule() is none
     check_coefficient(floats, values, coefficient, j12.twice == 0 and j23.twice == 0)
+  }
+}
+
+test "a 9j table holds a coefficient of four spins only if c, f, g and h are all 0" {
+  (floats, values) =
+    (FloatTable(:nine_j, Spin { twice: 3 }), ExactTable(:nine_j, Spin { twice: 3 }))
+  for rows in samples.small_nine_js(3) {
+    [top, middle, bottom] = arrays.map(rows, row => samples.spins(row))
+    is_plain = rows[0][2] + rows[1][2] + rows[2][0] + rows[2][1] == 0
+    check_coefficient(floats, values, symbol.four_spin_recoupling(top, middle, bottom), is_plain)
+  }
+}
+
+test "a table holds no allowed symbol of another kind, and every forbidden one" {
+  kind = each(Kind.all)
+  (floats, values) = (FloatTable(kind, Spin { twice: 3 }), ExactTable(kind, Spin { twice: 3 }))
+  for other in Kind.all {
+    for symbol in small_symbols(other, 3) {
+      check_coefficient(floats, values, symbol, other == kind)
+    }
   }
 }
 

@@ -26,8 +26,18 @@ fn random_six_j(edit rng: random.Rng, max_spin: Int) -> Rows {
   }
 }
 
+fn nine_j(rows: [[Spin; 3]; 3]) -> Symbol { wigner.nine_j(rows[0], rows[1], rows[2]) }
+
+fn random_nine_j(edit rng: random.Rng, max_spin: Int) -> [[Spin; 3]; 3] {
+  loop {
+    j = List.filled_by(9, _ => half(rng.below(2 * max_spin + 1)))
+    rows = [[j[0], j[1], j[2]], [j[3], j[4], j[5]], [j[6], j[7], j[8]]]
+    if nine_j(rows).broken_rule() is none { return rows }
+  }
+}
+
 // Prints the mean time for a case. The checksum keeps the work from being dropped.
-fn time(name: Str, cases: [Rows], work: fn(Rows) -> F64) {
+fn time<Case>(name: Str, cases: [Case], work: fn(Case) -> F64) {
   start = Clock.monotonic()
   var checksum = 0.0, rounds = 0
   while Clock.monotonic() - start < 300ms {
@@ -40,7 +50,7 @@ fn time(name: Str, cases: [Rows], work: fn(Rows) -> F64) {
   Console.print("{name.pad_end(32)}{micros.to_fixed(3).pad_start(14)} us   ({checksum})")
 }
 
-fn time_both(name: Str, cases: [Rows], symbol_of: fn(Rows) -> Symbol) {
+fn time_both<Case>(name: Str, cases: [Case], symbol_of: fn(Case) -> Symbol) {
   time("{name}, double", cases, rows => symbol_of(rows).to_float())
   time("{name}, exact", cases, rows => F64(Int(symbol_of(rows).exact().is_zero())))
 }
@@ -55,6 +65,26 @@ fn time_table(edit rng: random.Rng, max_spin: Int) {
   cases = List.filled_by(10_000, _ => random_six_j(edit rng, max_spin))
   time("6j up to {max_spin}, table", cases, rows => {
     stored.get(wigner.six_j(rows.top, rows.bottom)) else panic("it's within the table's spin")
+  })
+}
+
+fn time_nine_js(edit rng: random.Rng) {
+  for max_spin in [5, 15, 200] {
+    cases = List.filled_by(1000, _ => random_nine_j(edit rng, max_spin))
+    time_both("9j up to {max_spin}", cases, nine_j)
+  }
+
+  for j in [200, 1000] { time_both("9j, all {j}", [[[whole(j); 3]; 3]], nine_j) }
+
+  start = Clock.monotonic()
+  stored = FloatTable(:nine_j, whole(4))
+  Console.print(
+    "A 9j table up to 4 has {stored.size()} entries, and took {Clock.monotonic() - start}"
+  )
+
+  cases = List.filled_by(10_000, _ => random_nine_j(edit rng, 4))
+  time("9j up to 4, table", cases, rows => {
+    stored.get(nine_j(rows)) else panic("it's within the table's spin")
   })
 }
 
@@ -80,4 +110,6 @@ fn main() {
       rows => wigner.six_j(rows.top, rows.bottom),
     )
   }
+
+  time_nine_js(edit rng)
 }

@@ -1,4 +1,5 @@
-// A short tour of the package: a coupled state, the two kinds of zero, a large symbol and a table.
+// A short tour of the package: a coupled state, a change from LS to jj coupling, the two kinds of
+// zero, a large symbol and a table.
 
 import wigner { FloatTable, Fraction, Spin, half, whole }
 
@@ -16,6 +17,20 @@ fn print_state(l: Spin, j: Spin, m: Spin) {
   Console.print("  The probabilities total {total}.")
 }
 
+// Writes the state |L S J> of two electrons in terms of |j1, j2>.
+fn print_in_jj(l1: Spin, l2: Spin, totals: [Spin; 3]) {
+  Console.print(
+    "The state |{totals[0]} {totals[1]} {totals[2]}> of electrons with l = {l1} and {l2}:"
+  )
+  s = half(1)
+  for j1 in l1.couplings(s) {
+    for j2 in l2.couplings(s) {
+      coefficient = wigner.four_spin_recoupling([l1, s, j1], [l2, s, j2], totals).exact()
+      if not coefficient.is_zero() { Console.print("  {coefficient} |{j1}, {j2}>") }
+    }
+  }
+}
+
 fn print_three_j(j: [Spin; 3], m: [Spin; 3]) {
   symbol = wigner.three_j(j, m)
   answer = match symbol.exact() {
@@ -29,6 +44,7 @@ fn print_three_j(j: [Spin; 3], m: [Spin; 3]) {
 
 fn main() {
   print_state(whole(1), Spin.parse("3/2"), Spin.parse("1/2"))
+  print_in_jj(whole(1), whole(2), [whole(2), whole(1), whole(1)])
 
   print_three_j([whole(2), whole(2), whole(2)], [whole(0), whole(0), whole(0)])
   print_three_j([whole(1), whole(1), whole(3)], [whole(0), whole(0), whole(0)])

@@ -7,7 +7,7 @@ import ./src/factorial { factorial }
 import ./src/racah { Bounds, Triple, factorials_of }
 import ./src/rational { Rational }
 import ./src/rule { Rule }
-import ./src/shape { of_six_j, of_three_j }
+import ./src/shape as shapes { of_three_j }
 import ./src/spin { Spin }
 import ./src/symbol { Symbol }
 import ./src/tables { ExactTable, FloatTable, Kind }

@@ -5,20 +5,7 @@
 
 part of proved
 
-// The square of the triangle coefficient.
-spec fn triangle(x: Spin, y: Spin, z: Spin) -> Rational {
-  (a, b, c) = (x.twice, y.twice, z.twice)
-  Rational {
-    over: factorials_of((a + b - c) / 2, (b + c - a) / 2, (a + c - b) / 2),
-    under: factorial((a + b + c) / 2 + 1),
-  }
-}
-
-// The sum over every z between the bounds of (-1)^z times a term, times a square root.
-spec fn racah_formula(bounds: Bounds, under_root: Rational) -> Rational {
-  sum = bounds.sum(bounds.first(), bounds.last() - bounds.first() + 1)
-  sum.signed_square().times(under_root).negated_if(bounds.first() % 2 != 0)
-}
+spec fn twice(row: [Spin; 3]) -> [Int; 3] { [row[0].twice, row[1].twice, row[2].twice] }
 
 spec fn three_j_bounds(j: [Spin; 3], m: [Spin; 3]) -> Bounds {
   (j1, j2, j3, m1, m2) = (j[0].twice, j[1].twice, j[2].twice, m[0].twice, m[1].twice)
@@ -34,27 +21,12 @@ spec fn three_j_root(j: [Spin; 3], m: [Spin; 3]) -> Rational {
   (m1, m2, m3) = (m[0].twice, m[1].twice, m[2].twice)
   plus = factorials_of((j1 + m1) / 2, (j2 + m2) / 2, (j3 + m3) / 2)
   minus = factorials_of((j1 - m1) / 2, (j2 - m2) / 2, (j3 - m3) / 2)
-  triangle(j[0], j[1], j[2]).times(Rational { over: plus * minus })
+  racah.triangle(j1, j2, j3).times(Rational { over: plus * minus })
 }
 
 spec fn three_j_formula(j: [Spin; 3], m: [Spin; 3]) -> Rational {
   if not can_couple(j, m) { return Rational { over: 0 } }
-  racah_formula(three_j_bounds(j, m), three_j_root(j, m)).negated_if(phase(j, m) % 2 != 0)
-}
-
-spec fn six_j_bounds(top: [Spin; 3], bottom: [Spin; 3]) -> Bounds {
-  (a, b, c) = (top[0].twice, top[1].twice, top[2].twice)
-  (d, e, f) = (bottom[0].twice, bottom[1].twice, bottom[2].twice)
-  Bounds {
-    lower: Triple { a: (a + b + c) / 2, b: (a + e + f) / 2, c: (d + b + f) / 2 },
-    fourth: (d + e + c) / 2,
-    upper: Triple { a: (a + b + d + e) / 2, b: (b + c + e + f) / 2, c: (a + c + d + f) / 2 },
-  }
-}
-
-spec fn six_j_root(top: [Spin; 3], bottom: [Spin; 3]) -> Rational {
-  (a, b, c, d, e, f) = (top[0], top[1], top[2], bottom[0], bottom[1], bottom[2])
-  triangle(a, b, c).times(triangle(a, e, f)).times(triangle(d, b, f)).times(triangle(d, e, c))
+  three_j_bounds(j, m).formula(three_j_root(j, m)).negated_if(phase(j, m) % 2 != 0)
 }
 
 spec fn has_four_triads(top: [Spin; 3], bottom: [Spin; 3]) -> Bool {
@@ -64,7 +36,7 @@ spec fn has_four_triads(top: [Spin; 3], bottom: [Spin; 3]) -> Bool {
 
 spec fn six_j_formula(top: [Spin; 3], bottom: [Spin; 3]) -> Rational {
   if not has_four_triads(top, bottom) { return Rational { over: 0 } }
-  racah_formula(six_j_bounds(top, bottom), six_j_root(top, bottom))
+  racah.six_j(Triple.of(twice(top)), Triple.of(twice(bottom)))
 }
 
 // Says that the value is this number, and is one of the two zeros just if the number is 0.

@@ -3,12 +3,13 @@
 // A triad that holds x is in two of a term's 6j symbols, so its root is squared. That leaves the
 // same root in every term, and only fractions to add up. Every number here is twice a spin.
 
-import ./exact
-import ./series { Series }
+import ./racah { Triple }
+import ./rational { Rational }
 import ./shape as shapes { Count, is_odd }
 import ./spin { max_twice }
 import ./square { Order, Square, Symmetry }
-import ./surds
+import ./surds { is_value }
+import ./symbol { Allowed }
 import ./value { Value }
 
 // 2j + 1, for some spin j.
@@ -17,10 +18,27 @@ pub type Weight = Int where 1 <= it <= max_twice + 1
 // The value is that of the square's symbol, times the square root of each weight.
 pub data NineJ { square: Square, is_negated: Bool = false, weights: [Weight; 4] = [1, 1, 1, 1] }
 
+// The square of that number, with its sign, by the sum for the arrangement with the fewest terms.
+pub spec fn NineJ.signed_square(self) -> Rational { @with_weights(4).negated_if(@is_negated) }
+
+spec fn NineJ.with_weights(self, count: Int) -> Rational {
+  require count <= 4
+
+  if count <= 0 { return @square.summed_by(to_fewest_terms(@square)) }
+  @with_weights(count - 1).times(Rational { over: @weights[count - 1] })
+}
+
 pub fn NineJ.exact(self) -> Value {
+  require @square.has_triangles()
+
+  claim is_value(result, @signed_square())
+
   var size = evaluate(@square)
-  for weight in @weights {
+  for at, weight in @weights {
+    invariant is_value(size, @with_weights(at))
+
     if weight > 1 { size = surds.product(size, surds.root(weight)) }
+    prove is_value(size, @with_weights(at).times(Rational { over: weight }))
   }
 
   @signed_value(size)
@@ -35,18 +53,24 @@ pub inline fn NineJ.signed_float(self, float: F64) -> F64 {
 
 // Turns the value of the square into that of the symbol.
 pub inline fn NineJ.signed_value(self, take value: Value) -> Value {
-  if @is_negated { value.negated() } else { value }
+  surds.negated_if(value, @is_negated)
 }
 
 fn evaluate(square: Square) -> Value {
+  proved require square.has_triangles()
+
+  claim is_value(result, square.summed_by(to_fewest_terms(square)))
+
   symmetry = to_fewest_terms(square)
-  total = sum_terms(square.arranged(symmetry))
-  if square.is_negated_by(symmetry) { total.negated() } else { total }
+  proof square.keeps_triangles(symmetry)
+  surds.negated_if(sum_terms(square.arranged(symmetry)), square.is_negated_by(symmetry))
 }
 
 // One arrangement can have a single term where another has millions. Reordering the columns gives
 // every number of terms that there can be.
-fn to_fewest_terms(square: Square) -> Symmetry {
+pub fn to_fewest_terms(square: Square) -> Symmetry {
+  claim never panics
+
   var best = Symmetry {}
   for columns in Order.all {
     symmetry = Symmetry { columns }
@@ -70,27 +94,58 @@ inline fn count_terms(square: Square) -> Int {
 }
 
 fn sum_terms(square: Square) -> Value {
+  spec nine = square.nine()
+
+  proved require nine.has_triads()
+
+  claim is_value(result, nine.signed_square())
+
   var total = Value.cancelled
+  proof nine.sum_skips(0, lowest_x(square))
   for k in 0..count_terms(square) {
-    total = surds.sum(total, term(square, lowest_x(square) + 2 * k))
+    invariant is_value(
+      total,
+      nine.sum(lowest_x(square) + 2 * k).signed_square().times(nine.under_root()),
+    )
+
+    x = lowest_x(square) + 2 * k
+    prove nine.has_term(x) and not nine.has_term(x + 1)
+    proof nine.term_splits(x)
+    prove nine.sum(x + 2) == nine.sum(x).plus(nine.fraction(x))
+    total = surds.sum(total, term(square, x))
   }
 
+  spec end = lowest_x(square) + 2 * count_terms(square)
+  proof nine.sum_skips(end - 1, end)
+  proof nine.sum_skips(end - 1, nine.a + nine.i + 1)
   total
 }
 
 fn term(square: Square, x: Count) -> Value {
+  proved require square.nine().has_triads(), square.nine().has_term(x)
+
+  claim is_value(result, square.nine().term(x))
+
   [[a, b, c], [d, e, f], [g, h, i]] = square.rows
 
   // The two roots of 2x + 1 go with the first 6j symbol.
   first_two = surds.product(six_j([a, d, g], [h, i, x], x + 1), six_j([b, e, h], [d, x, f], 1))
-  size = surds.product(first_two, six_j([c, f, i], [x, a, b], 1))
-  if is_odd(x) { size.negated() } else { size }
+  surds.negated_if(surds.product(first_two, six_j([c, f, i], [x, a, b], 1)), is_odd(x))
 }
 
 // Returns an allowed 6j symbol times a weight. It doesn't take Spins, since x can be too large for
 // one. No factorial is, since the sum's last is of at most a + d + h + i + 1, or the like.
-fn six_j(top: [Count; 3], bottom: [Count; 3], weight: Count) -> Value {
+fn six_j(top: [Int; 3], bottom: [Int; 3], weight: Count) -> Value {
+  spec upper = Triple.of(top)
+  spec lower = Triple.of(bottom)
+
+  proved require racah.has_four_triads(upper, lower),
+    racah.six_j_bounds(upper, lower).last() < 1 << 32
+  proved require 1 <= weight <= bottom[2] + 1
+
+  claim is_value(result, racah.six_j(upper, lower).times(Rational { over: weight * weight }))
+
+  proof shapes.six_j_rows_have_the_value(top, bottom)
   (shape, is_negated) = shapes.of_six_j_rows(top, bottom)
-  size = exact.evaluate(Series.of(shape, [weight, weight])).to_value()
-  if is_negated { size.negated() } else { size }
+  Allowed { shape, is_negated, weights: [weight, weight] }.exact()
 }

@@ -1,5 +1,6 @@
 import arrays
 import ./samples
+import ./series { Series }
 
 type Loops = Int where 0 <= it <= 3
 
@@ -26,9 +27,6 @@ test "every term has a series at the largest spins, though x goes up to twice as
   j = max_twice - 1
   x = each(0, j, j + 2, 2 * j)
   (top, bottom) = each(([j, j, j], [j, j, x]), ([j, j, j], [j, x, j]), ([j, j, j], [x, j, j]))
-  series = Series.of(
-    shapes.of_six_j_rows(arrays.map(top, n => Count(n)), arrays.map(bottom, n => Count(n))).0,
-    [x + 1, x + 1],
-  )
+  series = Series.of(shapes.of_six_j_rows(top, bottom).0, [x + 1, x + 1])
   expect series.largest() == min(2 * j, 3 * j / 2 + x / 2) + 1
 }

@@ -47,3 +47,7 @@ pub proof fn squares_are_equal(a: Rational, b: Rational) {
 
   claim a.signed_square().equals(b.signed_square())
 }
+
+pub proof fn squares_multiply(a: Rational, b: Rational) {
+  claim a.times(b).signed_square() == a.signed_square().times(b.signed_square())
+}

@@ -6,6 +6,8 @@
 // bounds, and keeping only the gaps between them, leaves one shape for up to 72 3j symbols or 144
 // 6j symbols.
 
+part proofs/shape
+
 import ./racah { Bounds, Triple }
 import ./rational { Rational }
 
@@ -87,7 +89,7 @@ pub inline fn of_six_j(lower_bounds: [Int; 4], upper_bounds: [Int; 3]) -> (Shape
 }
 
 // The same, from twice each spin of an allowed 6j symbol.
-pub inline fn of_six_j_rows(top: [Count; 3], bottom: [Count; 3]) -> (Shape, Bool) {
+pub inline fn of_six_j_rows(top: [Int; 3], bottom: [Int; 3]) -> (Shape, Bool) {
   ([a, b, c], [d, e, f]) = (top, bottom)
   lower_bounds = [(a + b + c) / 2, (a + e + f) / 2, (d + b + f) / 2, (d + e + c) / 2]
   upper_bounds = [(a + b + d + e) / 2, (b + c + e + f) / 2, (a + c + d + f) / 2]

@@ -1,5 +1,9 @@
 // The nine spins of a 9j symbol, and the 72 ways to arrange them.
 
+part proofs/square
+
+import ./racah { Nine }
+import ./rational { Rational }
 import ./shape { is_triangle }
 import ./spin { max_twice }
 
@@ -7,6 +11,16 @@ import ./spin { max_twice }
 pub type Cell = Int where 0 <= it <= max_twice
 
 pub data Square { rows: [[Cell; 3]; 3] }
+
+pub spec fn Square.nine(self) -> Nine {
+  [[a, b, c], [d, e, f], [g, h, i]] = @rows
+  Nine { a, b, c, d, e, f, g, h, i }
+}
+
+// The symbol's signed square, going by the sum for another of its arrangements.
+pub spec fn Square.summed_by(self, symmetry: Symmetry) -> Rational {
+  @arranged(symmetry).nine().signed_square().negated_if(@is_negated_by(symmetry))
+}
 
 // An order for the three rows, or for the three columns.
 pub table Order | first: Line | second: Line | third: Line | is_odd: Bool {
@@ -47,6 +61,8 @@ inline fn Square.transposed(self) -> Square {
 
 // Says whether each row and each column is a triangle with a whole perimeter.
 pub fn Square.has_triangles(self) -> Bool {
+  claim result == @nine().has_triads()
+
   [[a, b, c], [d, e, f], [g, h, i]] = @rows
   is_triangle(a, b, c)
     and is_triangle(d, e, f)

@@ -32,10 +32,14 @@ pub Symbol is Equal
 // The square of the number that the symbol stands for, with its sign. laws/values.stet shows that
 // it's the one in Racah's formula.
 pub spec fn Symbol.signed_square(self) -> Rational {
-  if @form is :allowed(allowed) { allowed.signed_square() } else { Rational { over: 0 } }
+  match @form {
+    :forbidden(_) => Rational { over: 0 }
+    :allowed(allowed) => allowed.signed_square()
+    :nine_j(nine) => nine.signed_square()
+  }
 }
 
-spec fn Allowed.signed_square(self) -> Rational {
+pub spec fn Allowed.signed_square(self) -> Rational {
   @shape.signed_square(@weights).negated_if(@is_negated)
 }
 

@@ -180,3 +180,39 @@ pub proof fn trading_keeps_the_value(x: Bounds) {
 proof fn factorials_trade(a: Int, b: Int, c: Int, d: Int) {
   claim factorials_of(a, b, c) * factorial(d) == factorials_of(d, b, c) * factorial(a)
 }
+
+// The signed square of the formula with these bounds.
+pub spec fn Bounds.with_phase(self) -> Rational { @signed_square().negated_if(@first() % 2 != 0) }
+
+// The gaps from each lower bound to the upper ones are the triads' differences, in another order.
+proof fn gaps_regroup(w: Triple, x: Triple, y: Triple, z: Triple) {
+  claim factorials_of(w.a, w.b, w.c) * factorials_of(x.a, x.b, x.c) * factorials_of(y.a, y.b, y.c)
+      * factorials_of(z.a, z.b, z.c)
+    == factorials_of(z.a, x.b, y.c) * factorials_of(y.a, w.b, z.c) * factorials_of(x.a, z.b, w.c)
+      * factorials_of(w.a, y.b, x.c)
+}
+
+pub proof fn six_j_roots_match(top: Triple, bottom: Triple) {
+  spec bounds = six_j_bounds(top, bottom)
+
+  require has_four_triads(top, bottom)
+
+  claim bounds.under_root() == six_j_root(top, bottom)
+
+  (a, b, c, d, e, f) = (top.a, top.b, top.c, bottom.a, bottom.b, bottom.c)
+  (lower, fourth) = (bounds.lower, bounds.fourth else 0)
+  (w, x, y, z) = (
+    bounds.upper.plus(-lower.a),
+    bounds.upper.plus(-lower.b),
+    bounds.upper.plus(-lower.c),
+    bounds.upper.plus(-fourth),
+  )
+  gaps_regroup(w, x, y, z)
+  prove triangle(a, b, c).over == factorials_of(z.a, x.b, y.c)
+  prove triangle(a, e, f).over == factorials_of(y.a, w.b, z.c)
+  prove triangle(d, b, f).over == factorials_of(x.a, z.b, w.c)
+  prove triangle(d, e, c).over == factorials_of(w.a, y.b, x.c)
+  unfold bounds.under_root()
+  prove bounds.under_root().over == six_j_root(top, bottom).over
+  unfold factorials_of(lower.a + 1, lower.b + 1, lower.c + 1)
+}

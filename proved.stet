@@ -1,18 +1,20 @@
 // The laws of the selection rules, the symmetries and the tables. The package's users can't import
 // this file.
 
-part laws/values, laws/value_lemmas
+part laws/values, laws/value_lemmas, laws/nine_j, laws/nine_j_lemmas
 
 import ./src/factorial { factorial }
-import ./src/racah { Bounds, Triple, factorials_of }
+import ./src/nine_j as sums { NineJ }
+import ./src/racah { Bounds, Nine, Triple, factorials_of }
 import ./src/rational { Rational }
 import ./src/rule { Rule }
 import ./src/shape as shapes { of_three_j }
 import ./src/spin { Spin }
-import ./src/symbol { Symbol }
+import ./src/square { Order, Square, Symmetry }
+import ./src/symbol { Symbol, form_of }
 import ./src/tables { ExactTable, FloatTable, Kind }
 import ./src/value { Value, is_same_number }
-import ./wigner { clebsch_gordan, recoupling, six_j, three_j }
+import ./wigner { clebsch_gordan, four_spin_recoupling, nine_j, recoupling, six_j, three_j }
 
 spec fn is_triad(a: Spin, b: Spin, c: Spin) -> Bool {
   (a.twice - b.twice).abs() <= c.twice <= a.twice + b.twice
@@ -344,6 +346,8 @@ pub proof fn tables_hold_six_js_up_to_their_spin(
 
   claim if floats.is_for(kind, max_spin) { floats.holds(symbol) == is_held }
   claim if values.is_for(kind, max_spin) { values.holds(symbol) == is_held }
+
+  prove if form_of(symbol) is :allowed(allowed) { 2 * allowed.shape.perimeter() == largest_total }
 }
 
 // A coefficient is a plain symbol if its normalizing factor is 1.

@@ -3,6 +3,8 @@
 // A triad that holds x is in two of a term's 6j symbols, so its root is squared. That leaves the
 // same root in every term, and only fractions to add up. Every number here is twice a spin.
 
+part proofs/nine_j
+
 import ./racah { Triple }
 import ./rational { Rational }
 import ./shape as shapes { Count, is_odd }
@@ -19,32 +21,31 @@ pub type Weight = Int where 1 <= it <= max_twice + 1
 pub data NineJ { square: Square, is_negated: Bool = false, weights: [Weight; 4] = [1, 1, 1, 1] }
 
 // The square of that number, with its sign, by the sum for the arrangement with the fewest terms.
-pub spec fn NineJ.signed_square(self) -> Rational { @with_weights(4).negated_if(@is_negated) }
+pub spec fn NineJ.signed_square(self) -> Rational {
+  with_weights(@square, @weights, 4).negated_if(@is_negated)
+}
 
-spec fn NineJ.with_weights(self, count: Int) -> Rational {
+spec fn with_weights(square: Square, weights: [Weight; 4], count: Int) -> Rational {
   require count <= 4
 
-  if count <= 0 { return @square.summed_by(to_fewest_terms(@square)) }
-  @with_weights(count - 1).times(Rational { over: @weights[count - 1] })
+  if count <= 0 { return square.summed_by(to_fewest_terms(square)) }
+  with_weights(square, weights, count - 1).times(Rational { over: weights[count - 1] })
 }
 
 pub fn NineJ.exact(self) -> Value {
-  require @square.has_triangles()
-
   claim is_value(result, @signed_square())
 
-  var size = evaluate(@square)
-  for at, weight in @weights {
-    invariant is_value(size, @with_weights(at))
-
-    if weight > 1 { size = surds.product(size, surds.root(weight)) }
-    prove is_value(size, @with_weights(at).times(Rational { over: weight }))
-  }
-
-  @signed_value(size)
+  @signed_value(weighted(@square, @weights))
 }
 
-pub fn NineJ.to_float(self) -> F64 { @exact().to_float() }
+pub fn NineJ.to_float(self) -> F64 {
+  unsigned = weighted(@square, @weights)
+
+  // A value that's too small for a double keeps its sign, and a true zero has none.
+  if unsigned.is_zero() { return 0.0 }
+  float = unsigned.to_float()
+  if @is_negated { -float } else { float }
+}
 
 // Turns the double of the square into that of the symbol. Subtracting keeps a zero positive.
 pub inline fn NineJ.signed_float(self, float: F64) -> F64 {
@@ -54,6 +55,22 @@ pub inline fn NineJ.signed_float(self, float: F64) -> F64 {
 // Turns the value of the square into that of the symbol.
 pub inline fn NineJ.signed_value(self, take value: Value) -> Value {
   surds.negated_if(value, @is_negated)
+}
+
+fn weighted(square: Square, weights: [Weight; 4]) -> Value {
+  require square.has_triangles()
+
+  claim is_value(result, with_weights(square, weights, 4))
+
+  var product = evaluate(square)
+  for at, weight in weights {
+    invariant is_value(product, with_weights(square, weights, at))
+
+    if weight > 1 { product = surds.product(product, surds.root(weight)) }
+    prove is_value(product, with_weights(square, weights, at).times(Rational { over: weight }))
+  }
+
+  product
 }
 
 fn evaluate(square: Square) -> Value {

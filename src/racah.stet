@@ -178,6 +178,8 @@ pub spec fn Nine.sum(self, end: Int) -> Rational {
 
 // The sum of all the terms. No x above a + i has one.
 pub spec fn Nine.signed_square(self) -> Rational {
+  opaque
+
   @sum(@a + @i + 1).signed_square().times(@under_root())
 }
 

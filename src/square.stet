@@ -5,12 +5,26 @@ part proofs/square
 import ./racah { Nine }
 import ./rational { Rational }
 import ./shape { is_triangle }
-import ./spin { max_twice }
+import ./spin { Spin, max_twice }
 
 // Twice a spin that isn't negative.
 pub type Cell = Int where 0 <= it <= max_twice
 
 pub data Square { rows: [[Cell; 3]; 3] }
+
+// Returns none if a spin is negative.
+pub inline fn Square.of(rows: [[Spin; 3]; 3]) -> Square? {
+  [[a, b, c], [d, e, f], [g, h, i]] = rows
+  Square {
+    rows: [
+      [try cell(a), try cell(b), try cell(c)],
+      [try cell(d), try cell(e), try cell(f)],
+      [try cell(g), try cell(h), try cell(i)],
+    ],
+  }
+}
+
+inline fn cell(j: Spin) -> Cell? { Cell.of(j.twice) }
 
 pub spec fn Square.nine(self) -> Nine {
   [[a, b, c], [d, e, f], [g, h, i]] = @rows
@@ -19,6 +33,8 @@ pub spec fn Square.nine(self) -> Nine {
 
 // The symbol's signed square, going by the sum for another of its arrangements.
 pub spec fn Square.summed_by(self, symmetry: Symmetry) -> Rational {
+  opaque
+
   @arranged(symmetry).nine().signed_square().negated_if(@is_negated_by(symmetry))
 }
 
@@ -72,6 +88,9 @@ pub fn Square.has_triangles(self) -> Bool {
     and is_triangle(c, f, i)
 }
 
+// Says that the symbol breaks no selection rule.
+pub spec fn Square.is_allowed(self) -> Bool { @nine().has_triads() and not @is_own_opposite() }
+
 // Returns the largest total of a row's spins or a column's.
 pub fn Square.perimeter(self) -> Int {
   [[a, b, c], [d, e, f], [g, h, i]] = @rows
@@ -106,16 +125,32 @@ pub inline fn Square.is_before(self, other: Square) -> Bool {
   (a, b, c, d, e, f, g, h, i) < (j, k, l, m, n, o, p, q, r)
 }
 
-// Returns a symmetry that gives the standard arrangement, which is the last of the 72.
+// The standard arrangement is the last of the 72.
+pub spec fn Square.is_standard(self) -> Bool {
+  opaque
+
+  every symmetry: Symmetry { not @is_before(@arranged(symmetry)) }
+}
+
+// Returns a symmetry that gives the standard arrangement.
 pub fn Square.to_standard(self) -> Symmetry {
+  claim never panics
+  claim every other: Symmetry { not @arranged(result).is_before(@arranged(other)) }
+
   [[a, b, c], [d, e, f], [g, h, i]] = @rows
   largest = max(max(max(a, b), max(c, d)), max(max(e, f), max(g, max(h, i))))
 
   var best = Symmetry {}, last = self
-  for rows in Order.all {
-    for columns in Order.all {
+  for at_rows, rows in Order.all {
+    invariant last == @arranged(best) and @has_tried(last, 12 * at_rows)
+
+    for at_columns, columns in Order.all {
+      invariant last == @arranged(best) and @has_tried(last, 12 * at_rows + 2 * at_columns)
+
       if @rows[rows.first][columns.first] < largest { continue }
-      for is_transposed in [false, true] {
+      for at, is_transposed in [false, true] {
+        invariant last == @arranged(best) and @has_tried(last, 12 * at_rows + 2 * at_columns + at)
+
         symmetry = Symmetry { rows, columns, is_transposed }
         square = @arranged(symmetry)
         if last.is_before(square) { (best, last) = (symmetry, square) }
@@ -123,5 +158,6 @@ pub fn Square.to_standard(self) -> Symmetry {
     }
   }
 
+  proof some_corner_is_largest(self)
   best
 }

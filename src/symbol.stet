@@ -26,8 +26,12 @@ pub spec fn Allowed.has_small_weights(self) -> Bool {
 // symmetry that keeps the sign relates them.
 pub type Symbol { internal readonly form: Form }
   claim if @form is :allowed(allowed) { allowed.shape.is_sorted() and allowed.has_small_weights() }
+  claim if @form is :nine_j(nine) { nine.square.is_allowed() and nine.square.is_standard() }
 
 pub Symbol is Equal
+
+// This is for the laws' proofs, which are outside this folder.
+pub spec fn form_of(symbol: Symbol) -> Form { symbol.form }
 
 // The square of the number that the symbol stands for, with its sign. laws/values.stet shows that
 // it's the one in Racah's formula.
@@ -79,19 +83,18 @@ pub fn six_j(top: [Spin; 3], bottom: [Spin; 3]) -> Symbol {
 
 // Returns the 9j symbol with these three rows.
 pub fn nine_j(top: [Spin; 3], middle: [Spin; 3], bottom: [Spin; 3]) -> Symbol {
-  (a, b, c) = (top[0].twice, top[1].twice, top[2].twice)
-  (d, e, f) = (middle[0].twice, middle[1].twice, middle[2].twice)
-  (g, h, i) = (bottom[0].twice, bottom[1].twice, bottom[2].twice)
-  if min(min(min(a, b), min(c, d)), min(min(e, f), min(g, min(h, i)))) < 0 {
-    return forbidden(:negative_spin)
-  }
-
-  given = Square { rows: [[a, b, c], [d, e, f], [g, h, i]] }
+  given = Square.of([top, middle, bottom]) else return forbidden(:negative_spin)
   if not given.has_triangles() { return forbidden(:triangle) }
   if given.is_own_opposite() { return forbidden(:parity) }
 
   symmetry = given.to_standard()
   (square, is_negated) = (given.arranged(symmetry), given.is_negated_by(symmetry))
+  proof {
+    given.becomes_standard()
+    given.keeps_triangles(symmetry)
+    given.keeps_its_rules(symmetry)
+  }
+
   Symbol { form: :nine_j(NineJ { square, is_negated }) }
 }
 
@@ -113,13 +116,7 @@ pub fn four_spin_recoupling(top: [Spin; 3], middle: [Spin; 3], bottom: [Spin; 3]
   :nine_j(nine) = plain.form else return plain
 
   // They're sorted so that symmetric coefficients compare equal.
-  var weights: [Weight; 4] = [
-    top[2].twice + 1,
-    middle[2].twice + 1,
-    bottom[0].twice + 1,
-    bottom[1].twice + 1,
-  ]
-  weights.sort()
+  weights = sort4(top[2].twice + 1, middle[2].twice + 1, bottom[0].twice + 1, bottom[1].twice + 1)
   Symbol { form: :nine_j(NineJ { ..nine, weights }) }
 }
 
@@ -222,6 +219,13 @@ fn Symbol.weighted(self, phase: Int, a: Int, b: Int) -> Symbol {
   :allowed(Allowed { shape, is_negated, .. }) = @form else return self
   weights: [Count; 2] = [min(a, b), max(a, b)]
   Symbol { form: :allowed(Allowed { shape, is_negated: is_negated != is_odd(phase), weights }) }
+}
+
+fn sort4(a: Weight, b: Weight, c: Weight, d: Weight) -> [Weight; 4] {
+  claim result[0] * result[1] * result[2] * result[3] == a * b * c * d
+
+  (p, q) = (max(min(a, b), min(c, d)), min(max(a, b), max(c, d)))
+  [min(min(a, b), min(c, d)), min(p, q), max(p, q), max(max(a, b), max(c, d))]
 }
 
 fn forbidden(rule: Rule) -> Symbol { Symbol { form: :forbidden(rule) } }

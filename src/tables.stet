@@ -35,10 +35,26 @@ pub type FloatTable { index: Index, entries: List<F64> }
     }
   }
 
+  claim every square: Square {
+    if @index is :squares(catalog)
+        and catalog.has(square)
+        and plain_nine_j(square).to_float() returns entry {
+      catalog.finds(@entries, square, entry)
+    }
+  }
+
 pub type ExactTable { index: Index, entries: List<Value> }
   claim every shape: Shape {
     if @index is :shapes(layout) and layout.has(shape) and plain(shape).exact() returns entry {
       layout.finds(@entries, shape, entry)
+    }
+  }
+
+  claim every square: Square {
+    if @index is :squares(catalog)
+        and catalog.has(square)
+        and plain_nine_j(square).exact() returns entry {
+      catalog.finds(@entries, square, entry)
     }
   }
 
@@ -70,7 +86,7 @@ pub fn FloatTable.new(
   index = index_for(kind, max_spin, max_entries) else fail TooLarge { max_entries }
   entries = match index {
     :shapes(layout) => layout.fill(shape => plain(shape).to_float())
-    :squares(catalog) => catalog.fill(square => NineJ { square }.to_float())
+    :squares(catalog) => catalog.fill(square => plain_nine_j(square).to_float())
   }
 
   FloatTable { index, entries }
@@ -89,7 +105,7 @@ pub fn ExactTable.new(
   index = index_for(kind, max_spin, max_entries) else fail TooLarge { max_entries }
   entries = match index {
     :shapes(layout) => layout.fill(shape => plain(shape).exact())
-    :squares(catalog) => catalog.fill(square => NineJ { square }.exact())
+    :squares(catalog) => catalog.fill(square => plain_nine_j(square).exact())
   }
 
   ExactTable { index, entries }
@@ -118,7 +134,13 @@ pub fn ExactTable.get(self, symbol: Symbol) -> Value? {
   match symbol.form {
     :forbidden(rule) => Value.forbidden(rule)
     :allowed(allowed) => allowed.signed_value(@entries[try @index.place_of(allowed)])
-    :nine_j(nine) => nine.signed_value(@entries[try @index.place_of_nine_j(nine)])
+    :nine_j(nine) => {
+      entry = @entries[try @index.place_of_nine_j(nine)]
+      prove NineJ { ..nine, is_negated: false } == plain_nine_j(nine.square)
+      prove if plain_nine_j(nine.square).exact() returns unsigned { identical(entry, unsigned) }
+      prove if nine.exact() returns value { value == nine.signed_value(entry) }
+      nine.signed_value(entry)
+    }
   }
 }
 
@@ -138,6 +160,7 @@ fn index_for(kind: Kind, max_spin: Spin, max_entries: Size) -> Index? {
 }
 
 fn plain(shape: Shape) -> Allowed { Allowed { shape, is_negated: false } }
+fn plain_nine_j(square: Square) -> NineJ { NineJ { square } }
 
 // Scaling a stored double by a weight would round it twice, so weighted symbols aren't looked up.
 inline fn Index.place_of(self, allowed: Allowed) -> Size? {

@@ -86,7 +86,6 @@ pub proof fn nine_j_has_72_symmetries(rows: [[Spin; 3]; 3], symmetry: Symmetry) 
     square.keeps_triangles(symmetry)
     square.keeps_its_rules(symmetry)
     square.arrangements_agree(symmetry)
-    prove standard_form(square_of(moved)).square == standard_form(square).square
   }
 }
 

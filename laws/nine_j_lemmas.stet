@@ -44,9 +44,6 @@ proof fn has_its_form(rows: [[Spin; 3]; 3]) {
 
   if Square.of([rows[0], rows[1], rows[2]]) is some(given) {
     prove has_no_negative(rows) and identical(given, square_of(rows))
-    prove given.to_standard() == square_of(rows).to_standard()
-    prove if form is :nine_j(nine) { nine.square == given.arranged(given.to_standard()) }
-    prove if form is :nine_j(nine) { nine == standard_form(given) }
   }
 }
 
@@ -70,10 +67,8 @@ proof fn nine_j_follows_the_formula(rows: [[Spin; 3]; 3]) {
   has_its_form(rows)
   nine_j_names_the_first_rule(rows)
   :nine_j(nine) = form_of(nine_j(rows[0], rows[1], rows[2])) else return
-  prove nine.square == standard
   nine.is_weighted()
   fewest = sums.to_fewest_terms(standard)
-  prove sums.to_fewest_terms(nine.square) == fewest
   prove nine.weight() == Rational { over: 1 }
   prove nine.signed_square() == standard.summed_by(fewest).negated_if(nine.is_negated)
   prove standard.arranged(fewest).nine() == square.arranged(summed(square)).nine()

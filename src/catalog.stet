@@ -33,6 +33,7 @@ pub fn Catalog.new(max_perimeter: Count, max_size: Size) -> Catalog? {
     invariant is_list_before(keys, max_perimeter, start_of(a, 0, 0))
 
     for b in 0..a + 1 {
+      // Every square before these spins is listed.
       invariant is_list_before(keys, max_perimeter, start_of(a, b, 0))
 
       for c in 0..b + 1 {
@@ -85,12 +86,15 @@ fn add_with_top(edit keys: List<Key>, max_perimeter: Count, top: [Cell; 3]) {
 
   [a, b, _] = top
   for d in 0..b + 1 {
+    // Every square before this second row is listed, ...
     invariant is_list_before(keys, max_perimeter, Nine { ..start, d })
 
     for e in 0..a + 1 {
+      // ... as far as its second spin, ...
       invariant is_list_before(keys, max_perimeter, Nine { ..start, d, e })
 
       for f in 0..a + 1 {
+        // ... and its third.
         invariant is_list_before(keys, max_perimeter, Nine { ..start, d, e, f })
 
         if fits(d, e, f, max_perimeter) { add_with_rows(edit keys, max_perimeter, top, [d, e, f]) }

@@ -67,7 +67,6 @@ fn weighted(square: Square, weights: [Weight; 4]) -> Value {
     invariant is_value(product, with_weights(square, weights, at))
 
     if weight > 1 { product = surds.product(product, surds.root(weight)) }
-    prove is_value(product, with_weights(square, weights, at).times(Rational { over: weight }))
   }
 
   product
@@ -128,7 +127,6 @@ fn sum_terms(square: Square) -> Value {
     x = lowest_x(square) + 2 * k
     prove nine.has_term(x) and not nine.has_term(x + 1)
     proof nine.term_splits(x)
-    prove nine.sum(x + 2) == nine.sum(x).plus(nine.fraction(x))
     total = surds.sum(total, term(square, x))
   }
 

@@ -18,6 +18,7 @@ pub spec fn is_value(found: Value, signed_square: Rational) -> Bool {
 pub fn product(left: Value, right: Value) -> Value {
   proved require is_value(left, left.signed_square()), is_value(right, right.signed_square())
 
+  claim is_value(result, left.signed_square().times(right.signed_square()))
   claim every s: Rational {
     every t: Rational {
       if is_value(left, s) and is_value(right, t) { is_value(result, s.times(t)) }
@@ -86,8 +87,6 @@ pub fn root(n: Count) -> Value {
 
   var outside = 1, inside: Int = n
   for factor in 2..=n.isqrt() {
-    invariant outside > 0 and outside * outside * inside == n
-
     while inside % (factor * factor) == 0 {
       invariant outside > 0 and outside * outside * inside == n
 

@@ -138,7 +138,6 @@ pub fn ExactTable.get(self, symbol: Symbol) -> Value? {
       entry = @entries[try @index.place_of_nine_j(nine)]
       prove NineJ { ..nine, is_negated: false } == plain_nine_j(nine.square)
       prove if plain_nine_j(nine.square).exact() returns unsigned { identical(entry, unsigned) }
-      prove if nine.exact() returns value { value == nine.signed_value(entry) }
       nine.signed_value(entry)
     }
   }

@@ -25,15 +25,12 @@ pub proof fn Nine.term_splits(self, x: Int) {
     @under_root(),
     x,
   )
-  unfold @term(x)
-  unfold @fraction(x)
 }
 
 proof fn six_j_splits(top: Triple, bottom: Triple) {
   claim six_j(top, bottom) == six_j_sum(top, bottom).signed_square().times(six_j_root(top, bottom))
 
   unfold six_j(top, bottom)
-  unfold six_j_sum(top, bottom)
 }
 
 proof fn triangle_commutes(a: Int, b: Int, c: Int) {
@@ -42,13 +39,6 @@ proof fn triangle_commutes(a: Int, b: Int, c: Int) {
   claim triangle(b, c, a) == triangle(a, b, c)
   claim triangle(c, a, b) == triangle(a, b, c)
   claim triangle(c, b, a) == triangle(a, b, c)
-
-  (p, q, r) = ((a + b - c) / 2, (b + c - a) / 2, (a + c - b) / 2)
-  factorials_commute(triple(p, q, r), triple(p, r, q))
-  factorials_commute(triple(p, q, r), triple(r, q, p))
-  factorials_commute(triple(p, q, r), triple(q, r, p))
-  factorials_commute(triple(p, q, r), triple(r, p, q))
-  factorials_commute(triple(p, q, r), triple(q, p, r))
 }
 
 proof fn roots_pair_off(nine: Nine, x: Int) {

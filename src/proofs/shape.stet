@@ -54,8 +54,4 @@ pub proof fn six_j_rows_have_the_value(top: [Int; 3], bottom: [Int; 3]) {
   (a, b) = (bounds.lower, bounds.upper)
   six_j_shape_has_the_value([a.a, a.b, a.c, bounds.fourth else 0], [b.a, b.b, b.c])
   racah.six_j_roots_match(Triple.of(top), Triple.of(bottom))
-  prove racah.six_j(Triple.of(top), Triple.of(bottom)) == bounds.with_phase() by {
-    unfold bounds.signed_square()
-    unfold racah.six_j(Triple.of(top), Triple.of(bottom))
-  }
 }

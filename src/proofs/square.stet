@@ -112,14 +112,6 @@ proof fn Square.moves_twice(self, first: Symmetry, next: Symmetry, row: Line, co
   @moves(first.then(next), row, column)
 }
 
-proof fn same_spins(a: Square, b: Square) {
-  require every row in 0..3 {
-    every column in 0..3 { a.rows[row][column] == b.rows[row][column] }
-  }
-
-  claim a == b
-}
-
 pub proof fn Square.symmetries_combine(self, first: Symmetry, next: Symmetry) {
   spec image = @arranged(first)
 
@@ -134,8 +126,6 @@ pub proof fn Square.symmetries_combine(self, first: Symmetry, next: Symmetry) {
   } by {
     @moves_twice(first, next, row, column)
   }
-
-  same_spins(image.arranged(next), @arranged(first.then(next)))
 }
 
 proof fn Square.only_equal_lines_negate(self, symmetry: Symmetry) {
@@ -172,7 +162,6 @@ pub proof fn Square.arrangements_agree(self, symmetry: Symmetry) {
   @symmetries_combine(symmetry, symmetry.undone())
   prove image.arranged(symmetry.undone()) == self
   image.symmetries_combine(symmetry.undone(), direct)
-  prove image.arranged(onward) == @arranged(direct)
 
   // Going there one way and back the other gives the square itself.
   detour = symmetry.then(onward)

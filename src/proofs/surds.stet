@@ -51,8 +51,6 @@ proof fn sums_follow(
   (p, q, r) = (fraction_of(left), fraction_of(right), shared_radicand(left, right))
   radicand = Rational { over: r }
   prove r > 0
-  prove left.signed_square() == p.signed_square().times(radicand)
-  prove right.signed_square() == q.signed_square().times(radicand)
   like_roots_add(p, q, r, s, t, root)
   rational.squares_are_equal(fraction_of(found), p.plus(q))
   rational.products_are_equal(
@@ -89,7 +87,6 @@ proof fn multiplying_keeps_the_value(a: Surd, b: Surd, common: Int, found: Surd)
     radicand,
   )
   rational.squares_multiply(p, q)
-  rational.squares_multiply(p.times(q), Rational { over: common })
   prove whole.signed_square().times(radicand)
     == Value.nonzero(a).signed_square().times(Value.nonzero(b).signed_square())
 }
@@ -148,19 +145,8 @@ proof fn expanding_keeps_roots(
   claim new_p.signed_square().times(r).equals(new_s.signed_square().times(root))
 
   rational.squares_are_equal(new_p, p)
-  rational.squares_are_equal(s, new_s)
   rational.products_are_equal(new_p.signed_square(), r, p.signed_square(), r)
   rational.products_are_equal(s.signed_square(), root, new_s.signed_square(), root)
-  rational.equality_chains(
-    new_p.signed_square().times(r),
-    p.signed_square().times(r),
-    s.signed_square().times(root),
-  )
-  rational.equality_chains(
-    new_p.signed_square().times(r),
-    s.signed_square().times(root),
-    new_s.signed_square().times(root),
-  )
 }
 
 // Says that a / left * sqrt(r) is c / right * sqrt(root).
@@ -197,13 +183,8 @@ proof fn whole_roots_add(a: Int, b: Int, m: Int, c: Int, d: Int, n: Int) {
 
   prove a.sign() == c.sign() and b.sign() == d.sign()
   prove a * a * m == c * c * n and b * b * m == d * d * n
-  prove (a * b * m) * (a * b * m) == (c * d * n) * (c * d * n)
-  prove (a * b * m).sign() == (c * d * n).sign()
 
   equal_squares(a * b * m, c * d * n)
-  prove (a + b) * (a + b) * m == (c + d) * (c + d) * n
-  prove (a + b) * a * m == (c + d) * c * n
-  prove (a + b).sign() == (c + d).sign()
 }
 
 proof fn equal_squares(x: Int, y: Int) {

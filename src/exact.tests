@@ -116,6 +116,21 @@ test "doubles stay nearest through the subnormal range and below it" {
   expect subnormals > 10 and zeros > 0
 }
 
+test "so do the doubles of 9j symbols" {
+  // This symbol is about 16^-j.
+  var subnormals = 0, zeros = 0
+  for twice in 500..540 by 3 {
+    rows = [[twice, twice, 2 * twice], [twice, twice, 2 * twice], [2 * twice, 2 * twice, 0]]
+    symbol = samples.nine_j(rows)
+    check(symbol, model.nine_j(rows), 10)
+    subnormals += Int(0.0 < symbol.to_float().abs() < F64.smallest_normal())
+    zeros += Int(symbol.to_float() == 0.0)
+    expect symbol.negated().to_float().bits() == (-symbol.to_float()).bits()
+  }
+
+  expect subnormals > 5 and zeros > 0
+}
+
 test "a subnormal double isn't left to exact arithmetic, which is far slower" {
   symbol = samples.three_j([20_000, 20_000, 40_000], [5346, -5346, 0])
   :allowed(allowed) = symbol.form else panic("it breaks no rule")

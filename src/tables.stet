@@ -113,7 +113,7 @@ pub fn ExactTable.new(
 
 // Returns what `symbol.to_float()` would. Returns none for an allowed symbol that's too large or of
 // another kind, such as a Clebsch-Gordan coefficient.
-pub fn FloatTable.get(self, symbol: Symbol) -> F64? {
+pub inline fn FloatTable.get(self, symbol: Symbol) -> F64? {
   claim (result is not none) == @holds(symbol)
   claim if result is some(found) and symbol.to_float() returns float {
     is_same_number(found, float)

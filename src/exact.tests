@@ -1,4 +1,3 @@
-import arrays
 import ./model { Ratio }
 import ./samples
 import ./symbol { Symbol }
@@ -78,7 +77,7 @@ test "a larger 6j symbol agrees with Racah's formula" (a: [Weight; 4], b: [Weigh
 }
 
 test "a larger 9j symbol agrees with its sum of 6j symbols" (short: [Loops; 9], long: [Loops; 6]) {
-  check_nine_j(samples.nine_j_of(arrays.map(short, n => Int(n)), arrays.map(long, n => Int(n))))
+  check_nine_j(samples.nine_j_of(short.map(n => Int(n)), long.map(n => Int(n))))
 }
 
 test "a zero says whether a rule or cancellation caused it" {

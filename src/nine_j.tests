@@ -1,4 +1,3 @@
-import arrays
 import ./samples
 import ./series { Series }
 
@@ -8,8 +7,9 @@ test "all 72 arrangements have the same sum, and none has fewer terms than the c
   short: [Loops; 9],
   long: [Loops; 6],
 ) {
-  rows = samples.nine_j_of(arrays.map(short, n => Int(n)), arrays.map(long, n => Int(n)))
-  given = Square { rows: arrays.map(rows, row => arrays.map(row, n => square.Cell(n))) }
+  rows = samples.nine_j_of(short.map(n => Int(n)), long.map(n => Int(n)))
+  given = Square.of([samples.spins(rows[0]), samples.spins(rows[1]), samples.spins(rows[2])])
+    else panic("no spin is negative")
   (expected, fewest) = (evaluate(given), count_terms(given.arranged(to_fewest_terms(given))))
   for row_order in Order.all {
     for columns in Order.all {

@@ -110,8 +110,8 @@ pub fn six_j_of(faces: [Int; 4], circuits: [Int; 3]) -> Rows {
 }
 
 // Returns a 9j symbol that passes every rule, except perhaps parity, by laying spin-1/2 loops
-// through its spins. A short loop misses one row and one column, and a long one misses a diagonal.
-pub fn nine_j_of(short: [Int; 9], long: [Int; 6]) -> [[Int; 3]; 3] {
+// through its spins. Nine short loops each miss a row and a column, and six long ones a diagonal.
+pub fn nine_j_of(short: [Int], long: [Int]) -> [[Int; 3]; 3] {
   var rows = [[0; 3]; 3]
   for row in 0..3 {
     for column in 0..3 {

@@ -1,5 +1,3 @@
-import arrays
-
 // Ties are common among so few spins.
 type Few = Int where 0 <= it <= 2
 
@@ -33,7 +31,8 @@ test "nine different spins have 72 arrangements" {
 test "every arrangement leads to the same standard one" (square: Square) { check_standard(square) }
 
 test "that holds when many spins are equal" (rows: [[Few; 3]; 3]) {
-  check_standard(Square { rows: arrays.map(rows, row => arrays.map(row, n => Cell(n))) })
+  [[a, b, c], [d, e, f], [g, h, i]] = rows
+  check_standard(Square { rows: [[a, b, c], [d, e, f], [g, h, i]] })
 }
 
 test "a swap changes the sign just if the total is odd" {

@@ -1,4 +1,3 @@
-import arrays
 import ./samples
 
 fn small_symbols(kind: Kind, limit: Int) -> List<Symbol> {
@@ -91,7 +90,7 @@ test "a 9j table holds a coefficient of four spins only if c, f, g and h are all
   (floats, values) =
     (FloatTable(:nine_j, Spin { twice: 3 }), ExactTable(:nine_j, Spin { twice: 3 }))
   for rows in samples.small_nine_js(3) {
-    [top, middle, bottom] = arrays.map(rows, row => samples.spins(row))
+    (top, middle, bottom) = (samples.spins(rows[0]), samples.spins(rows[1]), samples.spins(rows[2]))
     is_plain = rows[0][2] + rows[1][2] + rows[2][0] + rows[2][1] == 0
     check_coefficient(floats, values, symbol.four_spin_recoupling(top, middle, bottom), is_plain)
   }

@@ -1,6 +1,5 @@
 // Laws that tie many symbols together, checked through the package's public names.
 
-import arrays
 import wigner {
   Fraction, Spin, Symbol, clebsch_gordan, four_spin_recoupling, half, recoupling, whole,
 }
@@ -39,8 +38,8 @@ fn over_both_couplings(rows: [[Spin; 3]; 3]) -> [List<Symbol>; 2] {
 }
 
 // Couples four spins in both ways to the same total.
-fn couple_four(twice: [Int; 4], choices: [u8; 5]) -> [[Spin; 3]; 3] {
-  [a, b, d, e] = arrays.map(twice, n => half(n))
+fn couple_four(twice: [Int], choices: [u8; 5]) -> [[Spin; 3]; 3] {
+  (a, b, d, e) = (half(twice[0]), half(twice[1]), half(twice[2]), half(twice[3]))
   (c, f) = (pick(a.couplings(b), choices[0]), pick(d.couplings(e), choices[1]))
   i = pick(c.couplings(f), choices[2])
   g = pick(a.couplings(d).filter(j => j.couplings(i).any(h => b.couplings(e).has(h))), choices[3])
@@ -148,7 +147,7 @@ test "squared coefficients of four spins total exactly 1, and their doubles are 
   twice: [Modest; 4],
   choices: [u8; 5],
 ) {
-  for symbols in over_both_couplings(couple_four(arrays.map(twice, n => Int(n)), choices)) {
+  for symbols in over_both_couplings(couple_four(twice.map(n => Int(n)), choices)) {
     expect total_of_squares(symbols) == Fraction.whole(1)
     for symbol in symbols {
       expect symbol.to_float().bits() == symbol.exact().to_float().bits()
@@ -165,7 +164,7 @@ test "a coefficient of four spins is the overlap of the two coupled states" (
   twice: [Small; 4],
   choices: [u8; 5],
 ) {
-  rows = couple_four(arrays.map(twice, n => Int(n)), choices)
+  rows = couple_four(twice.map(n => Int(n)), choices)
   [[a, b, c], [d, e, f], [g, h, i]] = rows
 
   var overlap = 0.0
@@ -192,7 +191,7 @@ test "a coefficient of four spins equals the one that goes the other way" (
   twice: [Medium; 4],
   choices: [u8; 5],
 ) {
-  [[a, b, c], [d, e, f], [g, h, i]] = couple_four(arrays.map(twice, n => Int(n)), choices)
+  [[a, b, c], [d, e, f], [g, h, i]] = couple_four(twice.map(n => Int(n)), choices)
   expect four_spin_recoupling([a, b, c], [d, e, f], [g, h, i])
     == four_spin_recoupling([a, d, g], [b, e, h], [c, f, i])
 }

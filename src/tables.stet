@@ -35,6 +35,7 @@ pub type FloatTable { index: Index, entries: List<F64> }
     }
   }
 
+  claim if @index is :squares(catalog) { @entries.size == catalog.size() }
   claim every square: Square {
     if @index is :squares(catalog)
         and catalog.has(square)
@@ -50,6 +51,7 @@ pub type ExactTable { index: Index, entries: List<Value> }
     }
   }
 
+  claim if @index is :squares(catalog) { @entries.size == catalog.size() }
   claim every square: Square {
     if @index is :squares(catalog)
         and catalog.has(square)

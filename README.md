@@ -1,6 +1,6 @@
 # wigner
 
-Exact Wigner 3j and 6j symbols and Clebsch-Gordan coefficients, for whole and half-whole spins, as a Stet package. Each value is a fraction times a square root, or else the double nearest to that. The alternating sums are done in long integers, so nothing is lost when they cancel.
+Exact Wigner 3j, 6j and 9j symbols, and Clebsch-Gordan and recoupling coefficients, for whole and half-whole spins, as a Stet package. Each value is a fraction times a square root, or else the double nearest to that. The alternating sums are done in long integers, so nothing is lost when they cancel.
 
 Add it to a project with `stet add PATH/TO/wigner local/wigner`, and then:
 
@@ -24,6 +24,29 @@ fn main() {
 }
 ```
 
+To change from LS to jj coupling, give `four_spin_recoupling` the rows l1 s1 j1, l2 s2 j2 and L S J. This writes the state with L = 2, S = 1 and J = 1, of a p electron and a d electron, in terms of j1 and j2:
+
+```stet
+import local/wigner { half, whole }
+
+fn main() {
+  (l1, l2, s) = (whole(1), whole(2), half(1))
+  totals = [whole(2), whole(1), whole(1)]
+  for j1 in l1.couplings(s) {
+    for j2 in l2.couplings(s) {
+      coefficient = wigner.four_spin_recoupling([l1, s, j1], [l2, s, j2], totals)
+      Console.print("({j1}, {j2}): {coefficient.exact()}")
+    }
+  }
+}
+```
+```text
+(1/2, 3/2): 1/2*sqrt(2)
+(1/2, 5/2): 0
+(3/2, 3/2): -1/5*sqrt(10)
+(3/2, 5/2): -1/10*sqrt(10)
+```
+
 demo/main.stet is a longer example.
 
 | Call | What it gives |
@@ -31,13 +54,15 @@ demo/main.stet is a longer example.
 | `whole(n)`, `half(n)`, `Spin.parse("3/2")` | The spin or projection n, n/2, or one read from text |
 | `j.projections()`, `j1.couplings(j2)` | -j to j, and \|j1 - j2\| to j1 + j2 |
 | `three_j(j, m)`, `six_j(top, bottom)` | A Symbol, from its two rows of three spins |
+| `nine_j(top, middle, bottom)` | A Symbol, from its three rows of three spins |
 | `clebsch_gordan(j, m)` | The Symbol ⟨j1 m1, j2 m2 \| j3 m3⟩ |
 | `recoupling(j, j12, j23, total)` | The Symbol ⟨(j1 j2) j12, j3; total \| j1, (j2 j3) j23; total⟩, which is a normalized 6j symbol |
+| `four_spin_recoupling([a, b, c], [d, e, f], [g, h, i])` | The Symbol ⟨(a b) c, (d e) f; i \| (a d) g, (b e) h; i⟩, which is a normalized 9j symbol |
 | `symbol.exact()` | A Value: `:forbidden(rule)`, `:cancelled` or `:nonzero(surd)` |
 | `symbol.to_float()`, `value.to_float()` | The nearest double |
 | `symbol.broken_rule()` | The selection rule that makes it zero, if any, without summing |
 | `value.squared()` | A Fraction, which has `add` and `mul` |
-| `FloatTable(kind, max_spin)`, `ExactTable(kind, max_spin)` | Every `:three_j` or `:six_j` symbol up to that spin. Those related by one of Regge's 72 or 144 symmetries share an entry |
+| `FloatTable(kind, max_spin)`, `ExactTable(kind, max_spin)` | Every `:three_j`, `:six_j` or `:nine_j` symbol up to that spin. Those related by a symmetry share an entry. The three kinds have 72, 144 and 72 symmetries |
 | `stored.get(symbol)` | Its double or its Value, or none if the table doesn't hold it |
 
 Nothing needs setting up, and no state is shared between calls. Twice a spin has to be less than 2^31.
@@ -61,33 +86,53 @@ With spins in the millions, an exact value can have millions of digits. It can t
 
 A table grows as the fifth power of its spin for 3j symbols, and the sixth for 6j. A 6j table up to spin 20 has 3.3 million entries, and takes under a second to fill with doubles.
 
+These are the times for 9j symbols, on one core of an AMD EPYC that does the table above in half to two thirds of the time. A 9j symbol's double is rounded from its exact value, so it's no quicker.
+
+| Spins | Double | Exact |
+|-|-|-|
+| Random, up to 4, from a table | 0.25 µs | |
+| Random, up to 5 | 4 µs | 4 µs |
+| Random, up to 15 | 17 µs | 17 µs |
+| Random, up to 200 | 1.7 ms | 1.7 ms |
+| All 200 | 14 ms | 14 ms |
+| All 1,000 | 0.8 s | 0.8 s |
+
+The longest 9j sums take time that grows as the cube of the spins. Each term needs three exact 6j symbols, and there are at most 2j + 1 terms, where j is the smallest spin. Three short terms at the largest spin take 25 s.
+
+A 9j table grows as the ninth power of its spin. It has 86,750 entries at spin 4, which take 0.3 s to fill, and 10 million at spin 15/2, which take 70 s. Each entry takes nine bytes more than in other tables. The default limits allow spin 19/2 for doubles and 13/2 for exact values, and refuse any larger one in under a second.
+
 ## How it works
 1. The selection rules are applied, and the bounds of Racah's sum are sorted into a *shape* that all symmetric symbols share (src/symbol.stet, src/shape.stet).
 2. Prime factors common to every term are counted and pulled out (src/factoring.stet, src/primes.stet, src/whole.stet).
 3. What's left is summed. One pass over a term's words multiplies it, divides it exactly and adds it to a total (src/series.stet, src/words.stet). The double of a small symbol skips the primes, and sums binomial coefficients in two words (src/small.stet).
 4. A double is estimated to at least 66 bits, and is settled exactly if that leaves its rounding in doubt (src/exact.stet).
 5. Squares, sums and products of fractions are reduced by a gcd that halves long numbers (src/value.stet, src/gcd.stet).
+6. A 9j symbol is kept as the standard one of its 72 arrangements (src/square.stet), and summed in one that has the fewest terms (src/nine_j.stet). Its terms are products of exact 6j symbols, and all have the same square root, so only fractions are added (src/surds.stet).
+7. A 9j table lists the standard arrangements in order (src/catalog.stet), once a quick count has found that there may be room (src/census.stet).
 
 ## What's proved
-These hold for all spins, of every call that returns. The laws are in proved.stet and laws/values.stet, and the claims that they rest on are in src/. They assume the claims of Stet's `big` package.
+These hold for all spins, of every call that returns. The laws are in proved.stet, laws/values.stet and laws/nine_j.stet, and the claims that they rest on are in src/. They assume the claims of Stet's `big` package.
 - **An exact value is right, with its sign.** `exact()` of a 3j or 6j symbol equals Racah's formula, and of a Clebsch-Gordan or recoupling coefficient equals that times its phase and normalizing factor. It's a zero exactly when the formula gives 0, so the symbols that the parity rule forbids really are zero. The formulas are written out in laws/values.stet and src/racah.stet. That they're the textbook's is for a reader to check, and for the tests against SymPy.
-- **So are the steps on the way.** The sieve lists exactly the primes. The factors that are pulled out leave every term whole, so no division in a sum leaves a remainder. The long-integer multiplication, division, addition and subtraction are exact, and a division that would leave a remainder always fails.
+- **A 9j symbol's exact value is the sum of DLMF 34.6.2, for one of its 72 arrangements,** with that arrangement's sign, if it breaks no rule. The coefficient of four spins is that times its normalizing factor. Either is zero by cancellation exactly when the sum is 0. That every arrangement has the same sum is a theorem, which is only tested here.
+- **The steps on the way are right too.** The sieve lists exactly the primes. The factors that are pulled out leave every term whole, so no division in a sum leaves a remainder. The long-integer multiplication, division, addition and subtraction are exact, and a division that would leave a remainder always fails.
 - **A zero names its cause.** A symbol or a coefficient is called forbidden exactly when it breaks a selection rule, and names the first that it breaks, in the order that NOTES.md gives. `exact()` passes that verdict on, so a zero by a rule is never reported as cancellation, or the reverse.
-- **Symmetric symbols agree exactly.** If one of Regge's symmetries relates two allowed 3j or 6j symbols, `exact()` gives them equal values, or opposite ones as the symmetry requires. So does `to_float()`. There's a law for each of four symmetries of either kind, which combine to give the rest.
+- **Symmetric symbols agree exactly.** If one of Regge's symmetries relates two allowed 3j or 6j symbols, `exact()` gives them equal values, or opposite ones as the symmetry requires. So does `to_float()`. There's a law for each of four symmetries of either kind, which combine to give the rest. The same holds for all 72 arrangements of a 9j symbol, and those that keep its sign compare equal.
 - **Arithmetic on fractions is exact.** `squared()`, and Fraction's `add` and `mul`, give the right number.
-- **A table gives what evaluating gives.** It answers every forbidden symbol, and exactly those 3j or 6j symbols that are of its kind and within its spin. It returns none for any other, and for an allowed coefficient whose normalizing factor isn't 1.
+- **A table gives what evaluating gives.** It answers every forbidden symbol, and exactly those 3j, 6j or 9j symbols that are of its kind and within its spin. It returns none for any other, and for an allowed coefficient whose normalizing factor isn't 1. A 9j table has just one entry for each set of symmetric allowed symbols, and no others.
 
 The proofs about doubles, for opposite symbols and for tables, don't tell 0.0 from -0.0.
 
 ## What's only tested
-- **That a double is the nearest,** and the sign of a zero double. Doubles and exact values are compared with a plain version of Racah's formulas for every 3j symbol up to spin 4, every 6j symbol up to spin 3, random larger ones and some that are very near a midpoint between doubles. Exact values are also compared with SymPy's. test/large.stet checks a few with spins from 10,000 up to the largest allowed.
+- **That a double is the nearest,** and the sign of a zero double. Doubles and exact values are compared with a plain version of Racah's formulas for every 3j symbol up to spin 4, every 6j symbol up to spin 3, every 9j symbol up to spin 2, random larger ones and some that are very near a midpoint between doubles. Exact values are also compared with SymPy's. The scripts in test/ check a few with spins from 200 up to the largest allowed.
+- **That a 9j symbol's 72 arrangements have the same sum,** with the proper sign, and so that one which the parity rule forbids really is zero. The plain version sums each symbol as it's given.
 - **That a value or a fraction is in its one form:** in lowest terms, with no square under the root.
 - **That squared coefficients in a complete set total exactly one.** The coefficients and the arithmetic are proved, but this identity isn't.
-- That a table has no entries beyond one for each set of symmetric symbols, and that it's refused just when it's too large.
+- That a 3j or 6j table has no entries beyond one for each set of symmetric symbols, and that any table is refused just when it's too large.
 - That a call ends without a panic, and how its time grows with the spins.
 - Making, reading and listing spins, and printing spins and values.
 
 ## What's checked at run time
 These would panic if they failed, and the proofs above rely on them.
-- Each entry of a new table is put where a lookup will find it. That every symbol gets an entry is proved.
-- A common factor that's cancelled from a fraction divides both of its sides.
+- Each entry of a new 3j or 6j table is put where a lookup will find it. That every symbol gets an entry is proved.
+- A common factor that's cancelled from a fraction divides both of its sides, and one that's taken out of two square roots divides both.
+- The terms of a 9j symbol have the same number under their roots.

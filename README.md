@@ -123,7 +123,7 @@ These hold for all spins, of every call that returns. The laws are in proved.ste
 The proofs about doubles, for opposite symbols and for tables, don't tell 0.0 from -0.0.
 
 ## What's only tested
-- **That a double is the nearest,** and the sign of a zero double. Doubles and exact values are compared with a plain version of Racah's formulas for every 3j symbol up to spin 4, every 6j symbol up to spin 3, every 9j symbol up to spin 2, random larger ones and some that are very near a midpoint between doubles. Exact values are also compared with SymPy's. The scripts in test/ check a few with spins from 200 up to the largest allowed.
+- **That a double is the nearest,** and the sign of a zero double. Doubles and exact values are compared with a plain version of Racah's formulas for every 3j symbol up to spin 4, every 6j symbol up to spin 3, every 9j symbol up to spin 2, random larger ones and some that are very near a midpoint between doubles. Exact values are also compared with SymPy's. The scripts in test/ and slow/ check a few with spins from 200 up to the largest allowed.
 - **That a 9j symbol's 72 arrangements have the same sum,** with the proper sign, and so that one which the parity rule forbids really is zero. The plain version sums each symbol as it's given.
 - **That a value or a fraction is in its one form:** in lowest terms, with no square under the root.
 - **That squared coefficients in a complete set total exactly one.** The coefficients and the arithmetic are proved, but this identity isn't.

@@ -37,6 +37,8 @@ pub fn product(left: Value, right: Value) -> Value {
     a.fraction.denominator.mul(b.fraction.denominator),
   )
 
+  prove radicand.value() * (common.value() * common.value())
+    == a.radicand.value() * b.radicand.value()
   proof multiplying_keeps_the_value(a, b, common.value(), Surd { fraction, radicand })
   :nonzero(Surd { fraction, radicand })
 }

@@ -119,13 +119,36 @@ proof fn squares_regroup(
   rational.squares_multiply(p.times(weight), q)
   rational.squares_multiply(p.times(weight).times(q), r)
   rational.squares_multiply(p.times(weight).times(q).times(r), shared)
-  sums = p.times(weight).times(q).times(r).signed_square()
-  prove p.signed_square()
-      .times(u)
-      .times(weight.signed_square())
-      .times(q.signed_square().times(v))
-      .times(r.signed_square().times(w))
-    == sums.times(u.times(v).times(w))
+  roots_come_last(
+    p.signed_square(),
+    q.signed_square(),
+    r.signed_square(),
+    u,
+    v,
+    w,
+    weight.signed_square(),
+    shared.signed_square(),
+    root,
+  )
+}
+
+proof fn roots_come_last(
+  p: Rational,
+  q: Rational,
+  r: Rational,
+  u: Rational,
+  v: Rational,
+  w: Rational,
+  weight: Rational,
+  shared: Rational,
+  root: Rational,
+) {
+  require u.times(v).times(w) == shared.times(root)
+
+  claim p.times(u).times(weight).times(q.times(v)).times(r.times(w))
+    == p.times(weight).times(q).times(r).times(shared).times(root)
+
+  products_regroup(p.times(weight), q, r, u, v, w)
 }
 
 pub proof fn Nine.sum_skips(self, start: Int, end: Int) {

@@ -30,6 +30,7 @@ pub fn Catalog.new(max_perimeter: Count, max_size: Size) -> Catalog? {
   // In a standard square, a is the largest spin, b is at least c and d, and d is at least g.
   var keys = List<Key>()
   for a in 0..max_perimeter + 1 {
+    // Every square that starts with a smaller spin is listed.
     invariant is_list_before(keys, max_perimeter, start_of(a, 0, 0))
 
     for b in 0..a + 1 {

@@ -147,8 +147,6 @@ proof fn roots_come_last(
 
   claim p.times(u).times(weight).times(q.times(v)).times(r.times(w))
     == p.times(weight).times(q).times(r).times(shared).times(root)
-
-  products_regroup(p.times(weight), q, r, u, v, w)
 }
 
 pub proof fn Nine.sum_skips(self, start: Int, end: Int) {

@@ -96,9 +96,6 @@ proof fn factor_comes_out(p: Rational, q: Rational, m: Int, n: Int, common: Int,
     == p.signed_square()
       .times(Rational { over: m })
       .times(q.signed_square().times(Rational { over: n }))
-
-  rational.squares_multiply(p, q)
-  rational.squares_multiply(p.times(q), Rational { over: common })
 }
 
 proof fn product_is_nonzero(found: Rational, s: Rational, t: Rational) {

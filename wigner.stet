@@ -5,6 +5,7 @@ pub module
 import ./src/rational
 import ./src/rule
 import ./src/spin
+import ./src/surds
 import ./src/symbol
 import ./src/tables
 import ./src/value
@@ -34,6 +35,13 @@ pub fn whole(n: Int) -> Spin {
 
 // Returns the spin n/2.
 pub fn half(n: Twice) -> Spin { Spin { twice: n } }
+
+// Returns the positive square root of n, as an exact value.
+pub fn sqrt(n: Int) -> Value {
+  require 1 <= n <= 4_294_967_295
+
+  surds.root(n)
+}
 
 // Returns the 3j symbol with the top row j1, j2, j3 and the bottom row m1, m2, m3.
 pub fn three_j(j: [Spin; 3], m: [Spin; 3]) -> Symbol { symbol.three_j(j, m) }

@@ -1,3 +1,8 @@
+import sim
+import tasks
+
+type Radicand = Int where 1 <= it <= 4_294_967_295
+
 expect whole(-2) == half(-4)
 expect "{half(3)}" == "3/2"
 
@@ -147,6 +152,33 @@ test "a 9j table is refused just when it has too many entries" {
   expect ExactTable(:nine_j, whole(2), max_entries: 867) fails TooLarge { max_entries: 867 }
   expect FloatTable(:nine_j, whole(1000)) fails TooLarge { max_entries: 100_000_000 }
   expect ExactTable(:nine_j, whole(1000)) fails TooLarge { max_entries: 5_000_000 }
+}
+
+fn sqrt_text(n: Int) -> Text { "{sqrt(n)}" }
+
+test sqrt_text {
+  1             => "1"
+  2             => "1*sqrt(2)"
+  12            => "2*sqrt(3)"
+  4_293_001_441 => "65521"
+  4_294_836_225 => "65535"
+  4_294_967_295 => "1*sqrt(4294967295)"
+}
+
+test "asking for a root that's out of range panics" {
+  n = each(Int.min_value(), -1, 0, 4_294_967_296, Int.max_value())
+  sim.allow_panics(1)
+  expect tasks.isolated(() => sqrt(n)) fails tasks.StopReport { reason: :panic, .. }
+}
+
+test "a root's double is the processor's square root" (n: Radicand) {
+  expect sqrt(n).to_float() == F64(n).sqrt()
+}
+
+test "a root has no square left under it" (n: Radicand) {
+  :nonzero(surd) = sqrt(n) else panic("a root isn't zero")
+  inside = try surd.radicand.to_u64()
+  for factor in 2..=inside.isqrt() { expect inside % (factor * factor) != 0 }
 }
 
 test "a refusal says what's wrong" {

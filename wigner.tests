@@ -181,6 +181,64 @@ test "a root has no square left under it" (n: Radicand) {
   for factor in 2..=inside.isqrt() { expect inside % (factor * factor) != 0 }
 }
 
+fn three_j_value(j: Str, m: Str) -> Value { three_j(row(j), row(m)).exact() }
+
+test "the angular factor for two p electrons is exactly 1/5" {
+  factor = sqrt(9).mul(three_j_value("1 2 1", "0 0 0")).mul(three_j_value("1 2 1", "-1 0 1"))
+  expect "{factor}" == "1/5" and factor.to_float() == 0.2
+}
+
+test "every order and grouping of a product compares equal, from a table or not" {
+  (b, c) = (three_j(row("2 3 3"), row("0 0 0")), three_j(row("2 3 3"), row("-1 -1 2")))
+  expected = sqrt(35).mul(b.exact()).mul(c.exact())
+  expect "{expected}" == "1/21*sqrt(21)" and expected.to_float() == 0.2182178902359924
+
+  stored = ExactTable(:three_j, whole(3))
+  for factors in [
+    [sqrt(35), b.exact(), c.exact()],
+    [sqrt(35), try stored.get(b), try stored.get(c)],
+  ] {
+    for (x, y, z) in [(0, 1, 2), (0, 2, 1), (1, 0, 2), (1, 2, 0), (2, 0, 1), (2, 1, 0)] {
+      expect factors[x].mul(factors[y]).mul(factors[z]) == expected
+      expect factors[x].mul(factors[y].mul(factors[z])) == expected
+    }
+  }
+}
+
+test "a product compares equal to a coefficient with the same value" {
+  product = sqrt(3).mul(three_j_value("1/2 1/2 1", "1/2 -1/2 0"))
+  expect "{product}" == "1/2*sqrt(2)" and product.to_float() == 0.7071067811865476
+  expect product == clebsch_gordan(row("1/2 1/2 1"), row("1/2 -1/2 0")).exact()
+}
+
+test "a product negates, squares and multiplies again" {
+  product = sqrt(8).mul(six_j(row("0 1/2 1/2"), row("3/2 1 1")).exact())
+  expect "{product}" == "-2/3*sqrt(3)" and "{product.negated()}" == "2/3*sqrt(3)"
+  expect product.to_float() == -1.1547005383792515 and not product.is_zero()
+  expect "{product.squared()}" == "4/3" and "{product.mul(product)}" == "4/3"
+}
+
+test "a 9j symbol multiplies a coefficient of four spins" {
+  symbol = nine_j_of("3 7/2 7/2; 5/2 2 3/2; 9/2 5/2 4")
+  product = symbol.exact().mul(ls_to_jj("3/2", "3/2", "2 1 1").exact())
+  expect "{product}" == "-419/323400*sqrt(11)"
+}
+
+test "symbols with every spin 1,000 multiply" {
+  j = row("1000 1000 1000")
+  product = six_j(j, j).exact().mul(three_j(j, row("0 0 0")).exact())
+  expect product.to_float() == -8.495371065473857e-9
+}
+
+test "a product that's too large for a double gives an infinity with its sign" {
+  var product = sqrt(1)
+  for _ in 0..1023 { product = product.mul(sqrt(4)) }
+  expect product.to_float() == 8.98846567431158e307
+
+  product = product.mul(sqrt(4))
+  expect product.to_float() == F64.infinity() and product.negated().to_float() == -F64.infinity()
+}
+
 test "a refusal says what's wrong" {
   expect "{SpinError.malformed}".contains("-3/2")
   expect "{SpinError.too_large}".contains("2147483647/2")

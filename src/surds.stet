@@ -3,10 +3,9 @@
 part proofs/surds
 
 import big { Nat }
-import ./gcd
 import ./rational { Rational }
 import ./shape { Count }
-import ./value { Fraction, Surd, Value, multiplied, reduced, without_factor }
+import ./value { Fraction, Surd, Value }
 
 // Says that the value has this signed square, and is `:cancelled` just if that's 0.
 pub spec fn is_value(found: Value, signed_square: Rational) -> Bool {
@@ -27,20 +26,7 @@ pub fn product(left: Value, right: Value) -> Value {
     products_follow(left, right, result, s, t)
   }
 
-  (:nonzero(a), :nonzero(b)) = (left, right) else return :cancelled
-
-  // A prime that's under both roots comes out from under them.
-  common = gcd.of(a.radicand, b.radicand)
-  radicand = without_factor(a.radicand, common).mul(without_factor(b.radicand, common))
-  fraction = reduced(
-    multiplied(a.fraction.numerator.mul(b.fraction.numerator), common),
-    a.fraction.denominator.mul(b.fraction.denominator),
-  )
-
-  prove radicand.value() * (common.value() * common.value())
-    == a.radicand.value() * b.radicand.value()
-  proof multiplying_keeps_the_value(a, b, common.value(), Surd { fraction, radicand })
-  :nonzero(Surd { fraction, radicand })
+  left.mul(right)
 }
 
 // The two have to have the same radicand, unless one of them is zero.

@@ -1,3 +1,5 @@
+import ./value { reduced }
+
 type Positive = Int where 0 < it < 1 << 16
 
 fn fraction(over: Int, under: u64) -> Value {

@@ -1,11 +1,13 @@
 // Exact values, each of which has only one form, so that `==` compares them as numbers.
 
+part proofs/value
+
 import big { Integer, Nat }
 import ./gcd
 import ./rational { Rational }
 import ./rule { Rule }
 
-// A symbol's exact value. It prints as "0", "1/6" or "-2/35*sqrt(70)".
+// The exact value of a symbol, a root or a product. It prints as "0", "1/6" or "-2/35*sqrt(70)".
 pub type Value =
   // It's zero by a selection rule.
   | forbidden(Rule)
@@ -67,8 +69,42 @@ pub fn Value.negated(take self) -> Value {
   self
 }
 
+// Returns the product. A zero factor passes its cause on. So that the order doesn't matter, a
+// selection rule comes before cancellation, and an earlier rule before a later one.
+pub fn Value.mul(self, other: Value) -> Value {
+  claim result.signed_square().equals(@signed_square().times(other.signed_square()))
+  claim result.is_zero() == (@is_zero() or other.is_zero())
+
+  match (self, other) {
+    (:nonzero(a), :nonzero(b)) => :nonzero(product(a, b))
+    (:forbidden(a), :forbidden(b)) => :forbidden(if Int(a) <= Int(b) { a } else { b })
+    (:forbidden(broken), _) | (_, :forbidden(broken)) => :forbidden(broken)
+    (:cancelled, _) | (_, :cancelled) => :cancelled
+  }
+}
+
+fn product(a: Surd, b: Surd) -> Surd {
+  claim Value.nonzero(result)
+    .signed_square()
+    .equals(Value.nonzero(a).signed_square().times(Value.nonzero(b).signed_square()))
+
+  // A prime that's under both roots comes out from under them.
+  common = gcd.of(a.radicand, b.radicand)
+  radicand = without_factor(a.radicand, common).mul(without_factor(b.radicand, common))
+  fraction = reduced(
+    multiplied(a.fraction.numerator.mul(b.fraction.numerator), common),
+    a.fraction.denominator.mul(b.fraction.denominator),
+  )
+
+  prove radicand.value() * (common.value() * common.value())
+    == a.radicand.value() * b.radicand.value()
+  proof multiplying_keeps_the_value(a, b, common.value(), Surd { fraction, radicand })
+  Surd { fraction, radicand }
+}
+
 // Returns the nearest double, or the even one of two that are equally near. A symbol can be too
-// small for any double but 0.0 or -0.0 once its spins are in the hundreds.
+// small for any double but 0.0 or -0.0 once its spins are in the hundreds. A product that's too
+// large for one gives an infinity with its sign.
 pub fn Value.to_float(self) -> F64 {
   :nonzero(Surd { fraction, radicand }) = self else return 0.0
   (over, under) = (fraction.numerator.magnitude.pow(2).mul(radicand), fraction.denominator.pow(2))
@@ -135,7 +171,7 @@ pub fn reduced(numerator: Integer, denominator: Nat) -> Fraction {
 }
 
 // Nothing is proved of a gcd, so this checks that it divides.
-pub fn without_factor(number: Nat, factor: Nat) -> Nat {
+fn without_factor(number: Nat, factor: Nat) -> Nat {
   claim result.value() * factor.value() == number.value()
 
   division = number.div_rem(factor) else panic("a common factor isn't zero")
@@ -143,7 +179,7 @@ pub fn without_factor(number: Nat, factor: Nat) -> Nat {
   division.quotient
 }
 
-pub fn multiplied(number: Integer, factor: Nat) -> Integer {
+fn multiplied(number: Integer, factor: Nat) -> Integer {
   Integer.from_sign_and_magnitude(number.negative, number.magnitude.mul(factor))
 }
 

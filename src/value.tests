@@ -19,6 +19,24 @@ test "a value prints, negates and squares" {
   expect not surd(1, 6, 1).is_zero()
 }
 
+// The zeros, in the order in which a product prefers their causes.
+const zeros: List<Value> = [
+  :forbidden(:negative_spin),
+  :forbidden(:projection),
+  :forbidden(:projection_sum),
+  :forbidden(:triangle),
+  :forbidden(:parity),
+  :cancelled,
+]
+
+test "anything times zero is zero, with the first cause that either factor has" {
+  for at, zero in zeros {
+    for other in zeros[at..] + [surd(-2, 35, 70)] {
+      expect zero.mul(other) == zero and other.mul(zero) == zero
+    }
+  }
+}
+
 test "a zero keeps its cause" {
   zero = each(Value.cancelled, Value.forbidden(:triangle))
   expect zero.negated() == zero and zero.is_zero()

@@ -181,6 +181,10 @@ test "a root has no square left under it" (n: Radicand) {
   for factor in 2..=inside.isqrt() { expect inside % (factor * factor) != 0 }
 }
 
+test "a root times itself is exactly its number" (n: Radicand) {
+  expect "{sqrt(n).mul(sqrt(n))}" == "{n}" and sqrt(n).squared() == Fraction.whole(n)
+}
+
 fn three_j_value(j: Str, m: Str) -> Value { three_j(row(j), row(m)).exact() }
 
 test "the angular factor for two p electrons is exactly 1/5" {

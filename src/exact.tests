@@ -1,10 +1,23 @@
+import random
 import ./model { Ratio }
 import ./samples
+import ./surds
 import ./symbol { Symbol }
 
 type Weight = Int where 0 <= it <= 16
 type Loops = Int where 0 <= it <= 4
 type Word = u64 where it > 0
+
+// A factor of a product. The numbers are those that `samples` makes a symbol from.
+type Factor =
+  | root(Radicand)
+  | three_j([Loops; 3], [Loops; 3])
+  | six_j([Loops; 4], [Loops; 3])
+  | nine_j([Bit; 9], [Bit; 6])
+
+type Radicand = Int where 0 < it < 1 << 32
+type Bit = Int where 0 <= it <= 1
+type FewFactors = List<Factor> where it.size <= 6
 
 // A double's last 52 bits, and how far a number is from it to the next, in 1024ths.
 type Mantissa = u64 where it < 1 << 52
@@ -23,10 +36,15 @@ fn times_2_to_1200(x: F64) -> big.Integer {
 }
 
 fn check(symbol: Symbol, expected: Ratio, largest_prime: Int) {
-  (value, float) = (symbol.exact(), symbol.to_float())
-  expect float.bits() == value.to_float().bits()
-  expect midpoint_squared(float, float.nextafter(-2.0)).compare(expected) <= 0
-  expect midpoint_squared(float, float.nextafter(2.0)).compare(expected) >= 0
+  value = symbol.exact()
+  expect symbol.to_float().bits() == value.to_float().bits()
+  check_value(value, expected, largest_prime)
+}
+
+fn check_value(value: Value, expected: Ratio, largest_prime: Int) {
+  float = value.to_float()
+  expect midpoint_squared(float, float.nextafter(-F64.infinity())).compare(expected) <= 0
+  expect midpoint_squared(float, float.nextafter(F64.infinity())).compare(expected) >= 0
 
   expect value.is_zero() == expected.over.is_zero()
   :nonzero(Surd { fraction, radicand }) = value else return
@@ -78,6 +96,62 @@ test "a larger 6j symbol agrees with Racah's formula" (a: [Weight; 4], b: [Weigh
 
 test "a larger 9j symbol agrees with its sum of 6j symbols" (short: [Loops; 9], long: [Loops; 6]) {
   check_nine_j(samples.nine_j_of(short.map(n => Int(n)), long.map(n => Int(n))))
+}
+
+// Returns the factor's value, and its signed square by the model.
+fn Factor.evaluate(self) -> (Value, Ratio) {
+  match self {
+    :root(n) => (surds.root(n), model.root(n))
+    :three_j(a, b) => {
+      samples.Rows { top, bottom } = samples.three_j_of([a[0], a[1], a[2]], [b[0], b[1], b[2]])
+      (samples.three_j(top, bottom).exact(), model.three_j(top, bottom))
+    }
+    :six_j(a, b) => {
+      samples.Rows { top, bottom } = samples.six_j_of([a[0], a[1], a[2], a[3]], [b[0], b[1], b[2]])
+      (samples.six_j(top, bottom).exact(), model.six_j(top, bottom))
+    }
+    :nine_j(short, long) => {
+      rows = samples.nine_j_of(short.map(n => Int(n)), long.map(n => Int(n)))
+      (samples.nine_j(rows).exact(), model.nine_j(rows))
+    }
+  }
+}
+
+test "a product agrees with the formulas, in any order and grouping" (
+  factors: FewFactors,
+  seed: u32,
+) {
+  var product = surds.root(1), expected = model.root(1), parts: List<Value> = [surds.root(1)]
+  for factor in factors {
+    (value, square) = factor.evaluate()
+    (product, expected) = (product.mul(value), expected.mul(square))
+    parts.push(value)
+    check_value(product, expected, 100)
+  }
+
+  var rng = random.new(seed)
+  while parts.size > 1 {
+    left = parts.remove(rng.below(parts.size))
+    right = parts.remove(rng.below(parts.size))
+    parts.push(left.mul(right))
+  }
+
+  expect parts == [product]
+}
+
+test "a product's double is the nearest at every size, until it's zero or infinite" {
+  // The root is about 20, and the symbol about 1/17.
+  (factor, last) =
+    each((Factor.root(399), F64.infinity()), (Factor.six_j([2, 1, 1, 1], [1, 1, 1]), 0.0))
+  (step, square) = factor.evaluate()
+  var product = surds.root(1), expected = model.root(1)
+  for _ in 0..270 {
+    (product, expected) = (product.mul(step), expected.mul(square))
+    if product.to_float().is_finite() { check_value(product, expected, 10) }
+  }
+
+  expect product.to_float().bits() == last.bits() and not product.is_zero()
+  expect product.negated().to_float().bits() == (-last).bits()
 }
 
 test "a zero says whether a rule or cancellation caused it" {

@@ -48,6 +48,9 @@ pub fn nine_j(rows: [[Int; 3]; 3]) -> Ratio {
   signed_square(sum).mul(of_rows).mul(of_columns)
 }
 
+// Returns the square of the root of n, which isn't doubled.
+pub fn root(n: Int) -> Ratio { ratio([], []).times(n) }
+
 fn couples(a: Int, b: Int, c: Int) -> Bool { (a - b).abs() <= c <= a + b and (a + b + c) % 2 == 0 }
 
 fn six_j_sum(j: [Int; 3], l: [Int; 3]) -> Ratio {

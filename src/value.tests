@@ -19,6 +19,14 @@ test "a value prints, negates and squares" {
   expect not surd(1, 6, 1).is_zero()
 }
 
+test "a double overflows from the midpoint above the largest one" {
+  (hair, expected) = each((-1, F64.max_value()), (0, F64.infinity()), (1, F64.infinity()))
+  numerator = Integer.from_int((1 << 54) - 1).shl(970).mul_int(3).add_int(hair)
+  large =
+    Value.nonzero(Surd { fraction: reduced(numerator, Nat.from_u64(3)), radicand: Nat.from_u64(1) })
+  expect large.to_float() == expected and large.negated().to_float() == -expected
+}
+
 // The zeros, in the order in which a product prefers their causes.
 const zeros: List<Value> = [
   :forbidden(:negative_spin),

@@ -89,7 +89,7 @@ fn product(a: Surd, b: Surd) -> Surd {
     .equals(Value.nonzero(a).signed_square().times(Value.nonzero(b).signed_square()))
 
   // A prime that's under both roots comes out from under them.
-  common = gcd.of(a.radicand, b.radicand)
+  common = gcd.of(copy a.radicand, copy b.radicand)
   radicand = without_factor(a.radicand, common).mul(without_factor(b.radicand, common))
   fraction = reduced(
     multiplied(a.fraction.numerator.mul(b.fraction.numerator), common),

@@ -51,6 +51,19 @@ fn check_largest_spin() {
     "the largest spin",
     value.to_float() < 0.0 and value.squared().mul(inverse) == Fraction.whole(1),
   )
+
+  weight = wigner.sqrt(twice).mul(wigner.sqrt(twice + 1)).mul(wigner.sqrt(twice + 2))
+  check("a product with the largest spin", value.mul(weight) == wigner.sqrt(1).negated())
+}
+
+// The roots of 1 to n multiply to the root of n!, which is far too large for a double.
+fn check_many_roots(n: Int) {
+  var root = wigner.sqrt(1)
+  for factor in 1..=n { root = root.mul(wigner.sqrt(factor)) }
+  check(
+    "the product of {n} roots",
+    "{root.mul(root)}" == "{factorial(n)}" and root.to_float() == F64.infinity(),
+  )
 }
 
 fn check_table(max_spin: Int) {
@@ -107,6 +120,14 @@ fn check_fraction_time(what: Str, work: fn(Fraction, Fraction) -> Fraction) {
   })
 }
 
+// So do the two values, under their roots as well.
+fn check_product_time() {
+  check_growth("a product of values", j => {
+    (a, b) = (stretched(j).exact(), stretched(j + j / 3).exact())
+    seconds_for(() => not a.mul(b).is_zero())
+  })
+}
+
 // Every call that works on long numbers is here.
 fn check_times() {
   check_growth("a symbol's double", j => seconds_for(() => stretched(j).to_float() > 0.0))
@@ -115,6 +136,7 @@ fn check_times() {
   check_value_time("printing", value => "{value}".size > 1)
   check_fraction_time("add", (a, b) => a.add(b))
   check_fraction_time("mul", (a, b) => a.mul(b))
+  check_product_time()
   check_value_time("squared()", value => not value.squared().numerator.is_zero())
 }
 
@@ -122,6 +144,7 @@ fn main() {
   check_long_three_j(20_000)
   check_long_six_j(10_000, 2.7703136404705368e-8)
   check_long_six_j(70_000, -2.4864006202707202e-8)
+  check_many_roots(20_000)
   check_table(16)
   check_largest_spin()
   check_times()

@@ -88,6 +88,9 @@ fn product(a: Surd, b: Surd) -> Surd {
     .signed_square()
     .equals(Value.nonzero(a).signed_square().times(Value.nonzero(b).signed_square()))
 
+  // A caller can build a root of 0, and two of those have no common factor to divide by.
+  if a.radicand.is_zero() { return a }
+
   // A prime that's under both roots comes out from under them.
   common = gcd.of(copy a.radicand, copy b.radicand)
   radicand = without_factor(a.radicand, common).mul(without_factor(b.radicand, common))

@@ -45,6 +45,11 @@ test "anything times zero is zero, with the first cause that either factor has" 
   }
 }
 
+test "a root of 0 that a caller built multiplies to 0" {
+  (zero, other) = (surd(1, 1, 0), surd(-2, 3, each(0, 5)))
+  expect zero.mul(other).to_float() == 0.0 and other.mul(zero).to_float() == 0.0
+}
+
 test "a zero keeps its cause" {
   zero = each(Value.cancelled, Value.forbidden(:triangle))
   expect zero.negated() == zero and zero.is_zero()

@@ -1,7 +1,7 @@
-// The laws of the selection rules, the symmetries and the tables. The package's users can't import
-// this file.
+// The laws of the selection rules, the symmetries, the tables and products. The package's users
+// can't import this file.
 
-part laws/values, laws/value_lemmas, laws/nine_j, laws/nine_j_lemmas
+part laws/values, laws/value_lemmas, laws/nine_j, laws/nine_j_lemmas, laws/products
 
 import ./src/factorial { factorial }
 import ./src/nine_j as sums { NineJ }
@@ -14,7 +14,7 @@ import ./src/square { Order, Square, Symmetry }
 import ./src/symbol { Symbol, form_of }
 import ./src/tables { ExactTable, FloatTable, Kind }
 import ./src/value { Value, is_same_number }
-import ./wigner { clebsch_gordan, four_spin_recoupling, nine_j, recoupling, six_j, three_j }
+import ./wigner { clebsch_gordan, four_spin_recoupling, nine_j, recoupling, six_j, sqrt, three_j }
 
 spec fn is_triad(a: Spin, b: Spin, c: Spin) -> Bool {
   (a.twice - b.twice).abs() <= c.twice <= a.twice + b.twice

@@ -40,6 +40,8 @@ pub fn half(n: Twice) -> Spin { Spin { twice: n } }
 pub fn sqrt(n: Int) -> Value {
   require 1 <= n <= 4_294_967_295
 
+  claim result.signed_square().equals(Rational { over: n })
+
   surds.root(n)
 }
 

@@ -69,7 +69,4 @@ proof fn products_chain(found: Rational, a: Rational, b: Rational, c: Rational, 
   require found.equals(a.times(b)), a.equals(c), b.equals(d)
 
   claim found.equals(c.times(d))
-
-  rational.products_are_equal(a, b, c, d)
-  rational.equality_chains(found, a.times(b), c.times(d))
 }

@@ -1,4 +1,4 @@
-// Times random symbols of several sizes, and then a few very large ones.
+// Times random symbols of several sizes, a few very large ones, and then products and roots.
 
 import random
 import wigner { FloatTable, Spin, Symbol, half, whole }
@@ -88,6 +88,27 @@ fn time_nine_js(edit rng: random.Rng) {
   })
 }
 
+fn time_products(edit rng: random.Rng) {
+  for max_spin in [15, 200] {
+    values = List.filled_by(2000, _ => {
+      rows = random_six_j(edit rng, max_spin)
+      wigner.six_j(rows.top, rows.bottom).exact()
+    })
+
+    time("product of two 6j up to {max_spin}", List.filled_by(1000, at => 2 * at), at => {
+      F64(Int(values[at].mul(values[at + 1]).is_zero()))
+    })
+  }
+
+  for n in [35, 4_294_967_295] {
+    time(
+      "root of {n}",
+      List.filled_by(10, at => n - at),
+      near => F64(Int(wigner.sqrt(near).is_zero())),
+    )
+  }
+}
+
 fn main() {
   var rng = random.new(1)
   for max_spin in [5, 15, 50, 200, 1000] {
@@ -112,4 +133,5 @@ fn main() {
   }
 
   time_nine_js(edit rng)
+  time_products(edit rng)
 }

@@ -1,5 +1,5 @@
-// A short tour of the package: a coupled state, a change from LS to jj coupling, the two kinds of
-// zero, a large symbol and a table.
+// A short tour of the package: a coupled state, a change from LS to jj coupling, a product, the two
+// kinds of zero, a large symbol and a table.
 
 import wigner { FloatTable, Fraction, Spin, half, whole }
 
@@ -31,6 +31,15 @@ fn print_in_jj(l1: Spin, l2: Spin, totals: [Spin; 3]) {
   }
 }
 
+// Writes the angular factor for two p electrons, which doubles would give as 0.19999999999999998.
+fn print_angular_factor() {
+  j = [whole(1), whole(2), whole(1)]
+  factor = wigner.sqrt(9)
+    .mul(wigner.three_j(j, [whole(0); 3]).exact())
+    .mul(wigner.three_j(j, [whole(-1), whole(0), whole(1)]).exact())
+  Console.print("An angular factor for two p electrons is {factor}, or {factor.to_float()}.")
+}
+
 fn print_three_j(j: [Spin; 3], m: [Spin; 3]) {
   symbol = wigner.three_j(j, m)
   answer = match symbol.exact() {
@@ -45,6 +54,7 @@ fn print_three_j(j: [Spin; 3], m: [Spin; 3]) {
 fn main() {
   print_state(whole(1), Spin.parse("3/2"), Spin.parse("1/2"))
   print_in_jj(whole(1), whole(2), [whole(2), whole(1), whole(1)])
+  print_angular_factor()
 
   print_three_j([whole(2), whole(2), whole(2)], [whole(0), whole(0), whole(0)])
   print_three_j([whole(1), whole(1), whole(3)], [whole(0), whole(0), whole(0)])

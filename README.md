@@ -47,6 +47,21 @@ fn main() {
 (3/2, 5/2): -1/10*sqrt(10)
 ```
 
+Exact values multiply, so a matrix element needn't be finished in doubles. This angular factor for two p electrons is the root of (2l + 1)(2l' + 1) times two 3j symbols:
+
+```stet
+import local/wigner { whole }
+
+fn main() {
+  j = [whole(1), whole(2), whole(1)]
+  factor = wigner.sqrt(9)
+    .mul(wigner.three_j(j, [whole(0); 3]).exact())
+    .mul(wigner.three_j(j, [whole(-1), whole(0), whole(1)]).exact())
+  Console.print("{factor}")  // 1/5
+  Console.print("{factor.to_float()}")  // 0.2
+}
+```
+
 demo/main.stet is a longer example.
 
 | Call | What it gives |
@@ -59,8 +74,10 @@ demo/main.stet is a longer example.
 | `recoupling(j, j12, j23, total)` | The Symbol ⟨(j1 j2) j12, j3; total \| j1, (j2 j3) j23; total⟩, which is a normalized 6j symbol |
 | `four_spin_recoupling([a, b, c], [d, e, f], [g, h, i])` | The Symbol ⟨(a b) c, (d e) f; i \| (a d) g, (b e) h; i⟩, which is a normalized 9j symbol |
 | `symbol.exact()` | A Value: `:forbidden(rule)`, `:cancelled` or `:nonzero(surd)` |
-| `symbol.to_float()`, `value.to_float()` | The nearest double |
+| `symbol.to_float()`, `value.to_float()` | The nearest double. For a product that's too large, an infinity with its sign |
 | `symbol.broken_rule()` | The selection rule that makes it zero, if any, without summing |
+| `sqrt(n)` | The Value of the root of n, which has to be from 1 to 4,294,967,295 |
+| `value.mul(other)` | The product, as a Value. If it's zero, it has the cause of a zero factor |
 | `value.squared()` | A Fraction, which has `add` and `mul` |
 | `FloatTable(kind, max_spin)`, `ExactTable(kind, max_spin)` | Every `:three_j`, `:six_j` or `:nine_j` symbol up to that spin. Those related by a symmetry share an entry. The three kinds have 72, 144 and 72 symmetries |
 | `stored.get(symbol)` | Its double or its Value, or none if the table doesn't hold it |
@@ -101,31 +118,36 @@ The longest 9j sums take time that grows as the cube of the spins. Each term nee
 
 A 9j table grows as the ninth power of its spin. It has 86,750 entries at spin 4, which take 0.3 s to fill, and 10 million at spin 15/2, which take 70 s. Each entry takes nine bytes more than in other tables. The default limits allow spin 19/2 for doubles and 13/2 for exact values, and refuse any larger one in under a second.
 
+On that EPYC, the product of two random 6j symbols takes 0.2 µs with spins up to 15, and 2 µs up to 200. With spins in the millions it takes about as long as `squared()`. A product's digits grow with each factor, so multiplying 1,000 6j symbols of spin 20 one by one takes 0.3 s, and 4,000 take 16 s. A root takes 0.02 µs for a small number, and 0.1 ms for the largest.
+
 ## How it works
 1. The selection rules are applied, and the bounds of Racah's sum are sorted into a *shape* that all symmetric symbols share (src/symbol.stet, src/shape.stet).
 2. Prime factors common to every term are counted and pulled out (src/factoring.stet, src/primes.stet, src/whole.stet).
 3. What's left is summed. One pass over a term's words multiplies it, divides it exactly and adds it to a total (src/series.stet, src/words.stet). The double of a small symbol skips the primes, and sums binomial coefficients in two words (src/small.stet).
 4. A double is estimated to at least 66 bits, and is settled exactly if that leaves its rounding in doubt (src/exact.stet).
-5. Squares, sums and products of fractions are reduced by a gcd that halves long numbers (src/value.stet, src/gcd.stet).
+5. Squares, sums and products of fractions are reduced by a gcd that halves long numbers. It also finds what comes out from under the roots of two values that are multiplied (src/value.stet, src/gcd.stet).
 6. A 9j symbol is kept as the standard one of its 72 arrangements (src/square.stet), and summed in one that has the fewest terms (src/nine_j.stet). Its terms are products of exact 6j symbols, and all have the same square root, so only fractions are added (src/surds.stet).
 7. A 9j table lists the standard arrangements in order (src/catalog.stet), once a quick count has found that there may be room (src/census.stet).
 
 ## What's proved
-These hold for all spins, of every call that returns. The laws are in proved.stet, laws/values.stet and laws/nine_j.stet, and the claims that they rest on are in src/. They assume the claims of Stet's `big` package.
+These hold for all spins, of every call that returns. The laws are in proved.stet, laws/values.stet, laws/nine_j.stet and laws/products.stet, and the claims that they rest on are in src/. They assume the claims of Stet's `big` package.
 - **An exact value is right, with its sign.** `exact()` of a 3j or 6j symbol equals Racah's formula, and of a Clebsch-Gordan or recoupling coefficient equals that times its phase and normalizing factor. It's a zero exactly when the formula gives 0, so the symbols that the parity rule forbids really are zero. The formulas are written out in laws/values.stet and src/racah.stet. That they're the textbook's is for a reader to check, and for the tests against SymPy.
 - **A 9j symbol's exact value is the sum of DLMF 34.6.2, for one of its 72 arrangements,** with that arrangement's sign, if it breaks no rule. The coefficient of four spins is that times its normalizing factor. Either is zero by cancellation exactly when the sum is 0. That every arrangement has the same sum is a theorem, which is only tested here.
 - **The steps on the way are right too.** The sieve lists exactly the primes. The factors that are pulled out leave every term whole, so no division in a sum leaves a remainder. The long-integer multiplication, division, addition and subtraction are exact, and a division that would leave a remainder always fails.
 - **A zero names its cause.** A symbol or a coefficient is called forbidden exactly when it breaks a selection rule, and names the first that it breaks, in the order that NOTES.md gives. `exact()` passes that verdict on, so a zero by a rule is never reported as cancellation, or the reverse.
 - **Symmetric symbols agree exactly.** If one of Regge's symmetries relates two allowed 3j or 6j symbols, `exact()` gives them equal values, or opposite ones as the symmetry requires. So does `to_float()`. There's a law for each of four symmetries of either kind, which combine to give the rest. The same holds for all 72 arrangements of a 9j symbol, and those that keep its sign compare equal.
 - **Arithmetic on fractions is exact.** `squared()`, and Fraction's `add` and `mul`, give the right number.
+- **A product is exactly the product of its factors,** with its sign, and is a zero just when one of them is. Another order or grouping gives the same number, and if that's zero, the same cause. The cause is a factor's, and is a selection rule if either factor's is. That nonzero products also compare equal rests on their one form, which is only tested.
+- **A root is positive,** and times itself is exactly its number.
 - **A table gives what evaluating gives.** It answers every forbidden symbol, and exactly those 3j, 6j or 9j symbols that are of its kind and within its spin. It returns none for any other, and for an allowed coefficient whose normalizing factor isn't 1. A 9j table has just one entry for each set of symmetric allowed symbols, and no others.
 
 The proofs about doubles, for opposite symbols and for tables, don't tell 0.0 from -0.0.
 
 ## What's only tested
-- **That a double is the nearest,** and the sign of a zero double. Doubles and exact values are compared with a plain version of Racah's formulas for every 3j symbol up to spin 4, every 6j symbol up to spin 3, every 9j symbol up to spin 2, random larger ones and some that are very near a midpoint between doubles. Exact values are also compared with SymPy's. The scripts in test/ and slow/ check a few with spins from 200 up to the largest allowed.
+- **That a double is the nearest,** the sign of a zero double, and when a product's is infinite. Doubles and exact values are compared with a plain version of Racah's formulas for every 3j symbol up to spin 4, every 6j symbol up to spin 3, every 9j symbol up to spin 2, random larger ones and some that are very near a midpoint between doubles. So are random products of symbols and roots. Exact values are also compared with SymPy's. The scripts in test/ and slow/ check a few with spins from 200 up to the largest allowed.
 - **That a 9j symbol's 72 arrangements have the same sum,** with the proper sign, and so that one which the parity rule forbids really is zero. The plain version sums each symbol as it's given.
-- **That a value or a fraction is in its one form:** in lowest terms, with no square under the root.
+- **That a value or a fraction is in its one form:** in lowest terms, with no square under the root. That includes roots and products.
+- That a product of two zeros names the earlier of their rules, and that `sqrt` panics on a number that's out of range.
 - **That squared coefficients in a complete set total exactly one.** The coefficients and the arithmetic are proved, but this identity isn't.
 - That a 3j or 6j table has no entries beyond one for each set of symmetric symbols, and that any table is refused just when it's too large.
 - That a call ends without a panic, and how its time grows with the spins.

@@ -1,0 +1,25 @@
+# Reviews
+
+## 2027-01-09, of commit 47379a8
+**I found no bug.** I called the built package from another project, and compared it with Racah's formulas written afresh in Python's fractions.
+
+### What I tried
+- 161,000 symbols and coefficients of all six kinds, with spins up to 3,000, or 250 for 9j. Many had a flat triangle or a tiny spin, or broke a rule. Each had the right value, printed form, square, double and cause of zero. Tables held just those that they should, with the same answers.
+- 23,000 products of roots, symbols and zeros, each in two orders. Of their doubles, 1,031 were subnormal or too small, and 634 were infinite.
+- The doubles of 4,000 symbols around the smallest normal double, and of 6,000 fractions that include exact midpoints between doubles and their near neighbors.
+- Reducing 30 fractions with known common factors and up to a million digits, among them Fibonacci numbers and powers of 2.
+- 457 complete sets of the three kinds of coefficient, whose squares each total exactly one.
+- Seven symbols and coefficients at the top of the range of spins, for panics and time. They took 5 to 22 s.
+- Tables of spin 0, at or near the default limits, just beyond them and far beyond. Each refusal took under half a second. The largest 9j table of doubles, of spin 19/2, took 17 minutes and 1.2 GB.
+- Odd text for `Spin.parse`, `couplings` of negative and extreme spins, and README.md's three examples.
+
+### For the owner to decide
+README.md or NOTES.md names each of these gaps, so I don't count them as bugs. The likeliest to hurt come first.
+
+1. **A value that a caller builds can compare wrongly, with no warning.** `Surd` and `Fraction` have public fields, and building one is the direct way to turn a fraction into a Value. Let h be `:nonzero(Surd { fraction: Fraction.whole(1), radicand: Nat.from_u64(12) })`. Then `h.mul(sqrt(2)).mul(sqrt(2))` is `4*sqrt(3)`, but `sqrt(2).mul(sqrt(2)).mul(h)` is `2*sqrt(12)`, and they aren't `==`. `h.mul(sqrt(3))` prints as `3*sqrt(4)`, and not 6. One that's built from the fraction 0, times `sqrt(2)`, prints as `0*sqrt(2)`, and isn't one of the two zeros. Their doubles and squares are right. Should callers be able to build these?
+2. **A long product takes minutes if it's multiplied one factor at a time.** 8,192 copies of the 6j symbol with every spin 20 took 233 s that way, and 0.23 s when multiplied in pairs, for the same answer. 400 copies with every spin 1,000 took 39 s. The ticket expects two or three factors. Do longer products matter?
+3. **Multiplying a very long value by a small root can cost more than finding the value.** `exact()` of (50000000 50000000 99990000; 0 0 0) took 29 s, and multiplying that by `sqrt(3)` took 43 s more. The symbol's double takes 0.8 s.
+4. **A symbol that isn't zero can have the double 0.0.** (540 540 1080; 540 -540 0) does. That's the nearest double, but a caller who tests for `== 0.0` would take it for a true zero.
+5. **Long sums take minutes, and a call gives no warning.** The double of the 6j symbol with every spin 500,000 took 2 minutes, and the range allows spins 2,000 times as large. The 9j symbol {13000 8000 5000; 7000 10000 11000; 6000 6000 6000} took 46 s.
+
+The open question in NOTES.md also stands. A product of two different zeros names only one of their causes, as NOTES.md says.

@@ -130,23 +130,28 @@ On that EPYC, the product of two random 6j symbols takes 0.2 µs with spins up t
 7. A 9j table lists the standard arrangements in order (src/catalog.stet), once a quick count has found that there may be room (src/census.stet).
 
 ## What's proved
-These hold for all spins, of every call that returns. The laws are in proved.stet, laws/values.stet, laws/nine_j.stet and laws/products.stet, and the claims that they rest on are in src/. They assume the claims of Stet's `big` package.
+These hold for all spins, whenever a call returns. No proof says that a double is close to its exact value, or has the same sign. That's only tested.
+
+The laws are in proved.stet, laws/values.stet, laws/nine_j.stet and laws/products.stet, and the claims that they rest on are in src/. They assume the claims of Stet's `big` package.
 - **An exact value is right, with its sign.** `exact()` of a 3j or 6j symbol equals Racah's formula, and of a Clebsch-Gordan or recoupling coefficient equals that times its phase and normalizing factor. It's a zero exactly when the formula gives 0, so the symbols that the parity rule forbids really are zero. The formulas are written out in laws/values.stet and src/racah.stet. That they're the textbook's is for a reader to check, and for the tests against SymPy.
-- **A 9j symbol's exact value is the sum of DLMF 34.6.2, for one of its 72 arrangements,** with that arrangement's sign, if it breaks no rule. The coefficient of four spins is that times its normalizing factor. Either is zero by cancellation exactly when the sum is 0. That every arrangement has the same sum is a theorem, which is only tested here.
-- **The steps on the way are right too.** The sieve lists exactly the primes. The factors that are pulled out leave every term whole, so no division in a sum leaves a remainder. The long-integer multiplication, division, addition and subtraction are exact, and a division that would leave a remainder always fails.
+- **A 9j symbol's exact value is the textbook's sum (DLMF 34.6.2),** if it breaks no rule. The coefficient of four spins is that times its normalizing factor. Either is zero by cancellation exactly when the sum is 0. But the sum may be for another of the symbol's 72 arrangements, with the sign adjusted. That they all give the same answer is a theorem, which is only tested here.
+- **Racah's sum loses nothing.** The sieve lists exactly the primes. The factors that are pulled out leave every term whole, so no division in a sum leaves a remainder. The long-integer multiplication, division, addition and subtraction are exact, and a division that would leave a remainder always fails.
 - **A zero names its cause.** A symbol or a coefficient is called forbidden exactly when it breaks a selection rule, and names the first that it breaks, in the order that NOTES.md gives. `exact()` passes that verdict on, so a zero by a rule is never reported as cancellation, or the reverse.
 - **Symmetric symbols agree exactly.** If one of Regge's symmetries relates two allowed 3j or 6j symbols, `exact()` gives them equal values, or opposite ones as the symmetry requires. So does `to_float()`. There's a law for each of four symmetries of either kind, which combine to give the rest. The same holds for all 72 arrangements of a 9j symbol, and those that keep its sign compare equal.
 - **Arithmetic on fractions is exact.** `squared()`, and Fraction's `add` and `mul`, give the right number.
-- **A product is exactly the product of its factors,** with its sign, and is a zero just when one of them is. Another order or grouping gives the same number, and if that's zero, the same cause. The cause is a factor's, and is a selection rule if either factor's is. That nonzero products also compare equal rests on their one form, which is only tested.
+- **A product is exactly the product of its factors,** with its sign, in any order or grouping. That `==` finds two such nonzero products equal is only tested.
+- **A product is zero just when a factor is,** and keeps a zero factor's cause. A selection rule comes before cancellation, and the cause is the same in any order or grouping.
 - **A root is positive,** and times itself is exactly its number.
-- **A table gives what evaluating gives.** It answers every forbidden symbol, and exactly those 3j, 6j or 9j symbols that are of its kind and within its spin. It returns none for any other, and for an allowed coefficient whose normalizing factor isn't 1. A 9j table has just one entry for each set of symmetric allowed symbols, and no others.
+- **A table gives what evaluating gives.** It answers every forbidden symbol, and each symbol of its kind in which no three coupled spins total more than 3 × `max_spin`. That includes all those with no spin above `max_spin`, and some larger ones. It returns none for any other symbol, and for an allowed coefficient whose normalizing factor isn't 1. A 9j table has just one entry for each set of symmetric allowed symbols, and no others.
 
 The proofs about doubles, for opposite symbols and for tables, don't tell 0.0 from -0.0.
 
+The proofs about zeros go by `is_zero()`, which is false for a `:nonzero` value that you build yourself, even from a fraction of 0.
+
 ## What's only tested
-- **That a double is the nearest,** the sign of a zero double, and when a product's is infinite. Doubles and exact values are compared with a plain version of Racah's formulas for every 3j symbol up to spin 4, every 6j symbol up to spin 3, every 9j symbol up to spin 2, random larger ones and some that are very near a midpoint between doubles. So are random products of symbols and roots. Exact values are also compared with SymPy's. The scripts in test/ and slow/ check a few with spins from 200 up to the largest allowed.
+- **That a double is the one nearest to the exact value,** with its sign even if it's zero, and that a product that's too large gives an infinity. Doubles and exact values are compared with a plain version of Racah's formulas for every 3j symbol up to spin 4, every 6j symbol up to spin 3, every 9j symbol up to spin 2, random larger ones and some that are very near a midpoint between doubles. So are random products of symbols and roots. Exact values are also compared with SymPy's. The scripts in test/ and slow/ check a few with spins from 200 up to the largest allowed.
 - **That a 9j symbol's 72 arrangements have the same sum,** with the proper sign, and so that one which the parity rule forbids really is zero. The plain version sums each symbol as it's given.
-- **That a value or a fraction is in its one form:** in lowest terms, with no square under the root. That includes roots and products.
+- **That a value or a fraction is in its one form:** in lowest terms, with no square under the root. `==` relies on that. It includes roots and products, but a `Surd` or a `Fraction` that you build yourself isn't put in that form.
 - That a product of two zeros names the earlier of their rules, and that `sqrt` panics on a number that's out of range.
 - **That squared coefficients in a complete set total exactly one.** The coefficients and the arithmetic are proved, but this identity isn't.
 - That a 3j or 6j table has no entries beyond one for each set of symmetric symbols, and that any table is refused just when it's too large.

@@ -4,7 +4,7 @@
 **I found no bug.** I called the built package from another project, and compared it with Racah's formulas written afresh in Python's fractions.
 
 ### What I tried
-- 161,000 symbols and coefficients of all six kinds, with spins up to 3,000, or 250 for 9j. Many had a flat triangle or a tiny spin, or broke a rule. Each had the right value, printed form, square, double and cause of zero. Tables held just those that they should, with the same answers.
+- 161,000 symbols and coefficients of all six kinds, with spins from 0 to over 1,000, or to about 100 for 9j. Many had a flat triangle or a tiny spin, or broke a rule. Each had the right value, printed form, square, double and cause of zero. Tables held just those that they should, with the same answers.
 - 23,000 products of roots, symbols and zeros, each in two orders. Of their doubles, 1,031 were subnormal or too small, and 634 were infinite.
 - The doubles of 4,000 symbols around the smallest normal double, and of 6,000 fractions that include exact midpoints between doubles and their near neighbors.
 - Reducing 30 fractions with known common factors and up to a million digits, among them Fibonacci numbers and powers of 2.
@@ -14,7 +14,7 @@
 - Odd text for `Spin.parse`, `couplings` of negative and extreme spins, and README.md's three examples.
 
 ### For the owner to decide
-README.md or NOTES.md names each of these gaps, so I don't count them as bugs. The likeliest to hurt come first.
+I don't count these as bugs. The first takes a value that breaks its type's stated form, which isn't among the ticket's factors, and README.md already warned of the others. The likeliest to hurt come first.
 
 1. **A value that a caller builds can compare wrongly, with no warning.** `Surd` and `Fraction` have public fields, and building one is the direct way to turn a fraction into a Value. Let h be `:nonzero(Surd { fraction: Fraction.whole(1), radicand: Nat.from_u64(12) })`. Then `h.mul(sqrt(2)).mul(sqrt(2))` is `4*sqrt(3)`, but `sqrt(2).mul(sqrt(2)).mul(h)` is `2*sqrt(12)`, and they aren't `==`. `h.mul(sqrt(3))` prints as `3*sqrt(4)`, and not 6. One that's built from the fraction 0, times `sqrt(2)`, prints as `0*sqrt(2)`, and isn't one of the two zeros. Their doubles and squares are right. Should callers be able to build these?
 2. **A long product takes minutes if it's multiplied one factor at a time.** 8,192 copies of the 6j symbol with every spin 20 took 233 s that way, and 0.23 s when multiplied in pairs, for the same answer. 400 copies with every spin 1,000 took 39 s. The ticket expects two or three factors. Do longer products matter?

@@ -23,3 +23,23 @@ I don't count these as bugs. The first takes a value that breaks its type's stat
 5. **Long sums take minutes, and a call gives no warning.** The double of the 6j symbol with every spin 500,000 took 2 minutes, and the range allows spins 2,000 times as large. The 9j symbol {13000 8000 5000; 7000 10000 11000; 6000 6000 6000} took 46 s.
 
 The open question in NOTES.md also stands. A product of two different zeros names only one of their causes, as NOTES.md says.
+
+## 2027-01-09, a second review, of commit 5a0929a
+**I found no bug.** I called the package from another project, and looked where the review above didn't.
+
+### What I tried
+- Signs and normalizing factors from their definitions, without Racah's formulas. I built coupled states with lowering operators, and took the coefficients of three and four spins as overlaps of those. All 28,071 doubles agreed, with the spins being coupled up to 4, 5/2 and 3/2. So did 7,897 exact values of all six kinds with SymPy's.
+- The doubles of 152 million 3j symbols, Clebsch-Gordan and recoupling coefficients, with spins up to about 35, on both sides of where the short cut for small symbols stops. Each had the same bits as its exact value's double, also when negated. 59,000 were zero by cancellation.
+- JavaScript, Wasm and unoptimized builds. For 12,000 symbols and coefficients, some subnormal and one at the largest spin, each printed the same values and bits as the optimized build. JavaScript took about 15 times as long. A program that imports the package also passes `stet release`, with no grant to the package.
+- Four cores reading the same tables, for 600,000 symbols, while negating and multiplying what they got. All agreed with evaluating.
+- The largest exact tables that the default limit allows: 3j at spin 34, 6j at 43/2 and 9j at 13/2. They took 0.5 to 0.8 GB, and at most 20 s. Refusals with other limits, from 0 to 2^56 - 1 entries, took under a second.
+- Symbols as small as 2^-(2^31), which give zero with no panic, and coefficients whose normalizing factor is the largest allowed.
+- The times of about 60 9j symbols with flat triangles or small spins among large ones, some beside a 6j symbol that they reduce to.
+
+### For the owner to decide
+These add to item 5 above. I don't count them as bugs, since README.md says that a 9j symbol's double is rounded from its exact value, and how its sum grows. But a user wouldn't guess these times from it.
+
+1. **A short 9j sum can take minutes when its spins are in the millions.** With j = 10 million, the double of {3j 3j 6j; 5j 5j 6j; 4j 4j 0} took 33 s. It has one term, and is the 6j symbol {3j 3j 6j; 5j 5j 4j} over the root of (12j + 1)(8j + 1), whose double took 0.3 s. Both were right. With j = 1 million, putting 10 in place of the 0 took 47 s, and 100 took 7 minutes, on a busy machine. README.md's only time for a short 9j sum is 25 s for three terms at the largest spin, which is an easy case. Do 9j doubles at such spins matter?
+2. **A 9j symbol whose rows are all flat is summed in full, though it has a closed form.** With j = 10,000, {j j 2j; j j 2j; j j 2j} took 53 s. A single ratio of factorials gives the same double, 9.795733900920143e-11, in 4 s of Python. With j = 1,000 it takes 0.2 s.
+
+The five items above and the open question in NOTES.md still stand.

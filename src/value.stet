@@ -48,7 +48,12 @@ pub Value is Shown {
   }
 }
 
-pub fn Value.is_zero(self) -> Bool { self is not :nonzero(_) }
+pub fn Value.is_zero(self) -> Bool {
+  // Any value that's 0 is one of the zeros that have a cause, wherever it came from.
+  claim result == (@signed_square().over == 0)
+
+  self is not :nonzero(_)
+}
 
 // Returns minus the value. A zero keeps its cause.
 pub fn Value.negated(take self) -> Value {

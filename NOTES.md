@@ -1,7 +1,7 @@
 # Notes
 
 ## Open questions about the spec
-- Which cause should a product of two different zeros name? The ticket only says that it's zero, in any order. For now a selection rule comes before cancellation, and an earlier rule before a later one.
+None.
 
 ## Rules that must always hold
 1. An exact value is the symbol's true value, however large the spins and however much the terms cancel. For the 9j symbol {a b c; d e f; g h i}, that's the sum over x of (-1)^(2x) (2x + 1) {a d g; h i x} {b e h; d x f} {c f i; x a b}, where x may be beyond the largest spin.
@@ -12,6 +12,8 @@
 6. A table gives me what I'd get without it, and stores symmetric symbols once.
 7. A product is exactly the product of its factors, whatever their order or grouping. Anything times zero is zero.
 8. The root of a number is positive, and times itself is exactly that number.
+9. Any two nonzero values, or two fractions, compare equal just when they're the same number, however I came by them. I can read their parts, but can't build one from parts or change a part.
+10. A value that's 0 says that it's zero, and has a cause.
 
 ## Other rules
 - Signs follow Condon and Shortley, as in DLMF chapter 34.
@@ -20,7 +22,7 @@
 - A 9j symbol that's zero and breaks no rule is zero by cancellation, even if every 6j symbol in its sum is zero. A coefficient is zero for the same cause as its symbol.
 - A product that's zero keeps its factors' cause. It names the first rule, in the order above, that any of them names, and is zero by cancellation only if none names a rule. So every order and grouping compares equal.
 - Two allowed symbols compare equal when a symmetry that keeps the sign relates them.
-- An exact value's fraction is in lowest terms, and no square divides the whole number under its root. So `==` compares the values that the package returns as numbers, except that zeros with different causes differ.
+- An exact value's fraction is in lowest terms, and no square divides the whole number under its root. Zeros with different causes compare unequal.
 - Both kinds of zero give the double 0.0, never -0.0. A value that's too small for a double gives a zero with its sign.
 - `Spin.parse` takes an optional sign, then digits, and then nothing, `/2`, `.5` or `.0`. It fails on anything else, or on a spin that's out of range. `whole` and `half` panic on one that's out of range, and so does `couplings` if the largest total would be. `sqrt` panics in the same way on a number that isn't from 1 to 4,294,967,295.
 - A table holds every symbol of its kind in which no three coupled spins total more than 3 × `max_spin`, which mustn't be negative. In a 9j symbol, those are the rows and the columns. It answers any forbidden symbol with zero. It holds no Clebsch-Gordan or recoupling coefficients, of three spins or of four, apart from those that are plain symbols because their normalizing factor is 1.

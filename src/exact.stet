@@ -64,12 +64,8 @@ pub fn Product.to_value(take self) -> Value {
   )
 
   magnitude = big.Nat { limbs: sum }.mul(words.product(@numerator.words))
-  fraction = Fraction {
-    numerator: big.Integer { negative, magnitude },
-    denominator: words.product(denominator),
-  }
-
-  :nonzero(Surd { fraction, radicand: words.product(@radicand.words) })
+  fraction = Fraction.from_parts(big.Integer { negative, magnitude }, words.product(denominator))
+  :nonzero(Surd.from_parts(fraction, words.product(@radicand.words)))
 }
 
 // Divides out what a number shares with a product, a word at a time.

@@ -57,7 +57,7 @@ pub fn sum(take left: Value, take right: Value) -> Value {
   prove fraction.numerator.is_zero() == (fraction.rational().over == 0)
   prove if fraction.numerator.is_zero() { fraction_of(left).plus(fraction_of(right)).over == 0 }
   if fraction.numerator.is_zero() { return :cancelled }
-  :nonzero(Surd { fraction, radicand: a.radicand })
+  :nonzero(Surd.from_parts(fraction, a.radicand))
 }
 
 pub inline fn negated_if(take number: Value, is_negated: Bool) -> Value {
@@ -83,5 +83,5 @@ pub fn root(n: Count) -> Value {
     }
   }
 
-  :nonzero(Surd { fraction: Fraction.whole(outside), radicand: Nat.from_u64(u64(inside)) })
+  :nonzero(Surd.from_parts(Fraction.whole(outside), Nat.from_u64(u64(inside))))
 }

@@ -1,4 +1,5 @@
 // Exact values, each of which has only one form, so that `==` compares them as numbers.
+// Callers can read the parts, but only this package can put them together.
 
 part proofs/value
 
@@ -16,10 +17,24 @@ pub type Value =
   | nonzero(Surd)
 
 // The number fraction * sqrt(radicand). No square but 1 divides the radicand.
-pub data Surd { fraction: Fraction, radicand: Nat }
+pub type Surd { pub readonly fraction: Fraction, pub readonly radicand: Nat }
+  claim @fraction.numerator.value() != 0 and @radicand.value() > 0
 
 // A fraction in lowest terms.
-pub data Fraction { numerator: Integer, denominator: Nat } where not denominator.is_zero()
+pub type Fraction { pub readonly numerator: Integer, pub readonly denominator: Nat }
+  where not denominator.is_zero()
+
+// The caller has to know that no square divides the radicand. That has no quick test.
+internal inline fn Surd.from_parts(take fraction: Fraction, take radicand: Nat) -> Surd {
+  proved require fraction.numerator.value() != 0, radicand.value() > 0
+
+  Surd { fraction, radicand }
+}
+
+// The caller has to know that the two have no common factor.
+internal inline fn Fraction.from_parts(take numerator: Integer, take denominator: Nat) -> Fraction {
+  Fraction { numerator, denominator }
+}
 
 // The number that the fraction stands for, for claims.
 pub spec fn Fraction.rational(self) -> Rational {
@@ -46,6 +61,10 @@ pub Value is Shown {
     :nonzero(surd) = self else return "0"
     if is_one(surd.radicand) { "{surd.fraction}" } else { "{surd.fraction}*sqrt({surd.radicand})" }
   }
+}
+
+pub Surd is Shown {
+  fn text(self) -> Text { "Surd \{ fraction: {@fraction}, radicand: {@radicand} }" }
 }
 
 pub fn Value.is_zero(self) -> Bool {
@@ -92,9 +111,6 @@ fn product(a: Surd, b: Surd) -> Surd {
   claim Value.nonzero(result)
     .signed_square()
     .equals(Value.nonzero(a).signed_square().times(Value.nonzero(b).signed_square()))
-
-  // A caller can build a root of 0, and two of those have no common factor to divide by.
-  if a.radicand.is_zero() { return a }
 
   // A prime that's under both roots comes out from under them.
   common = gcd.of(copy a.radicand, copy b.radicand)

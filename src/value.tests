@@ -15,6 +15,7 @@ test "fractions stay in lowest terms" {
 test "a value prints, negates and squares" {
   expect "{surd(2, 35, 70).negated()}" == "-2/35*sqrt(70)"
   expect "{surd(1, 6, 1)}" == "1/6"
+  expect surd(1, 6, 5) is :nonzero(parts) and "{parts}" == `Surd { fraction: 1/6, radicand: 5 }`
   expect surd(-2, 35, 70).squared() == fraction(8, 35)
   expect not surd(1, 6, 1).is_zero()
 }
@@ -43,11 +44,6 @@ test "anything times zero is zero, with the first cause that either factor has" 
       expect zero.mul(other) == zero and other.mul(zero) == zero
     }
   }
-}
-
-test "a root of 0 that a caller built multiplies to 0" {
-  (zero, other) = (surd(1, 1, 0), surd(-2, 3, each(0, 5)))
-  expect zero.mul(other).to_float() == 0.0 and other.mul(zero).to_float() == 0.0
 }
 
 test "a zero keeps its cause" {

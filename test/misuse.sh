@@ -37,7 +37,7 @@ allowed() {
 refused() {
   if compiles "$2"; then
     wrong "it can $1"
-  elif grep -m 1 'error:' "$folder/said" | grep -q 'error: private:'; then
+  elif grep -m 1 'error:' "$folder/said" | grep -qE 'error: (private-field|not-public):'; then
     echo "right: it can't $1"
   else
     wrong "it can't $1, but for another reason"
@@ -68,5 +68,11 @@ refused "set a numerator" 'fraction.numerator = Integer.from_int(2)'
 refused "set a denominator" 'fraction.denominator = Nat.from_u64(4)'
 refused "edit the digits inside a value" \
   'if edit value is :nonzero(inner) { inner.radicand.limbs.clear() }'
+refused "edit a part through a pattern" \
+  'if edit value is :nonzero(Surd { radicand, .. }) { radicand = Nat.zero() }'
+refused "call what the package builds a value with" \
+  'surd = Surd.from_parts(fraction, Nat.from_u64(12))'
+refused "call what it builds a fraction with" \
+  'fraction = Fraction.from_parts(Integer.from_int(2), Nat.from_u64(4))'
 
 exit $status

@@ -1,3 +1,4 @@
+import big { Integer, Nat }
 import sim
 import tasks
 
@@ -192,21 +193,21 @@ test "the angular factor for two p electrons is exactly 1/5" {
   expect "{factor}" == "1/5" and factor.to_float() == 0.2
 }
 
+fn expect_every_order_gives(factors: [Value], expected: Value) {
+  for (x, y, z) in [(0, 1, 2), (0, 2, 1), (1, 0, 2), (1, 2, 0), (2, 0, 1), (2, 1, 0)] {
+    expect factors[x].mul(factors[y]).mul(factors[z]) == expected
+    expect factors[x].mul(factors[y].mul(factors[z])) == expected
+  }
+}
+
 test "every order and grouping of a product compares equal, from a table or not" {
   (b, c) = (three_j(row("2 3 3"), row("0 0 0")), three_j(row("2 3 3"), row("-1 -1 2")))
   expected = sqrt(35).mul(b.exact()).mul(c.exact())
   expect "{expected}" == "1/21*sqrt(21)" and expected.to_float() == 0.2182178902359924
 
   stored = ExactTable(:three_j, whole(3))
-  for factors in [
-    [sqrt(35), b.exact(), c.exact()],
-    [sqrt(35), try stored.get(b), try stored.get(c)],
-  ] {
-    for (x, y, z) in [(0, 1, 2), (0, 2, 1), (1, 0, 2), (1, 2, 0), (2, 0, 1), (2, 1, 0)] {
-      expect factors[x].mul(factors[y]).mul(factors[z]) == expected
-      expect factors[x].mul(factors[y].mul(factors[z])) == expected
-    }
-  }
+  expect_every_order_gives([sqrt(35), b.exact(), c.exact()], expected)
+  expect_every_order_gives([sqrt(35), try stored.get(b), try stored.get(c)], expected)
 }
 
 test "a product compares equal to a coefficient with the same value" {
@@ -241,6 +242,62 @@ test "a product that's too large for a double gives an infinity with its sign" {
 
   product = product.mul(sqrt(4))
   expect product.to_float() == F64.infinity() and product.negated().to_float() == -F64.infinity()
+}
+
+fn fraction(numerator: Int, denominator: u64) -> Fraction {
+  Fraction(Integer.from_int(numerator), Nat.from_u64(denominator))
+}
+
+test "a fraction is made in lowest terms, from numbers of any length" {
+  made = fraction(2, 4)
+  expect "{made}" == "1/2" and made == made.mul(Fraction.whole(1))
+  expect made == clebsch_gordan(row("1/2 1/2 1"), row("1/2 -1/2 0")).exact().squared()
+  expect "{Fraction(Integer.from_int(3).shl(100), Nat.from_u64(9).shl(101))}" == "1/6"
+}
+
+test "a fraction is a factor like any other, in every order and grouping" {
+  factor = fraction(-6, 4).to_value()
+  expect "{factor}" == "-3/2"
+
+  product = factor.mul(sqrt(12)).mul(sqrt(2))
+  expect "{product}" == "-3*sqrt(6)" and product.to_float() == -7.3484692283495345
+  expect_every_order_gives([factor, sqrt(12), sqrt(2)], product)
+}
+
+test "the root of 12 multiplies to one form" {
+  product = sqrt(12).mul(sqrt(2)).mul(sqrt(2))
+  expect "{product}" == "4*sqrt(3)" and "{sqrt(12).mul(sqrt(3))}" == "6"
+  expect_every_order_gives([sqrt(12), sqrt(2), sqrt(2)], product)
+}
+
+test "a third of the root of 3 is a symbol's value, and roots of 3 undo its powers" {
+  factor = fraction(1, 3).to_value().mul(sqrt(3))
+  expect "{factor}" == "1/3*sqrt(3)" and factor == three_j_value("1 1 0", "1 -1 0")
+
+  var product = sqrt(1)
+  for _ in 0..1000 { product = product.mul(factor) }
+  for _ in 0..1000 { product = product.mul(sqrt(3)) }
+  expect "{product}" == "1"
+}
+
+test "the fraction 0 is the square of either kind of zero" {
+  zero = fraction(0, 5)
+  expect "{zero}" == "0"
+  expect zero == Value.cancelled.squared() and zero == Value.forbidden(:triangle).squared()
+}
+
+test "turning 0 into a value panics" {
+  sim.allow_panics(1)
+  expect tasks.isolated(() => fraction(0, 5).to_value()) fails tasks.StopReport {
+    reason: :panic,
+    ..,
+  }
+}
+
+test "a denominator of 0 panics" {
+  numerator = each(-1, 0, 1)
+  sim.allow_panics(1)
+  expect tasks.isolated(() => fraction(numerator, 0)) fails tasks.StopReport { reason: :panic, .. }
 }
 
 test "a refusal says what's wrong" {

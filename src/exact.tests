@@ -11,11 +11,14 @@ type Word = u64 where it > 0
 // A factor of a product. The numbers are those that `samples` makes a symbol from.
 type Factor =
   | root(Radicand)
+  | fraction(Numerator, Denominator)
   | three_j([Loops; 3], [Loops; 3])
   | six_j([Loops; 4], [Loops; 3])
   | nine_j([Bit; 9], [Bit; 6])
 
 type Radicand = Int where 0 < it < 1 << 32
+type Numerator = Int where it != 0
+type Denominator = Int where it > 0
 type Bit = Int where 0 <= it <= 1
 type FewFactors = List<Factor> where it.size <= 6
 
@@ -102,6 +105,10 @@ test "a larger 9j symbol agrees with its sum of 6j symbols" (short: [Loops; 9], 
 fn Factor.evaluate(self) -> (Value, Ratio) {
   match self {
     :root(n) => (surds.root(n), model.root(n))
+    :fraction(over, under) => {
+      made = Fraction(big.Integer.from_int(over), big.Nat.from_u64(u64(under)))
+      (made.to_value(), model.fraction(over, under))
+    }
     :three_j(a, b) => {
       samples.Rows { top, bottom } = samples.three_j_of([a[0], a[1], a[2]], [b[0], b[1], b[2]])
       (samples.three_j(top, bottom).exact(), model.three_j(top, bottom))

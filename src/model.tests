@@ -51,6 +51,11 @@ pub fn nine_j(rows: [[Int; 3]; 3]) -> Ratio {
 // Returns the square of the root of n, which isn't doubled.
 pub fn root(n: Int) -> Ratio { ratio([], []).times(n) }
 
+// Returns the square of a fraction, with its sign. Its numbers aren't doubled either.
+pub fn fraction(over: Int, under: Int) -> Ratio {
+  signed_square(Ratio { over: Integer.from_int(over), under: Integer.from_int(under) })
+}
+
 fn couples(a: Int, b: Int, c: Int) -> Bool { (a - b).abs() <= c <= a + b and (a + b + c) % 2 == 0 }
 
 fn six_j_sum(j: [Int; 3], l: [Int; 3]) -> Ratio {

@@ -1,11 +1,7 @@
-import ./value { reduced }
-
 type Positive = Int where 0 < it < 1 << 16
 
 fn fraction(over: Int, under: u64) -> Value {
-  :nonzero(
-    Surd.from_parts(reduced(big.Integer.from_int(over), Nat.from_u64(under)), Nat.from_u64(1))
-  )
+  Fraction(big.Integer.from_int(over), Nat.from_u64(under)).to_value()
 }
 
 test "a root has no square left under it" {

@@ -8,7 +8,8 @@ import ./gcd
 import ./rational { Rational }
 import ./rule { Rule }
 
-// The exact value of a symbol, a root or a product. It prints as "0", "1/6" or "-2/35*sqrt(70)".
+// The exact value of a symbol, a root, a fraction or a product. It prints as "0", "1/6" or
+// "-2/35*sqrt(70)".
 pub type Value =
   // It's zero by a selection rule.
   | forbidden(Rule)
@@ -115,7 +116,7 @@ fn product(a: Surd, b: Surd) -> Surd {
   // A prime that's under both roots comes out from under them.
   common = gcd.of(copy a.radicand, copy b.radicand)
   radicand = without_factor(a.radicand, common).mul(without_factor(b.radicand, common))
-  fraction = reduced(
+  fraction = Fraction(
     multiplied(a.fraction.numerator.mul(b.fraction.numerator), common),
     a.fraction.denominator.mul(b.fraction.denominator),
   )
@@ -152,7 +153,7 @@ pub fn Value.squared(self) -> Fraction {
 
   :nonzero(surd) = self else return Fraction.whole(0)
   Fraction { numerator, denominator } = surd.fraction
-  reduced(numerator.magnitude.pow(2).mul(surd.radicand).to_integer(), denominator.pow(2))
+  Fraction(numerator.magnitude.pow(2).mul(surd.radicand).to_integer(), denominator.pow(2))
 }
 
 pub Fraction is Shown {
@@ -161,28 +162,11 @@ pub Fraction is Shown {
   }
 }
 
-pub fn Fraction.whole(n: Int) -> Fraction {
-  claim result.rational() == Rational { over: n }
+// Returns numerator / denominator, in lowest terms.
+pub fn Fraction.new(numerator: Integer, denominator: Nat) -> Fraction {
+  require not denominator.is_zero()
 
-  Fraction { numerator: Integer.from_int(n), denominator: Nat.from_u64(1) }
-}
-
-pub fn Fraction.add(self, other: Fraction) -> Fraction {
-  claim result.rational().equals(@rational().plus(other.rational()))
-
-  sum = multiplied(@numerator, other.denominator).add(multiplied(other.numerator, @denominator))
-  reduced(sum, @denominator.mul(other.denominator))
-}
-
-pub fn Fraction.mul(self, other: Fraction) -> Fraction {
-  claim result.rational().equals(@rational().times(other.rational()))
-
-  reduced(@numerator.mul(other.numerator), @denominator.mul(other.denominator))
-}
-
-pub fn reduced(numerator: Integer, denominator: Nat) -> Fraction {
-  claim result.numerator.value() * denominator.value()
-    == numerator.value() * result.denominator.value()
+  claim result.rational().equals(Rational { over: numerator.value(), under: denominator.value() })
 
   common = gcd.of(numerator.magnitude, denominator)
   Fraction {
@@ -192,6 +176,34 @@ pub fn reduced(numerator: Integer, denominator: Nat) -> Fraction {
     ),
     denominator: without_factor(denominator, common),
   }
+}
+
+pub fn Fraction.whole(n: Int) -> Fraction {
+  claim result.rational() == Rational { over: n }
+
+  Fraction { numerator: Integer.from_int(n), denominator: Nat.from_u64(1) }
+}
+
+// Returns the fraction as an exact value. It can't be 0, since that zero would have no cause.
+pub fn Fraction.to_value(take self) -> Value {
+  require not @numerator.is_zero()
+
+  claim result.signed_square() == (old self).rational().signed_square()
+
+  :nonzero(Surd { fraction: self, radicand: Nat.from_u64(1) })
+}
+
+pub fn Fraction.add(self, other: Fraction) -> Fraction {
+  claim result.rational().equals(@rational().plus(other.rational()))
+
+  sum = multiplied(@numerator, other.denominator).add(multiplied(other.numerator, @denominator))
+  Fraction(sum, @denominator.mul(other.denominator))
+}
+
+pub fn Fraction.mul(self, other: Fraction) -> Fraction {
+  claim result.rational().equals(@rational().times(other.rational()))
+
+  Fraction(@numerator.mul(other.numerator), @denominator.mul(other.denominator))
 }
 
 // Nothing is proved of a gcd, so this checks that it divides.

@@ -17,8 +17,10 @@ const min_jump_bits = 32
 data Remainder { size: Nat, x: Integer, y: Integer }
 
 // Returns what `a.gcd(b)` would.
-pub fn of(take a: Nat, take b: Nat, short_bits: Size = default_short_bits) -> Nat {
-  var larger = a, smaller = b
+pub fn of(a: Nat, b: Nat, short_bits: Size = default_short_bits) -> Nat {
+  if min(a.bit_length(), b.bit_length()) <= short_bits { return a.gcd(b) }
+
+  var larger = copy a, smaller = copy b
   if larger.compare(smaller) < 0 { swap(edit larger, edit smaller) }
   while smaller.bit_length() > short_bits {
     (first, second) = halve(smaller, divide(larger, smaller).remainder)

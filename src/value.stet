@@ -114,12 +114,9 @@ fn product(a: Surd, b: Surd) -> Surd {
     .equals(Value.nonzero(a).signed_square().times(Value.nonzero(b).signed_square()))
 
   // A prime that's under both roots comes out from under them.
-  common = gcd.of(copy a.radicand, copy b.radicand)
-  radicand = without_factor(a.radicand, common).mul(without_factor(b.radicand, common))
-  fraction = Fraction(
-    multiplied(a.fraction.numerator.mul(b.fraction.numerator), common),
-    a.fraction.denominator.mul(b.fraction.denominator),
-  )
+  (left, right, common) = cancel(a.radicand, b.radicand)
+  radicand = left.mul(right)
+  fraction = a.fraction.mul(b.fraction).scaled(common)
 
   prove radicand.value() * (common.value() * common.value())
     == a.radicand.value() * b.radicand.value()
@@ -153,7 +150,7 @@ pub fn Value.squared(self) -> Fraction {
 
   :nonzero(surd) = self else return Fraction.whole(0)
   Fraction { numerator, denominator } = surd.fraction
-  Fraction(numerator.magnitude.pow(2).mul(surd.radicand).to_integer(), denominator.pow(2))
+  with_sign(false, numerator.magnitude.pow(2), denominator.pow(2)).scaled(surd.radicand)
 }
 
 pub Fraction is Shown {
@@ -168,14 +165,8 @@ pub fn Fraction.new(numerator: Integer, denominator: Nat) -> Fraction {
 
   claim result.rational().equals(Rational { over: numerator.value(), under: denominator.value() })
 
-  common = gcd.of(numerator.magnitude, denominator)
-  Fraction {
-    numerator: Integer.from_sign_and_magnitude(
-      numerator.negative,
-      without_factor(numerator.magnitude, common),
-    ),
-    denominator: without_factor(denominator, common),
-  }
+  (over, under, _) = cancel(numerator.magnitude, denominator)
+  with_sign(numerator.negative, over, under)
 }
 
 pub fn Fraction.whole(n: Int) -> Fraction {
@@ -196,14 +187,66 @@ pub fn Fraction.to_value(take self) -> Value {
 pub fn Fraction.add(self, other: Fraction) -> Fraction {
   claim result.rational().equals(@rational().plus(other.rational()))
 
-  sum = multiplied(@numerator, other.denominator).add(multiplied(other.numerator, @denominator))
-  Fraction(sum, @denominator.mul(other.denominator))
+  if @is_tiny() and other.is_tiny() {
+    sum = multiplied(@numerator, other.denominator).add(multiplied(other.numerator, @denominator))
+    return Fraction(sum, @denominator.mul(other.denominator))
+  }
+
+  // Only what the denominators share can cancel against the sum.
+  (left, right, common) = cancel(@denominator, other.denominator)
+  sum = multiplied(@numerator, right).add(multiplied(other.numerator, left))
+  (over, under, _) = cancel(sum.magnitude, common)
+  with_sign(sum.negative, over, under.mul(left).mul(right))
 }
 
 pub fn Fraction.mul(self, other: Fraction) -> Fraction {
   claim result.rational().equals(@rational().times(other.rational()))
 
-  Fraction(@numerator.mul(other.numerator), @denominator.mul(other.denominator))
+  if @is_tiny() and other.is_tiny() {
+    return Fraction(@numerator.mul(other.numerator), @denominator.mul(other.denominator))
+  }
+
+  // A numerator can only cancel against the other denominator. So if either fraction is short, no
+  // gcd is of two long numbers.
+  (a, d, _) = cancel(@numerator.magnitude, other.denominator)
+  (c, b, _) = cancel(other.numerator.magnitude, @denominator)
+  with_sign(@numerator.negative != other.numerator.negative, a.mul(c), b.mul(d))
+}
+
+fn Fraction.scaled(take self, factor: Nat) -> Fraction {
+  claim result.rational().equals((old self).rational().times(Rational { over: factor.value() }))
+
+  if is_one(factor) { return self }
+  (over, under, _) = cancel(factor, @denominator)
+  Fraction { numerator: multiplied(@numerator, over), denominator: under }
+}
+
+// The sides of two such fractions multiply within a word, where one gcd is quicker than two.
+fn Fraction.is_tiny(self) -> Bool {
+  @numerator.magnitude.bit_length() <= 32 and @denominator.bit_length() <= 32
+}
+
+fn with_sign(is_negative: Bool, take over: Nat, take under: Nat) -> Fraction {
+  Fraction { numerator: Integer.from_sign_and_magnitude(is_negative, over), denominator: under }
+}
+
+// Returns a and b without their greatest common divisor, and then that divisor. They can't both
+// be 0.
+fn cancel(a: Nat, b: Nat) -> (Nat, Nat, Nat) {
+  claim result.0.value() * result.2.value() == a.value()
+  claim result.1.value() * result.2.value() == b.value()
+  claim result.2.value() > 0
+
+  if a.to_u64() is some(x) and b.to_u64() is some(y) {
+    common = x.gcd(y)
+    if common == 1 { return (copy a, copy b, Nat.from_u64(1)) }
+    if x % common != 0 or y % common != 0 { panic("a common factor divides both sides") }
+    return (Nat.from_u64(x / common), Nat.from_u64(y / common), Nat.from_u64(common))
+  }
+
+  common = gcd.of(a, b)
+  if is_one(common) { return (copy a, copy b, common) }
+  (without_factor(a, common), without_factor(b, common), common)
 }
 
 // Nothing is proved of a gcd, so this checks that it divides.

@@ -66,6 +66,25 @@ test "every way to a fraction gives its lowest terms" (
   expect_in_lowest_terms(square, a.mul(a).mul_int(radicand), b_signed.mul(b_signed))
 }
 
+test "that holds for sides that are just under or over 32 or 64 bits" {
+  edges =
+    [0, 32, 64].flat_map(bits => [0, 1, 2].map(n => Integer.from_int(1).shl(bits).add_int(n - 1)))
+  var fractions = List<Fraction>()
+  for over in edges {
+    for under in edges[1..] { fractions.push(Fraction(over, under.magnitude)) }
+  }
+
+  for left in fractions {
+    for right in fractions {
+      (a, b) = (left.numerator.neg(), left.denominator.to_integer())
+      (c, d) = (right.numerator, right.denominator.to_integer())
+      negated = left.mul(Fraction.whole(-1))
+      expect_in_lowest_terms(negated.mul(right), a.mul(c), b.mul(d))
+      expect_in_lowest_terms(negated.add(right), a.mul(d).add(c.mul(b)), b.mul(d))
+    }
+  }
+}
+
 test "a value prints, negates and squares" {
   expect "{surd(2, 35, 70).negated()}" == "-2/35*sqrt(70)"
   expect "{surd(1, 6, 1)}" == "1/6"

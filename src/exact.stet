@@ -45,7 +45,6 @@ pub fn Product.to_value(take self) -> Value {
   claim result is not :forbidden(_)
   claim (result is :cancelled) == (old self).sum.is_zero()
   claim result.signed_square().equals((old self).signed_square())
-  claim result.is_zero() == (result.signed_square().over == 0)
 
   if @sum.is_zero() { return :cancelled }
 

@@ -116,11 +116,19 @@ fn product(a: Surd, b: Surd) -> Surd {
   // A prime that's under both roots comes out from under them.
   (left, right, common) = cancel(a.radicand, b.radicand)
   radicand = left.mul(right)
-  fraction = a.fraction.mul(b.fraction).scaled(common)
+  outside = a.fraction.mul(b.fraction)
+  spec unscaled = outside.rational()
+  fraction = outside.scaled(common)
+  proof scaling_follows(
+    fraction.rational(),
+    unscaled,
+    a.fraction.rational().times(b.fraction.rational()),
+    common.value(),
+  )
 
   prove radicand.value() * (common.value() * common.value())
     == a.radicand.value() * b.radicand.value()
-  proof multiplying_keeps_the_value(a, b, common.value(), Surd { fraction, radicand })
+  proof multiplying_keeps_the_value(a, b, common.value(), fraction.rational(), radicand.value())
   Surd { fraction, radicand }
 }
 
@@ -195,7 +203,17 @@ pub fn Fraction.add(self, other: Fraction) -> Fraction {
   // Only what the denominators share can cancel against the sum.
   (left, right, common) = cancel(@denominator, other.denominator)
   sum = multiplied(@numerator, right).add(multiplied(other.numerator, left))
-  (over, under, _) = cancel(sum.magnitude, common)
+  (over, under, cancelled) = cancel(sum.magnitude, common)
+  proof adding_keeps_the_value(
+    @rational(),
+    other.rational(),
+    left.value(),
+    right.value(),
+    common.value(),
+    if sum.negative { -over.value() } else { over.value() },
+    under.value(),
+    cancelled.value(),
+  )
   with_sign(sum.negative, over, under.mul(left).mul(right))
 }
 

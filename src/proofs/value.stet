@@ -1,26 +1,22 @@
-// Lemmas that a product of two values is the right number.
+// Lemmas that products and sums are the right numbers.
 
 part of value
 
-proof fn multiplying_keeps_the_value(a: Surd, b: Surd, common: Int, found: Surd) {
+proof fn multiplying_keeps_the_value(a: Surd, b: Surd, common: Int, found: Rational, rest: Int) {
   spec (p, q) = (a.fraction.rational(), b.fraction.rational())
   spec (left, right) = (Value.nonzero(a).signed_square(), Value.nonzero(b).signed_square())
   spec whole = Rational { over: p.over * q.over * common, under: p.under * q.under }
 
-  require common > 0, found.fraction.rational().equals(whole)
-  require found.radicand.value() * (common * common) == a.radicand.value() * b.radicand.value()
+  require common > 0, found.equals(whole)
+  require rest * (common * common) == a.radicand.value() * b.radicand.value()
 
-  claim Value.nonzero(found).signed_square().equals(left.times(right))
+  claim found.over != 0 and rest > 0
+  claim signed_square(found.over, found.under, rest).equals(left.times(right))
 
-  radicand = Rational { over: found.radicand.value() }
-  rational.squares_are_equal(found.fraction.rational(), whole)
-  rational.products_are_equal(
-    found.fraction.rational().signed_square(),
-    radicand,
-    whole.signed_square(),
-    radicand,
-  )
-  factor_comes_out(p, q, a.radicand.value(), b.radicand.value(), common, radicand.over)
+  radicand = Rational { over: rest }
+  rational.squares_are_equal(found, whole)
+  rational.products_are_equal(found.signed_square(), radicand, whole.signed_square(), radicand)
+  factor_comes_out(p, q, a.radicand.value(), b.radicand.value(), common, rest)
 }
 
 proof fn factor_comes_out(p: Rational, q: Rational, m: Int, n: Int, common: Int, rest: Int) {
@@ -30,4 +26,32 @@ proof fn factor_comes_out(p: Rational, q: Rational, m: Int, n: Int, common: Int,
     == p.signed_square()
       .times(Rational { over: m })
       .times(q.signed_square().times(Rational { over: n }))
+}
+
+proof fn scaling_follows(found: Rational, p: Rational, q: Rational, factor: Int) {
+  spec scale = Rational { over: factor }
+
+  require found.equals(p.times(scale)), p.equals(q)
+
+  claim found.equals(q.times(scale))
+
+  rational.products_are_equal(p, scale, q, scale)
+  rational.equality_chains(found, p.times(scale), q.times(scale))
+}
+
+// `common` comes out of both denominators, and then `cancelled` out of that and the numerator.
+proof fn adding_keeps_the_value(
+  p: Rational,
+  q: Rational,
+  left: Int,
+  right: Int,
+  common: Int,
+  over: Int,
+  under: Int,
+  cancelled: Int,
+) {
+  require left * common == p.under, right * common == q.under
+  require over * cancelled == p.over * right + q.over * left, under * cancelled == common
+
+  claim over * p.plus(q).under == p.plus(q).over * (under * left * right)
 }

@@ -55,7 +55,6 @@ pub fn sum(take left: Value, take right: Value) -> Value {
   fraction = a.fraction.add(b.fraction)
   prove fraction.rational().equals(fraction_of(left).plus(fraction_of(right)))
   prove fraction.numerator.is_zero() == (fraction.rational().over == 0)
-  prove if fraction.numerator.is_zero() { fraction_of(left).plus(fraction_of(right)).over == 0 }
   if fraction.numerator.is_zero() { return :cancelled }
   :nonzero(Surd.from_parts(fraction, a.radicand))
 }

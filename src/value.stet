@@ -126,8 +126,6 @@ fn product(a: Surd, b: Surd) -> Surd {
     common.value(),
   )
 
-  prove radicand.value() * (common.value() * common.value())
-    == a.radicand.value() * b.radicand.value()
   proof multiplying_keeps_the_value(a, b, common.value(), fraction.rational(), radicand.value())
   Surd { fraction, radicand }
 }

@@ -27,11 +27,6 @@ proof fn products_follow(left: Value, right: Value, found: Value, s: Rational, t
   claim is_value(found, s.times(t))
 
   rational.products_are_equal(left.signed_square(), right.signed_square(), s, t)
-  rational.equality_chains(
-    found.signed_square(),
-    left.signed_square().times(right.signed_square()),
-    s.times(t),
-  )
 }
 
 proof fn sums_follow(
@@ -50,7 +45,6 @@ proof fn sums_follow(
 
   (p, q, r) = (fraction_of(left), fraction_of(right), shared_radicand(left, right))
   radicand = Rational { over: r }
-  prove r > 0
   like_roots_add(p, q, r, s, t, root)
   rational.squares_are_equal(fraction_of(found), p.plus(q))
   rational.products_are_equal(

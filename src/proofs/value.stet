@@ -34,9 +34,6 @@ proof fn scaling_follows(found: Rational, p: Rational, q: Rational, factor: Int)
   require found.equals(p.times(scale)), p.equals(q)
 
   claim found.equals(q.times(scale))
-
-  rational.products_are_equal(p, scale, q, scale)
-  rational.equality_chains(found, p.times(scale), q.times(scale))
 }
 
 // `common` comes out of both denominators, and then `cancelled` out of that and the numerator.

@@ -119,14 +119,7 @@ fn product(a: Surd, b: Surd) -> Surd {
   outside = a.fraction.mul(b.fraction)
   spec unscaled = outside.rational()
   fraction = outside.scaled(common)
-  proof scaling_follows(
-    fraction.rational(),
-    unscaled,
-    a.fraction.rational().times(b.fraction.rational()),
-    common.value(),
-  )
-
-  proof multiplying_keeps_the_value(a, b, common.value(), fraction.rational(), radicand.value())
+  proof multiplying_keeps_the_value(a, b, common.value(), unscaled, fraction, radicand.value())
   Surd { fraction, radicand }
 }
 

@@ -2,16 +2,29 @@
 
 part of value
 
-proof fn multiplying_keeps_the_value(a: Surd, b: Surd, common: Int, found: Rational, rest: Int) {
+proof fn multiplying_keeps_the_value(
+  a: Surd,
+  b: Surd,
+  common: Int,
+  unscaled: Rational,
+  fraction: Fraction,
+  rest: Int,
+) {
+  spec found = fraction.rational()
   spec (p, q) = (a.fraction.rational(), b.fraction.rational())
   spec (left, right) = (Value.nonzero(a).signed_square(), Value.nonzero(b).signed_square())
   spec whole = Rational { over: p.over * q.over * common, under: p.under * q.under }
 
-  require common > 0, found.equals(whole)
+  require common > 0, unscaled.equals(p.times(q))
+  require found.equals(unscaled.times(Rational { over: common }))
   require rest * (common * common) == a.radicand.value() * b.radicand.value()
 
   claim found.over != 0 and rest > 0
   claim signed_square(found.over, found.under, rest).equals(left.times(right))
+
+  scale = Rational { over: common }
+  rational.products_are_equal(unscaled, scale, p.times(q), scale)
+  rational.equality_chains(found, unscaled.times(scale), whole)
 
   radicand = Rational { over: rest }
   rational.squares_are_equal(found, whole)
@@ -26,14 +39,6 @@ proof fn factor_comes_out(p: Rational, q: Rational, m: Int, n: Int, common: Int,
     == p.signed_square()
       .times(Rational { over: m })
       .times(q.signed_square().times(Rational { over: n }))
-}
-
-proof fn scaling_follows(found: Rational, p: Rational, q: Rational, factor: Int) {
-  spec scale = Rational { over: factor }
-
-  require found.equals(p.times(scale)), p.equals(q)
-
-  claim found.equals(q.times(scale))
 }
 
 // `common` comes out of both denominators, and then `cancelled` out of that and the numerator.

@@ -26,5 +26,6 @@ None.
 - Both kinds of zero give the double 0.0, never -0.0. A value that's too small for a double gives a zero with its sign.
 - `Spin.parse` takes an optional sign, then digits, and then nothing, `/2`, `.5` or `.0`. It fails on anything else, or on a spin that's out of range. `whole` and `half` panic on one that's out of range, and so does `couplings` if the largest total would be. `sqrt` panics in the same way on a number that isn't from 1 to 4,294,967,295, `Fraction` on a denominator of 0, and `to_value` on the fraction 0.
 - A table holds every symbol of its kind in which no three coupled spins total more than 3 × `max_spin`, which mustn't be negative. In a 9j symbol, those are the rows and the columns. It answers any forbidden symbol with zero. It holds no Clebsch-Gordan or recoupling coefficients, of three spins or of four, apart from those that are plain symbols because their normalizing factor is 1.
+- A Value or a Fraction has no saved format, such as `Bytes`, since reading one back would build it from parts.
 - Tables are in memory, and the package touches no files.
 - A table that would have more than `max_entries` entries is refused before any is worked out. The default is 100 million doubles or 5 million exact values, which is about a gigabyte.

@@ -62,6 +62,21 @@ fn main() {
 }
 ```
 
+To bring in a factor such as 1/3, make a fraction and turn it into a value:
+
+```stet
+import big { Integer, Nat }
+import local/wigner { Fraction }
+
+fn main() {
+  third = Fraction(Integer.from_int(2), Nat.from_u64(6))
+  Console.print("{third}")  // 1/3
+  Console.print("{third.to_value().mul(wigner.sqrt(12))}")  // 2/3*sqrt(3)
+}
+```
+
+Each nonzero value and each fraction has one form, so `==` compares them as numbers. You can read a `Surd`'s `fraction` and `radicand`, and a `Fraction`'s `numerator` and `denominator`, but can't change them or build either from them with braces. To take one apart with a pattern, give it a name first.
+
 demo/main.stet is a longer example.
 
 | Call | What it gives |
@@ -79,6 +94,8 @@ demo/main.stet is a longer example.
 | `sqrt(n)` | The Value of the root of n, which has to be from 1 to 4,294,967,295 |
 | `value.mul(other)` | The product, as a Value. If it's zero, it has the cause of a zero factor |
 | `value.squared()` | A Fraction, which has `add` and `mul` |
+| `Fraction(numerator, denominator)`, `Fraction.whole(n)` | A Fraction in lowest terms, from a `big.Integer` and a `big.Nat` of any length, or from an Int. A denominator of 0 panics |
+| `fraction.to_value()` | Its Value. The fraction 0 panics, since that zero would have no cause |
 | `FloatTable(kind, max_spin)`, `ExactTable(kind, max_spin)` | Every `:three_j`, `:six_j` or `:nine_j` symbol up to that spin. Those related by a symmetry share an entry. The three kinds have 72, 144 and 72 symmetries |
 | `stored.get(symbol)` | Its double or its Value, or none if the table doesn't hold it |
 
@@ -99,7 +116,7 @@ bench/main.stet gave these times on one core of a 2 GHz Xeon. They're for 6j sym
 
 The longest sums take time that grows as the square of the spins. Even a short one takes time in proportion to them, which is 10 s or more at the largest spin.
 
-With spins in the millions, an exact value can have millions of digits. It can then take tens of times as long as its double, which is about 40 s for 10,000 terms at spin 100 million, and `squared()` can take 15 times as long again. One double in several thousand is so near a midpoint that it needs the exact value too.
+With spins in the millions, an exact value can have millions of digits. It can then take tens of times as long as its double, which is about 40 s for 10,000 terms at spin 100 million, and `squared()` can take several times as long again. One double in several thousand is so near a midpoint that it needs the exact value too.
 
 A table grows as the fifth power of its spin for 3j symbols, and the sixth for 6j. A 6j table up to spin 20 has 3.3 million entries, and takes under a second to fill with doubles.
 
@@ -118,14 +135,16 @@ The longest 9j sums take time that grows as the cube of the spins. Each term nee
 
 A 9j table grows as the ninth power of its spin. It has 86,750 entries at spin 4, which take 0.3 s to fill, and 10 million at spin 15/2, which take 70 s. Each entry takes nine bytes more than in other tables. The default limits allow spin 19/2 for doubles and 13/2 for exact values, and refuse any larger one in under a second.
 
-On that EPYC, the product of two random 6j symbols takes 0.2 µs with spins up to 15, and 2 µs up to 200. With spins in the millions it takes about as long as `squared()`. A product's digits grow with each factor, so multiplying 1,000 6j symbols of spin 20 one by one takes 0.3 s, and 4,000 take 16 s. A root takes 0.02 µs for a small number, and 0.1 ms for the largest.
+On the Xeon, the product of two random 6j symbols takes 0.2 µs with spins up to 15, and 3 µs up to 200. A root takes 0.03 µs for a small number, and 0.1 ms for the largest.
+
+If either factor is short, a product's time is in proportion to the other's length, and so is that of a sum or a product of fractions. The exact value of (50000000 50000000 99990000; 0 0 0) takes 27 s to find, and 0.07 s to multiply by the root of 3. A product's digits grow with each factor, so multiplying 4,000 6j symbols of spin 20 one by one takes 0.08 s, and 40,000 take 8 s. Two long factors are far slower, at about 20 s for two symbols with spins of 10 to 20 million.
 
 ## How it works
 1. The selection rules are applied, and the bounds of Racah's sum are sorted into a *shape* that all symmetric symbols share (src/symbol.stet, src/shape.stet).
 2. Prime factors common to every term are counted and pulled out (src/factoring.stet, src/primes.stet, src/whole.stet).
 3. What's left is summed. One pass over a term's words multiplies it, divides it exactly and adds it to a total (src/series.stet, src/words.stet). The double of a small symbol skips the primes, and sums binomial coefficients in two words (src/small.stet).
 4. A double is estimated to at least 66 bits, and is settled exactly if that leaves its rounding in doubt (src/exact.stet).
-5. Squares, sums and products of fractions are reduced by a gcd that halves long numbers. It also finds what comes out from under the roots of two values that are multiplied (src/value.stet, src/gcd.stet).
+5. Squares, sums and products of fractions cancel common factors before they multiply, by a gcd that halves long numbers. It also finds what comes out from under the roots of two values that are multiplied (src/value.stet, src/gcd.stet).
 6. A 9j symbol is kept as the standard one of its 72 arrangements (src/square.stet), and summed in one that has the fewest terms (src/nine_j.stet). Its terms are products of exact 6j symbols, and all have the same square root, so only fractions are added (src/surds.stet).
 7. A 9j table lists the standard arrangements in order (src/catalog.stet), once a quick count has found that there may be room (src/census.stet).
 
@@ -138,7 +157,8 @@ The laws are in proved.stet, laws/values.stet, laws/nine_j.stet and laws/product
 - **Racah's sum loses nothing.** The sieve lists exactly the primes. The factors that are pulled out leave every term whole, so no division in a sum leaves a remainder. The long-integer multiplication, division, addition and subtraction are exact, and a division that would leave a remainder always fails.
 - **A zero names its cause.** A symbol or a coefficient is called forbidden exactly when it breaks a selection rule, and names the first that it breaks, in the order that NOTES.md gives. `exact()` passes that verdict on, so a zero by a rule is never reported as cancellation, or the reverse.
 - **Symmetric symbols agree exactly.** If one of Regge's symmetries relates two allowed 3j or 6j symbols, `exact()` gives them equal values, or opposite ones as the symmetry requires. So does `to_float()`. There's a law for each of four symmetries of either kind, which combine to give the rest. The same holds for all 72 arrangements of a 9j symbol, and those that keep its sign compare equal.
-- **Arithmetic on fractions is exact.** `squared()`, and Fraction's `add` and `mul`, give the right number.
+- **Arithmetic on fractions is exact.** Making a fraction, its `to_value()`, `add` and `mul`, and `squared()` give the right number.
+- **A value says that it's zero just when it's 0,** however you came by it. It's then `:forbidden` or `:cancelled`, so it has a cause.
 - **A product is exactly the product of its factors,** with its sign, in any order or grouping. That `==` finds two such nonzero products equal is only tested.
 - **A product is zero just when a factor is,** and keeps a zero factor's cause. A selection rule comes before cancellation, and the cause is the same in any order or grouping.
 - **A root is positive,** and times itself is exactly its number.
@@ -146,16 +166,14 @@ The laws are in proved.stet, laws/values.stet, laws/nine_j.stet and laws/product
 
 The proofs about doubles, for opposite symbols and for tables, don't tell 0.0 from -0.0.
 
-The proofs about zeros go by `is_zero()`, which is false for a `:nonzero` value that you build yourself, even from a fraction of 0.
-
 ## What's only tested
-- **That a double is the one nearest to the exact value,** with its sign even if it's zero, and that a product that's too large gives an infinity. Doubles and exact values are compared with a plain version of Racah's formulas for every 3j symbol up to spin 4, every 6j symbol up to spin 3, every 9j symbol up to spin 2, random larger ones and some that are very near a midpoint between doubles. So are random products of symbols and roots. Exact values are also compared with SymPy's. The scripts in test/ and slow/ check a few with spins from 200 up to the largest allowed.
+- **That a double is the one nearest to the exact value,** with its sign even if it's zero, and that a product that's too large gives an infinity. Doubles and exact values are compared with a plain version of Racah's formulas for every 3j symbol up to spin 4, every 6j symbol up to spin 3, every 9j symbol up to spin 2, random larger ones and some that are very near a midpoint between doubles. So are random products of symbols, roots and fractions. Exact values are also compared with SymPy's. The scripts in test/ and slow/ check a few with spins from 200 up to the largest allowed.
 - **That a 9j symbol's 72 arrangements have the same sum,** with the proper sign, and so that one which the parity rule forbids really is zero. The plain version sums each symbol as it's given.
-- **That a value or a fraction is in its one form:** in lowest terms, with no square under the root. `==` relies on that. It includes roots and products, but a `Surd` or a `Fraction` that you build yourself isn't put in that form.
-- That a product of two zeros names the earlier of their rules, and that `sqrt` panics on a number that's out of range.
+- **That a value or a fraction is in its one form:** in lowest terms, with no square under the root. `==` relies on that. It includes roots, products and the fractions that you make. The compiler stops a caller from building or changing one in any other way, and test/misuse.sh checks that it does.
+- That a product of two zeros names the earlier of their rules, and that `sqrt`, `Fraction` and `to_value()` panic on what they don't take.
 - **That squared coefficients in a complete set total exactly one.** The coefficients and the arithmetic are proved, but this identity isn't.
 - That a 3j or 6j table has no entries beyond one for each set of symmetric symbols, and that any table is refused just when it's too large.
-- That a call ends without a panic, and how its time grows with the spins.
+- That a call ends without a panic, and how its time grows with the spins or with a factor's length.
 - Making, reading and listing spins, and printing spins and values.
 
 ## What's checked at run time

@@ -131,7 +131,21 @@ These are the times for 9j symbols, on one core of an AMD EPYC that does the tab
 | All 200 | 14 ms | 14 ms |
 | All 1,000 | 0.8 s | 0.8 s |
 
-The longest 9j sums take time that grows as the cube of the spins. Each term needs three exact 6j symbols, and there are at most 2j + 1 terms, where j is the smallest spin. Three short terms at the largest spin take 25 s.
+The longest 9j sums take time that grows as the cube of the spins. Each term needs three exact 6j symbols, and there are at most 2j + 1 terms, where j is the smallest spin.
+
+**A 9j symbol can take minutes once its spins reach about 5,000.** If one spin is 10 or less, that starts when the others are about 100,000. A short sum needn't be quick, since its exact 6j symbols can have millions of digits even where their doubles take under a second. Flat rows get no short cut. So a smaller spin doesn't always mean a shorter wait: the three terms of {j j 1; j j 1; 1 1 2} are an easy case, and take 25 s at the largest spin, or 44 s on the Xeon.
+
+These are the times for a double. The first column was measured on the Xeon. The second is what a user saw on their own machine, with an earlier version whose products were slower.
+
+| Symbol | j | Xeon | Reported |
+|-|-|-|-|
+| Every spin j | 5,000 | 95 s | |
+| {j j 2j; j j 2j; j j 2j}, whose rows are flat | 10,000 | 45 s | 60 s |
+| {j j j; j j j; j j 10} | 100,000 | 110 s | |
+| {j j j; j j j; j j 0}, which has one term | 500,000 | 135 s | |
+| {3j 3j 6j; 5j 5j 6j; 4j 4j 10} | 1 million | 30 s | 46 s |
+| {3j 3j 6j; 5j 5j 6j; 4j 4j 100} | 1 million | 5 minutes | |
+| {3j 3j 6j; 5j 5j 6j; 4j 4j 0}, which has one term | 10 million | 12 s | 33 s |
 
 A 9j table grows as the ninth power of its spin. It has 86,750 entries at spin 4, which take 0.3 s to fill, and 10 million at spin 15/2, which take 70 s. Each entry takes nine bytes more than in other tables. The default limits allow spin 19/2 for doubles and 13/2 for exact values, and refuse any larger one in under a second.
 

@@ -133,9 +133,9 @@ These are the times for 9j symbols, on one core of an AMD EPYC that does the tab
 
 The longest 9j sums take time that grows as the cube of the spins. Each term needs three exact 6j symbols, and there are at most 2j + 1 terms, where j is the smallest spin.
 
-**A 9j symbol can take minutes once its spins reach about 5,000.** If one spin is 10 or less, that starts when the others are about 100,000. A short sum needn't be quick, since its exact 6j symbols can have millions of digits even where their doubles take under a second. Flat rows get no short cut. So a smaller spin doesn't always mean a shorter wait: the three terms of {j j 1; j j 1; 1 1 2} are an easy case, and take 25 s at the largest spin, or 44 s on the Xeon.
+**A 9j symbol can take minutes once its spins reach about 5,000.** With one spin as small as 10, that starts when the others are about 100,000, and with a spin of 0 at a few hundred thousand. A short sum needn't be quick, since its exact 6j symbols can have millions of digits even where their doubles take under a second. Flat rows get no short cut. So a smaller spin doesn't always mean a shorter wait: the three terms of {j j 1; j j 1; 1 1 2} are an easy case, and take 25 s at the largest spin, or 44 s on the Xeon.
 
-These are the times for a double. The first column was measured on the Xeon. The second is what a user saw on their own machine, with an earlier version whose products were slower.
+These are the times for a double. The reported ones are what a user saw on their own machine, with an earlier version whose products were slower.
 
 | Symbol | j | Xeon | Reported |
 |-|-|-|-|

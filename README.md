@@ -75,7 +75,7 @@ fn main() {
 }
 ```
 
-Each nonzero value and each fraction has one form, so `==` compares them as numbers. You can read a `Surd`'s `fraction` and `radicand`, and a `Fraction`'s `numerator` and `denominator`, but can't change them or build either from them with braces. To take one apart with a pattern, give it a name first.
+Each nonzero value and each fraction has one form, so `==` compares them as numbers. You can read a `Surd`'s `fraction` and `radicand`, and a `Fraction`'s `numerator` and `denominator`, but can't change them or build either from them with braces. To take one apart with a pattern, give it a name first. A value or a fraction has no saved format, such as `Bytes`, since reading one back would build it from parts.
 
 demo/main.stet is a longer example.
 
@@ -91,7 +91,7 @@ demo/main.stet is a longer example.
 | `symbol.exact()` | A Value: `:forbidden(rule)`, `:cancelled` or `:nonzero(surd)` |
 | `symbol.to_float()`, `value.to_float()` | The nearest double. For a product that's too large, an infinity with its sign |
 | `symbol.broken_rule()` | The selection rule that makes it zero, if any, without summing |
-| `sqrt(n)` | The Value of the root of n, which has to be from 1 to 4,294,967,295 |
+| `sqrt(n)` | The Value of the root of n, which has to be from 1 to 4,294,967,295. Any other n panics |
 | `value.mul(other)` | The product, as a Value. If it's zero, it has the cause of a zero factor |
 | `value.squared()` | A Fraction, which has `add` and `mul` |
 | `Fraction(numerator, denominator)`, `Fraction.whole(n)` | A Fraction in lowest terms, from a `big.Integer` and a `big.Nat` of any length, or from an Int. A denominator of 0 panics |
@@ -176,7 +176,7 @@ The laws are in proved.stet, laws/values.stet, laws/nine_j.stet and laws/product
 - **A product is exactly the product of its factors,** with its sign, in any order or grouping. That `==` finds two such nonzero products equal is only tested.
 - **A product is zero just when a factor is,** and keeps a zero factor's cause. A selection rule comes before cancellation, and the cause is the same in any order or grouping.
 - **A root is positive,** and times itself is exactly its number.
-- **A table gives what evaluating gives.** It answers every forbidden symbol, and each symbol of its kind in which no three coupled spins total more than 3 × `max_spin`. That includes all those with no spin above `max_spin`, and some larger ones. It returns none for any other symbol, and for an allowed coefficient whose normalizing factor isn't 1. A 9j table has just one entry for each set of symmetric allowed symbols, and no others.
+- **A table gives what evaluating gives.** It answers every forbidden symbol, and each symbol of its kind in which no three coupled spins total more than 3 × `max_spin`. In a 9j symbol, those are the rows and the columns. That includes all those with no spin above `max_spin`, and some larger ones. It returns none for any other symbol, and for an allowed coefficient whose normalizing factor isn't 1. A 9j table has just one entry for each set of symmetric allowed symbols, and no others.
 
 The proofs about doubles, for opposite symbols and for tables, don't tell 0.0 from -0.0.
 

@@ -12,6 +12,25 @@ fn row(text: Str) -> [Spin; 3] {
   [Spin.parse(a), Spin.parse(b), Spin.parse(c)]
 }
 
+test "the largest whole spin is 1,073,741,823" { expect "{whole(1_073_741_823)}" == "1073741823" }
+
+test "asking for a whole spin that's out of range panics" {
+  n = each(1_073_741_824, -1_073_741_824)
+  sim.allow_panics(1)
+  expect tasks.isolated(() => whole(n)) fails tasks.StopReport { reason: :panic, .. }
+}
+
+test "the largest spin couples with 0 to itself alone, and coupling it with 1/2 panics" {
+  largest = half(2_147_483_647)
+  expect largest.couplings(whole(0)) == [largest]
+
+  sim.allow_panics(1)
+  expect tasks.isolated(() => largest.couplings(half(1))) fails tasks.StopReport {
+    reason: :panic,
+    ..,
+  }
+}
+
 fn three_j_text(j: Str, m: Str) -> Text { "{three_j(row(j), row(m)).exact()}" }
 fn six_j_text(top: Str, bottom: Str) -> Text { "{six_j(row(top), row(bottom)).exact()}" }
 
@@ -76,6 +95,14 @@ test "transposing keeps a 9j symbol, and swapping two rows of an odd one negates
   expect original != original.negated()
 }
 
+test "a 9j symbol with a spin of 0 is a 6j symbol over a root" {
+  symbol = nine_j_of("3 5/2 3/2; 1 3/2 3/2; 2 2 0")
+  expect "{symbol.exact()}" == "2/525*sqrt(70)" and symbol.to_float() == 0.03187276291558383
+
+  six = six_j(row("3 5/2 3/2"), row("3/2 1 2")).exact()
+  expect "{six}" == "-4/105*sqrt(14)" and symbol.exact().mul(sqrt(20)) == six.negated()
+}
+
 const nine_j_zeros: List<(Text, Value)> = [
   ("1 1 1; 1 1 1; 1 1 -1", :forbidden(:negative_spin)),
   ("1 1 1; 1 1 1; 1 1 3", :forbidden(:triangle)),
@@ -92,6 +119,18 @@ test "a 9j symbol that's zero says why, and its double is 0.0" {
   }
 }
 
+// The coefficient for three spins of 1/2 with a total of 1/2.
+fn three_halves_text(j12: Int, j23: Int) -> Text {
+  "{recoupling([half(1); 3], whole(j12), whole(j23), half(1)).exact()}"
+}
+
+test three_halves_text {
+  0, 0 => "-1/2"
+  0, 1 => "1/2*sqrt(3)"
+  1, 0 => "1/2*sqrt(3)"
+  1, 1 => "1/2"
+}
+
 // The coefficient for a p electron and a d electron, where `totals` is L, S and J.
 fn ls_to_jj(j1: Str, j2: Str, totals: Str) -> Symbol {
   four_spin_recoupling(row("1 1/2 {j1}"), row("2 1/2 {j2}"), row(totals))
@@ -105,6 +144,12 @@ test ls_to_jj_text {
   "1/2", "3/2", "2 1 1" => "1/2*sqrt(2)"
   "3/2", "3/2", "2 1 1" => "-1/5*sqrt(10)"
   "3/2", "5/2", "2 1 1" => "-1/10*sqrt(10)"
+}
+
+test "a coefficient of four spins can be negated before it's evaluated" {
+  negated = ls_to_jj("3/2", "3/2", "2 1 1").negated()
+  expect "{negated.exact()}" == "1/5*sqrt(10)" and negated.to_float() == 0.6324555320336759
+  expect FloatTable(:nine_j, whole(3)).get(negated) is none
 }
 
 test "a coefficient of four spins is zero for the same cause as its 9j symbol" {
@@ -143,6 +188,40 @@ test "a 9j table of spin 2 holds the small 9j symbols, and nothing else" {
     six_j(row("1 1 1"), row("1 1 1")),
   ] {
     expect floats.get(missing) is none and values.get(missing) is none
+  }
+}
+
+test "swapping a 9j symbol's rows and negating it each change its sign, from a table or not" {
+  (floats, values) = (FloatTable(:nine_j, whole(3)), ExactTable(:nine_j, whole(3)))
+  swapped = nine_j_of("1 3/2 3/2; 3 5/2 3/2; 2 2 0")
+  for (symbol, text, float) in [
+    (swapped, "-2/525*sqrt(70)", -0.03187276291558383),
+    (swapped.negated(), "2/525*sqrt(70)", 0.03187276291558383),
+  ] {
+    expect "{symbol.exact()}" == text and symbol.to_float() == float
+    expect values.get(symbol) == symbol.exact() and floats.get(symbol) == float
+  }
+}
+
+test "a table of spin 0 has one entry, which a limit of 1 allows and a limit of 0 refuses" {
+  kind = each(Kind.all)
+  expect FloatTable(kind, whole(0), max_entries: 1).size() == 1
+  expect ExactTable(kind, whole(0), max_entries: 1).size() == 1
+  expect FloatTable(kind, whole(0), max_entries: 0) fails TooLarge { max_entries: 0 }
+  expect ExactTable(kind, whole(0), max_entries: 0) fails TooLarge { max_entries: 0 }
+}
+
+test "asking for a table of a negative spin panics" {
+  kind = each(Kind.all)
+  sim.allow_panics(2)
+  expect tasks.isolated(() => FloatTable(kind, half(-1))) fails tasks.StopReport {
+    reason: :panic,
+    ..,
+  }
+
+  expect tasks.isolated(() => ExactTable(kind, half(-1))) fails tasks.StopReport {
+    reason: :panic,
+    ..,
   }
 }
 
@@ -278,6 +357,18 @@ test "a third of the root of 3 is a symbol's value, and roots of 3 undo its powe
   for _ in 0..1000 { product = product.mul(factor) }
   for _ in 0..1000 { product = product.mul(sqrt(3)) }
   expect "{product}" == "1"
+}
+
+test "a fraction near the smallest double rounds to even, keeps its sign and isn't zero" {
+  (numerator, expected) = each((2, 5e-324), (1, 0.0), (-1, -0.0), (-3, -1e-323))
+  tiny = Fraction(Integer.from_int(numerator), Nat.from_u64(1).shl(1075)).to_value()
+  expect tiny.to_float().bits() == expected.bits() and not tiny.is_zero()
+}
+
+test "the most negative Int negates and squares without overflow" {
+  negated = Fraction.whole(Int.min_value()).to_value().negated()
+  expect "{negated}" == "9223372036854775808"
+  expect "{negated.squared()}" == "85070591730234615865843651857942052864"
 }
 
 test "the fraction 0 is the square of either kind of zero" {

@@ -6,6 +6,7 @@
 // Such steps can be undone, so even ones that were guessed wrongly keep the common divisors.
 
 import big { Integer, Nat }
+import ./long { divide, is_one }
 
 // `Nat.gcd` is quicker for numbers up to this long.
 const default_short_bits = 200_000
@@ -15,6 +16,30 @@ const min_jump_bits = 32
 
 // The number x * a + y * b, where a and b are the two that `halve` started with.
 data Remainder { size: Nat, x: Integer, y: Integer }
+
+// Returns a and b without their greatest common divisor, and then that divisor. They can't both
+// be 0. Nothing is proved of a gcd, so this checks that it divides.
+pub fn cancel(a: Nat, b: Nat) -> (Nat, Nat, Nat) {
+  claim result.0.value() * result.2.value() == a.value()
+  claim result.1.value() * result.2.value() == b.value()
+  claim result.2.value() > 0
+
+  if a.to_u64() is some(x) and b.to_u64() is some(y) {
+    common = x.gcd(y)
+    if common == 1 { return (copy a, copy b, Nat.from_u64(1)) }
+    if x % common != 0 or y % common != 0 { panic("a common factor divides both sides") }
+    return (Nat.from_u64(x / common), Nat.from_u64(y / common), Nat.from_u64(common))
+  }
+
+  common = of(a, b)
+  if is_one(common) { return (copy a, copy b, common) }
+  (left, right) = (divide(a, common), divide(b, common))
+  if not (left.remainder.is_zero() and right.remainder.is_zero()) {
+    panic("a common factor divides both sides")
+  }
+
+  (take left.quotient, take right.quotient, common)
+}
 
 // Returns what `a.gcd(b)` would.
 pub fn of(a: Nat, b: Nat, short_bits: Size = default_short_bits) -> Nat {
@@ -74,8 +99,4 @@ fn Remainder.applied_to(self, a: Remainder, b: Remainder) -> Remainder {
   } else {
     Remainder { size: size.magnitude, x, y }
   }
-}
-
-fn divide(number: Nat, divisor: Nat) -> big.NatDivision {
-  number.div_rem(divisor) else panic("the divisor has some bits")
 }

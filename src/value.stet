@@ -5,6 +5,7 @@ part proofs/value
 
 import big { Integer, Nat }
 import ./gcd
+import ./long { is_one }
 import ./rational { Rational }
 import ./rule { Rule }
 
@@ -114,7 +115,7 @@ fn product(a: Surd, b: Surd) -> Surd {
     .equals(Value.nonzero(a).signed_square().times(Value.nonzero(b).signed_square()))
 
   // A prime that's under both roots comes out from under them.
-  (left, right, common) = cancel(a.radicand, b.radicand)
+  (left, right, common) = gcd.cancel(a.radicand, b.radicand)
   radicand = left.mul(right)
   outside = a.fraction.mul(b.fraction)
   spec unscaled = outside.rational()
@@ -133,7 +134,7 @@ pub fn Value.to_float(self) -> F64 {
   // Take the root to over 64 bits, and add a last bit that says whether anything was left over.
   shift = max(66 + (under.bit_length() - over.bit_length()) / 2, 0)
   scaled = over.shl(2 * shift)
-  root = divided(scaled, under).sqrt()
+  root = long.divide(scaled, under).quotient.sqrt()
   is_inexact = root.pow(2).mul(under) != scaled
   bits = root.shl(1).to_integer().add_int(Int(is_inexact))
 
@@ -164,7 +165,7 @@ pub fn Fraction.new(numerator: Integer, denominator: Nat) -> Fraction {
 
   claim result.rational().equals(Rational { over: numerator.value(), under: denominator.value() })
 
-  (over, under, _) = cancel(numerator.magnitude, denominator)
+  (over, under, _) = gcd.cancel(numerator.magnitude, denominator)
   with_sign(numerator.negative, over, under)
 }
 
@@ -187,14 +188,15 @@ pub fn Fraction.add(self, other: Fraction) -> Fraction {
   claim result.rational().equals(@rational().plus(other.rational()))
 
   if @is_tiny() and other.is_tiny() {
-    sum = multiplied(@numerator, other.denominator).add(multiplied(other.numerator, @denominator))
+    sum = long.multiply(@numerator, other.denominator)
+      .add(long.multiply(other.numerator, @denominator))
     return Fraction(sum, @denominator.mul(other.denominator))
   }
 
   // Only what the denominators share can cancel against the sum.
-  (left, right, common) = cancel(@denominator, other.denominator)
-  sum = multiplied(@numerator, right).add(multiplied(other.numerator, left))
-  (over, under, cancelled) = cancel(sum.magnitude, common)
+  (left, right, common) = gcd.cancel(@denominator, other.denominator)
+  sum = long.multiply(@numerator, right).add(long.multiply(other.numerator, left))
+  (over, under, cancelled) = gcd.cancel(sum.magnitude, common)
   proof adding_keeps_the_value(
     @rational(),
     other.rational(),
@@ -217,8 +219,8 @@ pub fn Fraction.mul(self, other: Fraction) -> Fraction {
 
   // A numerator can only cancel against the other denominator. So if either fraction is short, no
   // gcd is of two long numbers.
-  (a, d, _) = cancel(@numerator.magnitude, other.denominator)
-  (c, b, _) = cancel(other.numerator.magnitude, @denominator)
+  (a, d, _) = gcd.cancel(@numerator.magnitude, other.denominator)
+  (c, b, _) = gcd.cancel(other.numerator.magnitude, @denominator)
   with_sign(@numerator.negative != other.numerator.negative, a.mul(c), b.mul(d))
 }
 
@@ -226,8 +228,8 @@ fn Fraction.scaled(take self, factor: Nat) -> Fraction {
   claim result.rational().equals((old self).rational().times(Rational { over: factor.value() }))
 
   if is_one(factor) { return self }
-  (over, under, _) = cancel(factor, @denominator)
-  Fraction { numerator: multiplied(@numerator, over), denominator: under }
+  (over, under, _) = gcd.cancel(factor, @denominator)
+  Fraction { numerator: long.multiply(@numerator, over), denominator: under }
 }
 
 // The sides of two such fractions multiply within a word, where one gcd is quicker than two.
@@ -238,44 +240,6 @@ fn Fraction.is_tiny(self) -> Bool {
 fn with_sign(is_negative: Bool, take over: Nat, take under: Nat) -> Fraction {
   Fraction { numerator: Integer.from_sign_and_magnitude(is_negative, over), denominator: under }
 }
-
-// Returns a and b without their greatest common divisor, and then that divisor. They can't both
-// be 0.
-fn cancel(a: Nat, b: Nat) -> (Nat, Nat, Nat) {
-  claim result.0.value() * result.2.value() == a.value()
-  claim result.1.value() * result.2.value() == b.value()
-  claim result.2.value() > 0
-
-  if a.to_u64() is some(x) and b.to_u64() is some(y) {
-    common = x.gcd(y)
-    if common == 1 { return (copy a, copy b, Nat.from_u64(1)) }
-    if x % common != 0 or y % common != 0 { panic("a common factor divides both sides") }
-    return (Nat.from_u64(x / common), Nat.from_u64(y / common), Nat.from_u64(common))
-  }
-
-  common = gcd.of(a, b)
-  if is_one(common) { return (copy a, copy b, common) }
-  (without_factor(a, common), without_factor(b, common), common)
-}
-
-// Nothing is proved of a gcd, so this checks that it divides.
-fn without_factor(number: Nat, factor: Nat) -> Nat {
-  claim result.value() * factor.value() == number.value()
-
-  division = number.div_rem(factor) else panic("a common factor isn't zero")
-  if not division.remainder.is_zero() { panic("a common factor divides both sides") }
-  division.quotient
-}
-
-fn multiplied(number: Integer, factor: Nat) -> Integer {
-  Integer.from_sign_and_magnitude(number.negative, number.magnitude.mul(factor))
-}
-
-fn divided(number: Nat, divisor: Nat) -> Nat {
-  number.div_rem(divisor)?.quotient else panic("a denominator isn't zero")
-}
-
-fn is_one(number: Nat) -> Bool { number.to_u64() == 1 }
 
 // Says that two doubles are the same, except that one may be 0.0 and the other -0.0.
 pub spec fn is_same_number(a: F64, b: F64) -> Bool { a == b or a.is_nan() and b.is_nan() }

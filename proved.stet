@@ -3,6 +3,7 @@
 
 part laws/values, laws/value_lemmas, laws/nine_j, laws/nine_j_lemmas, laws/products
 
+import ./src/doubles { is_same_number }
 import ./src/factorial { factorial }
 import ./src/nine_j as sums { NineJ }
 import ./src/racah { Bounds, Nine, Triple, factorials_of }
@@ -13,7 +14,7 @@ import ./src/spin { Spin }
 import ./src/square { Order, Square, Symmetry }
 import ./src/symbol { Symbol, form_of }
 import ./src/tables { ExactTable, FloatTable, Kind }
-import ./src/value { Value, is_same_number }
+import ./src/value { Value }
 import ./wigner { clebsch_gordan, four_spin_recoupling, nine_j, recoupling, six_j, sqrt, three_j }
 
 spec fn is_triad(a: Spin, b: Spin, c: Spin) -> Bool {

@@ -10,19 +10,19 @@ import ./series { Series }
 import ./value { Fraction, Surd, Value }
 import ./words { Factors, product_of }
 
-// The number sum * numerator / denominator * sqrt(radicand). The last three aren't multiplied out,
-// since a double doesn't need that.
-pub data Product { sum: big.Integer, numerator: Factors, denominator: Factors, radicand: Factors }
+// The number sum * numerator / denominator * sqrt(radicand), before it's reduced to a Value. The
+// last three aren't multiplied out, since a double doesn't need that.
+pub data Unreduced { sum: big.Integer, numerator: Factors, denominator: Factors, radicand: Factors }
 
-pub spec fn Product.signed_square(self) -> Rational {
+pub spec fn Unreduced.signed_square(self) -> Rational {
   value.signed_square(@sum.value() * @numerator.value(), @denominator.value(), @radicand.value())
 }
 
-pub spec fn Product.has_positive_factors(self) -> Bool {
+pub spec fn Unreduced.has_positive_factors(self) -> Bool {
   @numerator.value() > 0 and @denominator.value() > 0 and @radicand.value() > 0
 }
 
-pub fn evaluate(series: Series) -> Product {
+pub fn evaluate(series: Series) -> Unreduced {
   proved require series.is_bounded()
 
   claim result.has_positive_factors() and result.signed_square().equals(series.signed_square())
@@ -36,10 +36,10 @@ pub fn evaluate(series: Series) -> Product {
     panic("every term is whole")
   }
 
-  Product { sum, numerator, denominator, radicand }
+  Unreduced { sum, numerator, denominator, radicand }
 }
 
-pub fn Product.to_value(take self) -> Value {
+pub fn Unreduced.to_value(take self) -> Value {
   proved require @has_positive_factors()
 
   claim result is not :forbidden(_)
@@ -52,7 +52,7 @@ pub fn Product.to_value(take self) -> Value {
   spec before = (@sum.value(), @numerator.value(), @denominator.value(), @radicand.value())
   negative = @sum.negative
   var sum = take @sum.magnitude.limbs, denominator = take @denominator.words
-  cancel(edit sum, edit denominator)
+  cancel_by_words(edit sum, edit denominator)
   proof cancelling_keeps_the_value(
     before.0,
     before.1,
@@ -68,7 +68,7 @@ pub fn Product.to_value(take self) -> Value {
 }
 
 // Divides out what a number shares with a product, a word at a time.
-inline fn cancel(edit number: List<u64>, edit factors: [u64]) {
+inline fn cancel_by_words(edit number: List<u64>, edit factors: [u64]) {
   claim words.value(number) * product_of(old factors)
     == words.value(old number) * product_of(factors)
   claim if product_of(old factors) > 0 { product_of(factors) > 0 }
@@ -89,7 +89,7 @@ inline fn cancel(edit number: List<u64>, edit factors: [u64]) {
   }
 }
 
-pub fn Product.to_float(take self) -> F64 {
+pub fn Unreduced.to_float(take self) -> F64 {
   proved require @has_positive_factors()
 
   if @sum.is_zero() { return 0.0 }
@@ -97,8 +97,8 @@ pub fn Product.to_float(take self) -> F64 {
   if @sum.negative { -size } else { size }
 }
 
-// Returns the nearest double to the product's size, unless that takes exact arithmetic to settle.
-simd fn Product.estimate_size(self) -> F64? {
+// Returns the nearest double to the number's size, unless that takes exact arithmetic to settle.
+simd fn Unreduced.estimate_size(self) -> F64? {
   (sum, sum_exponent) = pair.leading(@sum.magnitude.limbs)
   (over, over_exponent) = estimate_product(@numerator.words)
   (under, under_exponent) = estimate_product(@denominator.words)

@@ -225,11 +225,11 @@ test "a symbol that's near a midpoint is rounded by its exact value" {
   }
 }
 
-// Checks the number that's this far from one double to the next, as a product with a spare factor.
+// Checks the number that's this far from one double to the next, with a spare factor on each side.
 fn check_estimate(below: F64, way: Way, spare: Word) {
   above = below.nextafter(2.0)
   sum = times_2_to_1200(below).mul_int(1024 - way).add(times_2_to_1200(above).mul_int(way))
-  product = Product {
+  number = Unreduced {
     sum,
     numerator: Factors { words: [spare] },
     denominator: Factors { words: List.filled(22, u64(1) << 55) + [spare, spare] },
@@ -237,10 +237,10 @@ fn check_estimate(below: F64, way: Way, spare: Word) {
   }
 
   expected: F64? = if way < 512 { below } else if way > 512 { above } else { none }
-  expect product.estimate_size() == expected
+  expect number.estimate_size() == expected
 }
 
-test "at every size, only a product that's near a midpoint is left to exact arithmetic" (
+test "at every size, only an unreduced number that's near a midpoint is left to exact arithmetic" (
   mantissa: Mantissa,
   way: Way,
   spare: Word,
@@ -255,11 +255,11 @@ test "that holds next to zero and to the smallest normal double" {
   check_estimate(below, each(1, 255, 257, 511, 512, 513, 767, 769, 1023), 3)
 }
 
-test "a product at a midpoint, or a hair from one, is rounded by its exact value" {
+test "an unreduced number at a midpoint, or a hair from one, is rounded by its exact value" {
   (hair, expected) = each((-1, 1.0), (0, 1.0), (1, 1.0 + F64.epsilon()))
   sum = big.Integer.from_int((1 << 53) + 1).shl(126 - 53).add_int(hair)
   denominator = Factors { words: [1 << 63, 1 << 63] }
-  expect Product { sum, numerator: Factors {}, denominator, radicand: Factors {} }.to_float()
+  expect Unreduced { sum, numerator: Factors {}, denominator, radicand: Factors {} }.to_float()
     == expected
 }
 

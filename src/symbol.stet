@@ -168,9 +168,9 @@ pub fn Allowed.exact(self) -> Value {
   claim result.is_zero() == (@signed_square().over == 0)
 
   series = Series.of(@shape, @weights)
-  product = exact.evaluate(series)
-  spec square = product.signed_square()
-  unsigned = product.to_value()
+  unreduced = exact.evaluate(series)
+  spec square = unreduced.signed_square()
+  unsigned = unreduced.to_value()
   proof {
     rational.equality_chains(unsigned.signed_square(), square, series.signed_square())
   }
@@ -194,8 +194,8 @@ inline fn nonzero_float(series: Series) -> F64? {
     return if float == 0.0 { none } else { float }
   }
 
-  product = exact.evaluate(series)
-  if product.sum.is_zero() { none } else { product.to_float() }
+  unreduced = exact.evaluate(series)
+  if unreduced.sum.is_zero() { none } else { unreduced.to_float() }
 }
 
 // Turns the double of the shape into that of the symbol. Subtracting keeps a zero positive.

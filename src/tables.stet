@@ -2,13 +2,14 @@
 // entry, and those that break a selection rule need none.
 
 import ./catalog { Catalog }
+import ./doubles { is_same_number }
 import ./layout { Layout }
 import ./nine_j { NineJ }
 import ./shape { Shape }
 import ./spin { Spin }
 import ./square { Square }
 import ./symbol { Allowed, Symbol }
-import ./value { Value, is_same_number }
+import ./value { Value }
 
 pub type Kind = three_j | six_j | nine_j
 

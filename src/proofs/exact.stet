@@ -1,4 +1,4 @@
-// Lemmas that a product has the series' value.
+// Lemmas that a number has the series' value, before it's reduced and after.
 
 part of exact
 

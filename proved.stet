@@ -14,7 +14,7 @@ import ./src/spin { Spin }
 import ./src/square { Order, Square, Symmetry }
 import ./src/symbol { Symbol, form_of }
 import ./src/tables { ExactTable, FloatTable, Kind }
-import ./src/value { Value }
+import ./src/value { Value, is_value }
 import ./wigner { clebsch_gordan, four_spin_recoupling, nine_j, recoupling, six_j, sqrt, three_j }
 
 spec fn is_triad(a: Spin, b: Spin, c: Spin) -> Bool {

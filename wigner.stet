@@ -5,7 +5,6 @@ pub module
 import ./src/rational
 import ./src/rule
 import ./src/spin
-import ./src/surds
 import ./src/symbol
 import ./src/tables
 import ./src/value
@@ -42,7 +41,7 @@ pub fn sqrt(n: Int) -> Value {
 
   claim result.signed_square().equals(Rational { over: n })
 
-  surds.root(n)
+  value.sqrt(n)
 }
 
 // Returns the 3j symbol with the top row j1, j2, j3 and the bottom row m1, m2, m3.

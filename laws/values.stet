@@ -39,11 +39,6 @@ spec fn six_j_formula(top: [Spin; 3], bottom: [Spin; 3]) -> Rational {
   racah.six_j(Triple.of(twice(top)), Triple.of(twice(bottom)))
 }
 
-// Says that the value is this number, and is one of the two zeros just if the number is 0.
-spec fn is_value(found: Value, signed_square: Rational) -> Bool {
-  found.signed_square().equals(signed_square) and found.is_zero() == (signed_square.over == 0)
-}
-
 pub proof fn three_j_is_exact(j: [Spin; 3], m: [Spin; 3]) {
   claim if three_j(j, m).exact() returns found { is_value(found, three_j_formula(j, m)) }
 

@@ -1,8 +1,8 @@
 import random
 import ./model { Ratio }
 import ./samples
-import ./surds
 import ./symbol { Symbol }
+import ./value { sqrt }
 
 type Weight = Int where 0 <= it <= 16
 type Loops = Int where 0 <= it <= 4
@@ -104,7 +104,7 @@ test "a larger 9j symbol agrees with its sum of 6j symbols" (short: [Loops; 9], 
 // Returns the factor's value, and its signed square by the model.
 fn Factor.evaluate(self) -> (Value, Ratio) {
   match self {
-    :root(n) => (surds.root(n), model.root(n))
+    :root(n) => (sqrt(n), model.root(n))
     :fraction(over, under) => {
       made = Fraction(big.Integer.from_int(over), big.Nat.from_u64(u64(under)))
       (made.to_value(), model.fraction(over, under))
@@ -128,7 +128,7 @@ test "a product agrees with the formulas, in any order and grouping" (
   factors: FewFactors,
   seed: u32,
 ) {
-  var product = surds.root(1), expected = model.root(1), parts: List<Value> = [surds.root(1)]
+  var product = sqrt(1), expected = model.root(1), parts: List<Value> = [sqrt(1)]
   for factor in factors {
     (value, square) = factor.evaluate()
     (product, expected) = (product.mul(value), expected.mul(square))
@@ -151,7 +151,7 @@ test "a product's double is the nearest at every size, until it's zero or infini
   (factor, last) =
     each((Factor.root(399), F64.infinity()), (Factor.six_j([2, 1, 1, 1], [1, 1, 1]), 0.0))
   (step, square) = factor.evaluate()
-  var product = surds.root(1), expected = model.root(1)
+  var product = sqrt(1), expected = model.root(1)
   for _ in 0..270 {
     (product, expected) = (product.mul(step), expected.mul(square))
     if product.to_float().is_finite() { check_value(product, expected, 10) }

@@ -10,9 +10,8 @@ import ./rational { Rational }
 import ./shape as shapes { Count, is_odd }
 import ./spin { max_twice }
 import ./square { Order, Square, Symmetry }
-import ./surds { is_value }
 import ./symbol { Allowed }
-import ./value { Value }
+import ./value { Value, is_value, sqrt }
 
 // 2j + 1, for some spin j.
 pub type Weight = Int where 1 <= it <= max_twice + 1
@@ -33,6 +32,7 @@ spec fn with_weights(square: Square, weights: [Weight; 4], count: Int) -> Ration
 }
 
 pub fn NineJ.exact(self) -> Value {
+  claim result is not :forbidden(_)
   claim is_value(result, @signed_square())
 
   @signed_value(weighted(@square, @weights))
@@ -53,20 +53,20 @@ pub inline fn NineJ.signed_float(self, float: F64) -> F64 {
 }
 
 // Turns the value of the square into that of the symbol.
-pub inline fn NineJ.signed_value(self, take value: Value) -> Value {
-  surds.negated_if(value, @is_negated)
-}
+pub inline fn NineJ.signed_value(self, take value: Value) -> Value { value.negated_if(@is_negated) }
 
 fn weighted(square: Square, weights: [Weight; 4]) -> Value {
   require square.has_triangles()
 
+  claim result is not :forbidden(_)
   claim is_value(result, with_weights(square, weights, 4))
 
   var product = evaluate(square)
   for at, weight in weights {
+    invariant product is not :forbidden(_)
     invariant is_value(product, with_weights(square, weights, at))
 
-    if weight > 1 { product = surds.product(product, surds.root(weight)) }
+    if weight > 1 { product = product.mul(sqrt(weight)) }
   }
 
   product
@@ -75,11 +75,12 @@ fn weighted(square: Square, weights: [Weight; 4]) -> Value {
 fn evaluate(square: Square) -> Value {
   proved require square.has_triangles()
 
+  claim result is not :forbidden(_)
   claim is_value(result, square.summed_by(to_fewest_terms(square)))
 
   symmetry = to_fewest_terms(square)
   proof square.keeps_triangles(symmetry)
-  surds.negated_if(sum_terms(square.arranged(symmetry)), square.is_negated_by(symmetry))
+  sum_terms(square.arranged(symmetry)).negated_if(square.is_negated_by(symmetry))
 }
 
 // One arrangement can have a single term where another has millions. Reordering the columns gives
@@ -114,11 +115,13 @@ fn sum_terms(square: Square) -> Value {
 
   proved require nine.has_triads()
 
+  claim result is not :forbidden(_)
   claim is_value(result, nine.signed_square())
 
   var total = Value.cancelled
   proof nine.sum_skips(0, lowest_x(square))
   for k in 0..count_terms(square) {
+    invariant total is not :forbidden(_)
     invariant is_value(
       total,
       nine.sum(lowest_x(square) + 2 * k).signed_square().times(nine.under_root()),
@@ -127,7 +130,7 @@ fn sum_terms(square: Square) -> Value {
     x = lowest_x(square) + 2 * k
     prove nine.has_term(x) and not nine.has_term(x + 1)
     proof nine.term_splits(x)
-    total = surds.sum(total, term(square, x))
+    total = total.add(term(square, x))
   }
 
   spec end = lowest_x(square) + 2 * count_terms(square)
@@ -139,13 +142,16 @@ fn sum_terms(square: Square) -> Value {
 fn term(square: Square, x: Count) -> Value {
   proved require square.nine().has_triads(), square.nine().has_term(x)
 
+  claim result is not :forbidden(_)
   claim is_value(result, square.nine().term(x))
 
   [[a, b, c], [d, e, f], [g, h, i]] = square.rows
 
   // The two roots of 2x + 1 go with the first 6j symbol.
-  first_two = surds.product(six_j([a, d, g], [h, i, x], x + 1), six_j([b, e, h], [d, x, f], 1))
-  surds.negated_if(surds.product(first_two, six_j([c, f, i], [x, a, b], 1)), is_odd(x))
+  six_j([a, d, g], [h, i, x], x + 1)
+    .mul(six_j([b, e, h], [d, x, f], 1))
+    .mul(six_j([c, f, i], [x, a, b], 1))
+    .negated_if(is_odd(x))
 }
 
 // Returns an allowed 6j symbol times a weight. It doesn't take Spins, since x can be too large for
@@ -158,6 +164,7 @@ fn six_j(top: [Int; 3], bottom: [Int; 3], weight: Count) -> Value {
     racah.six_j_bounds(upper, lower).last() < 1 << 32
   proved require 1 <= weight <= bottom[2] + 1
 
+  claim result is not :forbidden(_)
   claim is_value(result, racah.six_j(upper, lower).times(Rational { over: weight * weight }))
 
   proof shapes.six_j_rows_have_the_value(top, bottom)

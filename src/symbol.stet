@@ -131,7 +131,6 @@ pub fn Symbol.exact(self) -> Value {
   // A selection rule is given as the cause of a zero just when the symbol breaks it.
   claim if result is :forbidden(rule) { @broken_rule() == rule } else { @broken_rule() is none }
   claim result.signed_square().equals(@signed_square())
-  claim result.is_zero() == (@signed_square().over == 0)
 
   match @form {
     :forbidden(rule) => :forbidden(rule)
@@ -165,7 +164,6 @@ pub fn Allowed.exact(self) -> Value {
   proved require @has_small_weights()
 
   claim result is not :forbidden(_) and result.signed_square().equals(@signed_square())
-  claim result.is_zero() == (@signed_square().over == 0)
 
   series = Series.of(@shape, @weights)
   unreduced = exact.evaluate(series)
@@ -207,7 +205,7 @@ pub inline fn Allowed.signed_float(self, float: F64) -> F64 {
 pub inline fn Allowed.signed_value(self, take value: Value) -> Value {
   claim result.signed_square() == (old value).signed_square().negated_if(@is_negated)
 
-  if @is_negated { value.negated() } else { value }
+  value.negated_if(@is_negated)
 }
 
 // Multiplies a plain symbol by (-1)^phase and the roots of two weights.

@@ -1,7 +1,7 @@
-// Exact values, each of which has only one form, so that `==` compares them as numbers.
-// Callers can read the parts, but only this package can put them together.
+// Exact values, and all the arithmetic on them. Each has only one form, so that `==` compares them
+// as numbers. Callers can read the parts, but only this package can put them together.
 
-part fraction, proofs/value
+part fraction, proofs/fraction, proofs/value_products, proofs/value_sums
 
 import big { Integer, Nat }
 import ./gcd
@@ -44,6 +44,12 @@ pub spec fn signed_square(over: Int, under: Int, radicand: Int) -> Rational {
   Rational { over: over * over.abs() * radicand, under: if under == 0 { 1 } else { under * under } }
 }
 
+// Says that the value is the number with this signed square. By the claim of `Value.is_zero`, it's
+// then one of the two zeros just if that number is 0.
+pub spec fn is_value(found: Value, signed_square: Rational) -> Bool {
+  found.signed_square().equals(signed_square)
+}
+
 pub Value is Shown {
   fn text(self) -> Text {
     :nonzero(surd) = self else return "0"
@@ -53,6 +59,25 @@ pub Value is Shown {
 
 pub Surd is Shown {
   fn text(self) -> Text { "Surd \{ fraction: {@fraction}, radicand: {@radicand} }" }
+}
+
+// Returns the positive square root of n.
+pub fn sqrt(n: Int) -> Value {
+  require 0 < n < 1 << 32
+
+  claim is_value(result, Rational { over: n })
+
+  var outside = 1, inside = n
+  for factor in 2..=n.isqrt() {
+    while inside % (factor * factor) == 0 {
+      invariant outside > 0 and outside * outside * inside == n
+
+      inside /= factor * factor
+      outside *= factor
+    }
+  }
+
+  :nonzero(Surd { fraction: Fraction.whole(outside), radicand: Nat.from_u64(u64(inside)) })
 }
 
 pub fn Value.is_zero(self) -> Bool {
@@ -81,33 +106,87 @@ pub fn Value.negated(take self) -> Value {
   self
 }
 
+internal inline fn Value.negated_if(take self, is_negated: Bool) -> Value {
+  claim result.signed_square() == (old self).signed_square().negated_if(is_negated)
+
+  if is_negated { @negated() } else { self }
+}
+
 // Returns the product. A zero factor passes its cause on. So that the order doesn't matter, a
 // selection rule comes before cancellation, and an earlier rule before a later one.
 pub fn Value.mul(self, other: Value) -> Value {
   claim result.signed_square().equals(@signed_square().times(other.signed_square()))
+  claim every s: Rational {
+    every t: Rational {
+      if is_value(self, s) and is_value(other, t) { is_value(result, s.times(t)) }
+    }
+  } by {
+    products_follow(self, other, result, s, t)
+  }
+
   claim result.is_zero() == (@is_zero() or other.is_zero())
+  claim (result is :forbidden(_)) == (self is :forbidden(_) or other is :forbidden(_))
 
   match (self, other) {
-    (:nonzero(a), :nonzero(b)) => :nonzero(product(a, b))
+    (:nonzero(a), :nonzero(b)) => :nonzero(a.mul(b))
     (:forbidden(a), :forbidden(b)) => :forbidden(if Int(a) <= Int(b) { a } else { b })
     (:forbidden(broken), _) | (_, :forbidden(broken)) => :forbidden(broken)
     (:cancelled, _) | (_, :cancelled) => :cancelled
   }
 }
 
-fn product(a: Surd, b: Surd) -> Surd {
+fn Surd.mul(self, other: Surd) -> Surd {
   claim Value.nonzero(result)
     .signed_square()
-    .equals(Value.nonzero(a).signed_square().times(Value.nonzero(b).signed_square()))
+    .equals(Value.nonzero(self).signed_square().times(Value.nonzero(other).signed_square()))
 
   // A prime that's under both roots comes out from under them.
-  (left, right, common) = gcd.cancel(a.radicand, b.radicand)
+  (left, right, common) = gcd.cancel(@radicand, other.radicand)
   radicand = left.mul(right)
-  outside = a.fraction.mul(b.fraction)
+  outside = @fraction.mul(other.fraction)
   spec unscaled = outside.rational()
   fraction = outside.scaled(common)
-  proof multiplying_keeps_the_value(a, b, common.value(), unscaled, fraction, radicand.value())
+  proof multiplying_keeps_the_value(
+    self,
+    other,
+    common.value(),
+    unscaled,
+    fraction,
+    radicand.value(),
+  )
   Surd { fraction, radicand }
+}
+
+// Returns the sum of two terms. They have to have the same radicand, unless one is `:cancelled`.
+internal fn Value.add(take self, take other: Value) -> Value {
+  proved require self is not :forbidden(_), other is not :forbidden(_)
+
+  claim result is not :forbidden(_)
+
+  // Two values that are s and t times some root add up to s + t times it.
+  claim every s: Rational {
+    every t: Rational {
+      every under_root: Rational {
+        if under_root.over > 0
+            and is_value(old self, s.signed_square().times(under_root))
+            and is_value(old other, t.signed_square().times(under_root)) {
+          is_value(result, s.plus(t).signed_square().times(under_root))
+        }
+      }
+    }
+  } by {
+    sums_follow(old self, old other, result, s, t, under_root)
+  }
+
+  :nonzero(a) = self else return other
+  :nonzero(b) = other else return self
+  if a.radicand != b.radicand { panic("the terms of a sum have the same root") }
+
+  fraction = a.fraction.add(b.fraction)
+  prove fraction.rational().equals(fraction_of(self).plus(fraction_of(other)))
+  prove fraction.numerator.is_zero() == (fraction.rational().over == 0)
+  if fraction.numerator.is_zero() { return :cancelled }
+  :nonzero(Surd { fraction, radicand: a.radicand })
 }
 
 // Returns the nearest double, or the even one of two that are equally near. A symbol can be too

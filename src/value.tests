@@ -1,7 +1,6 @@
-import ./surds
-
 type Small = Int where -12 <= it <= 12
 type Under = Int where 1 <= it <= 12
+type Positive = Int where 0 < it < 1 << 16
 
 // A side of a fraction: a number of any length, times a small one so that sides often share
 // factors.
@@ -62,7 +61,7 @@ test "every way to a fraction gives its lowest terms" (
   expect left.add(right).add(right.mul(Fraction.whole(-1))) == left
 
   if a.is_zero() { return }
-  square = left.to_value().mul(surds.root(radicand)).squared()
+  square = left.to_value().mul(sqrt(radicand)).squared()
   expect_in_lowest_terms(square, a.mul(a).mul_int(radicand), b_signed.mul(b_signed))
 }
 
@@ -122,4 +121,26 @@ test "a zero keeps its cause" {
   zero = each(Value.cancelled, Value.forbidden(:triangle))
   expect zero.negated() == zero and zero.is_zero()
   expect "{zero}" == "0" and zero.squared() == Fraction.whole(0)
+}
+
+test "a root has no square left under it" {
+  expect "{sqrt(1)} {sqrt(2)} {sqrt(4)} {sqrt(720)}" == "1 1*sqrt(2) 2 12*sqrt(5)"
+  expect "{sqrt(1 << 31)}" == "32768*sqrt(2)"
+  expect "{sqrt(65_521 * 65_521)}" == "65521"
+}
+
+test "the product of two roots is the root of the product" (a: Positive, b: Positive) {
+  expect sqrt(a).mul(sqrt(b)) == sqrt(a * b)
+}
+
+test "a product of values is in lowest terms" {
+  expect "{fraction(-5, 6).to_value().mul(sqrt(6)).mul(sqrt(15))}" == "-5/2*sqrt(10)"
+  expect sqrt(2).mul(:cancelled) == :cancelled and Value.cancelled.mul(sqrt(2)) == :cancelled
+}
+
+test "a sum of values is in lowest terms, and may cancel" {
+  (sixth, half) = (fraction(1, 6).to_value().mul(sqrt(3)), fraction(1, 2).to_value().mul(sqrt(3)))
+  expect "{sixth.add(half.negated())}" == "-1/3*sqrt(3)"
+  expect half.add(half.negated()) == :cancelled
+  expect Value.cancelled.add(half) == half and half.add(:cancelled) == half
 }

@@ -1,6 +1,6 @@
-// Lemmas that products and sums of values are the right numbers.
+// Lemmas that a sum of values is the right number.
 
-part of surds
+part of value
 
 // Says that the three have the same radicand, apart from zeros, and that their fractions add up.
 spec fn is_sum(found: Value, left: Value, right: Value) -> Bool {
@@ -18,15 +18,6 @@ spec fn fraction_of(number: Value) -> Rational {
 spec fn shared_radicand(left: Value, right: Value) -> Int {
   if left is :nonzero(surd) { return surd.radicand.value() }
   if right is :nonzero(surd) { surd.radicand.value() } else { 1 }
-}
-
-proof fn products_follow(left: Value, right: Value, found: Value, s: Rational, t: Rational) {
-  require is_value(left, s), is_value(right, t)
-  require is_value(found, left.signed_square().times(right.signed_square()))
-
-  claim is_value(found, s.times(t))
-
-  rational.products_are_equal(left.signed_square(), right.signed_square(), s, t)
 }
 
 proof fn sums_follow(
@@ -120,7 +111,7 @@ proof fn expanding_keeps_roots(
 }
 
 // Says that a / left * sqrt(r) is c / right * sqrt(root).
-spec fn are_alike(a: Int, left: Int, r: Int, c: Int, right: Int, root: Rational) -> Bool {
+spec fn are_equal_roots(a: Int, left: Int, r: Int, c: Int, right: Int, root: Rational) -> Bool {
   require left > 0, right > 0
 
   Rational { over: a, under: left }.signed_square()
@@ -139,9 +130,9 @@ proof fn numerators_add(
   root: Rational,
 ) {
   require left > 0, right > 0, r > 0, root.over > 0
-  require are_alike(a, left, r, c, right, root), are_alike(b, left, r, d, right, root)
+  require are_equal_roots(a, left, r, c, right, root), are_equal_roots(b, left, r, d, right, root)
 
-  claim are_alike(a + b, left, r, c + d, right, root)
+  claim are_equal_roots(a + b, left, r, c + d, right, root)
 
   whole_roots_add(a, b, r * (right * right * root.under), c, d, root.over * (left * left))
 }

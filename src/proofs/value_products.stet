@@ -1,4 +1,4 @@
-// Lemmas that products and sums are the right numbers.
+// Lemmas that a product of values is the right number.
 
 part of value
 
@@ -41,19 +41,11 @@ proof fn factor_comes_out(p: Rational, q: Rational, m: Int, n: Int, common: Int,
       .times(q.signed_square().times(Rational { over: n }))
 }
 
-// `common` comes out of both denominators, and then `cancelled` out of that and the numerator.
-proof fn adding_keeps_the_value(
-  p: Rational,
-  q: Rational,
-  left: Int,
-  right: Int,
-  common: Int,
-  over: Int,
-  under: Int,
-  cancelled: Int,
-) {
-  require left * common == p.under, right * common == q.under
-  require over * cancelled == p.over * right + q.over * left, under * cancelled == common
+proof fn products_follow(left: Value, right: Value, found: Value, s: Rational, t: Rational) {
+  require is_value(left, s), is_value(right, t)
+  require is_value(found, left.signed_square().times(right.signed_square()))
 
-  claim over * p.plus(q).under == p.plus(q).over * (under * left * right)
+  claim is_value(found, s.times(t))
+
+  rational.products_are_equal(left.signed_square(), right.signed_square(), s, t)
 }

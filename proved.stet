@@ -12,7 +12,7 @@ import ./src/rule { Rule }
 import ./src/shape as shapes { of_three_j }
 import ./src/spin { Spin }
 import ./src/square { Order, Square, Symmetry }
-import ./src/symbol { Symbol, form_of }
+import ./src/symbol { Allowed, Symbol, form_of }
 import ./src/tables { ExactTable, FloatTable, Kind }
 import ./src/value { Value, is_value }
 import ./wigner { clebsch_gordan, four_spin_recoupling, nine_j, recoupling, six_j, sqrt, three_j }
@@ -348,7 +348,9 @@ pub proof fn tables_hold_six_js_up_to_their_spin(
   claim if floats.is_for(kind, max_spin) { floats.holds(symbol) == is_held }
   claim if values.is_for(kind, max_spin) { values.holds(symbol) == is_held }
 
-  prove if form_of(symbol) is :allowed(allowed) { 2 * allowed.shape.perimeter() == largest_total }
+  prove if form_of(symbol) is :allowed(Allowed { standard: :three_or_six_j(six), .. }) {
+    2 * six.shape.perimeter() == largest_total
+  }
 }
 
 // A coefficient is a plain symbol if its normalizing factor is 1.

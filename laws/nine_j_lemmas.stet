@@ -24,9 +24,12 @@ proof fn arranges_alike(rows: [[Spin; 3]; 3], symmetry: Symmetry) {
   claim changes_sign(rows, symmetry) == square_of(rows).is_negated_by(symmetry)
 }
 
-spec fn standard_form(square: Square) -> NineJ {
+spec fn standard_form(square: Square) -> Allowed {
   symmetry = square.to_standard()
-  NineJ { square: square.arranged(symmetry), is_negated: square.is_negated_by(symmetry) }
+  Allowed {
+    standard: :nine_j(NineJ { square: square.arranged(symmetry) }),
+    is_negated: square.is_negated_by(symmetry),
+  }
 }
 
 proof fn has_its_form(rows: [[Spin; 3]; 3]) {
@@ -39,7 +42,7 @@ proof fn has_its_form(rows: [[Spin; 3]; 3]) {
   } else if square_of(rows).is_own_opposite() {
     form == :forbidden(:parity)
   } else {
-    form == :nine_j(standard_form(square_of(rows)))
+    form == :allowed(standard_form(square_of(rows)))
   }
 
   if Square.of([rows[0], rows[1], rows[2]]) is some(given) {
@@ -66,14 +69,14 @@ proof fn nine_j_follows_the_formula(rows: [[Spin; 3]; 3]) {
   prove nine_j_formula(rows, summed(square)) == square.summed_by(summed(square))
   has_its_form(rows)
   nine_j_names_the_first_rule(rows)
-  :nine_j(nine) = form_of(nine_j(rows[0], rows[1], rows[2])) else return
+  :allowed(Allowed { standard: :nine_j(nine), is_negated }) =
+    form_of(nine_j(rows[0], rows[1], rows[2])) else return
   nine.is_weighted()
   fewest = sums.to_fewest_terms(standard)
   prove nine.weight() == Rational { over: 1 }
-  prove nine.signed_square() == standard.summed_by(fewest).negated_if(nine.is_negated)
+  prove nine.signed_square() == standard.summed_by(fewest)
   prove standard.arranged(fewest).nine() == square.arranged(summed(square)).nine()
-  prove square.summed_by(summed(square))
-      == standard.summed_by(fewest).negated_if(nine.is_negated) by {
+  prove square.summed_by(summed(square)) == standard.summed_by(fewest).negated_if(is_negated) by {
     unfold square.summed_by(summed(square))
     unfold standard.summed_by(fewest)
   }
@@ -87,9 +90,11 @@ proof fn four_spin_recoupling_is_weighted(rows: [[Spin; 3]; 3]) {
 
   nine_j_names_the_first_rule(rows)
   has_its_form(rows)
-  :nine_j(plain) = form_of(nine_j(rows[0], rows[1], rows[2])) else return
-  :nine_j(weighted) = form_of(four_spin_recoupling(rows[0], rows[1], rows[2])) else return
-  prove weighted.square == plain.square and weighted.is_negated == plain.is_negated
+  :allowed(Allowed { standard: :nine_j(plain), is_negated: sign }) =
+    form_of(nine_j(rows[0], rows[1], rows[2])) else return
+  :allowed(Allowed { standard: :nine_j(weighted), is_negated }) =
+    form_of(four_spin_recoupling(rows[0], rows[1], rows[2])) else return
+  prove weighted.square == plain.square and is_negated == sign
   prove plain.weight() == Rational { over: 1 } and weighted.weight() == weight_of(rows)
   plain.is_weighted()
   weighted.is_weighted()

@@ -1,4 +1,5 @@
 import ./samples
+import ./symbol { Allowed }
 
 fn catalog_of(max_perimeter: Size) -> Catalog {
   Catalog.new(max_perimeter, 1 << 40) else panic("it fits")
@@ -10,7 +11,7 @@ test "every allowed symbol has one place, and every place one set of symmetric s
   squares = catalog.fill(square => square)
   var places = Set<Int>()
   for rows in samples.small_nine_js(limit) {
-    :nine_j(nine) = samples.nine_j(rows).form else continue
+    :allowed(Allowed { standard: :nine_j(nine), .. }) = samples.nine_j(rows).form else continue
     totals = rows.map(row => row.sum()) + [0, 1, 2].map(i => rows.sum(row => row[i]))
     place = catalog.place_of(nine.square)
     expect (place is not none) == totals.all(total => total <= 2 * limit)

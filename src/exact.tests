@@ -213,15 +213,14 @@ test "so do the doubles of 9j symbols" {
 
 test "a subnormal double isn't left to exact arithmetic, which is far slower" {
   symbol = samples.three_j([20_000, 20_000, 40_000], [5346, -5346, 0])
-  :allowed(allowed) = symbol.form else panic("it breaks no rule")
-  expect evaluate(Series.of(allowed.shape)).estimate_size() == 3.637005e-318
+  expect evaluate(Series.of(samples.shape_of(symbol))).estimate_size() == 3.637005e-318
 }
 
 test "a symbol that's near a midpoint is rounded by its exact value" {
   for rows in samples.six_js_near_midpoints {
     check_six_j(rows)
-    :allowed(allowed) = samples.six_j(rows.top, rows.bottom).form else panic("it breaks no rule")
-    expect evaluate(Series.of(allowed.shape)).estimate_size() is none
+    shape = samples.shape_of(samples.six_j(rows.top, rows.bottom))
+    expect evaluate(Series.of(shape)).estimate_size() is none
   }
 }
 

@@ -10,19 +10,17 @@ import ./rational { Rational }
 import ./shape as shapes { Count, is_odd }
 import ./spin { max_twice }
 import ./square { Order, Square, Symmetry }
-import ./symbol { Allowed }
+import ./three_or_six_j { ThreeOrSixJ }
 import ./value { Value, is_value, sqrt }
 
 // 2j + 1, for some spin j.
 pub type Weight = Int where 1 <= it <= max_twice + 1
 
 // The value is that of the square's symbol, times the square root of each weight.
-pub data NineJ { square: Square, is_negated: Bool = false, weights: [Weight; 4] = [1, 1, 1, 1] }
+pub data NineJ { square: Square, weights: [Weight; 4] = [1, 1, 1, 1] }
 
 // The square of that number, with its sign, by the sum for the arrangement with the fewest terms.
-pub spec fn NineJ.signed_square(self) -> Rational {
-  with_weights(@square, @weights, 4).negated_if(@is_negated)
-}
+pub spec fn NineJ.signed_square(self) -> Rational { with_weights(@square, @weights, 4) }
 
 spec fn with_weights(square: Square, weights: [Weight; 4], count: Int) -> Rational {
   require count <= 4
@@ -32,44 +30,26 @@ spec fn with_weights(square: Square, weights: [Weight; 4], count: Int) -> Ration
 }
 
 pub fn NineJ.exact(self) -> Value {
+  require @square.has_triangles()
+
   claim result is not :forbidden(_)
   claim is_value(result, @signed_square())
 
-  @signed_value(weighted(@square, @weights))
-}
-
-pub fn NineJ.to_float(self) -> F64 {
-  unsigned = weighted(@square, @weights)
-
-  // A value that's too small for a double keeps its sign, and a true zero has none.
-  if unsigned.is_zero() { return 0.0 }
-  float = unsigned.to_float()
-  if @is_negated { -float } else { float }
-}
-
-// Turns the double of the square into that of the symbol. Subtracting keeps a zero positive.
-pub inline fn NineJ.signed_float(self, float: F64) -> F64 {
-  if @is_negated { 0.0 - float } else { float }
-}
-
-// Turns the value of the square into that of the symbol.
-pub inline fn NineJ.signed_value(self, take value: Value) -> Value { value.negated_if(@is_negated) }
-
-fn weighted(square: Square, weights: [Weight; 4]) -> Value {
-  require square.has_triangles()
-
-  claim result is not :forbidden(_)
-  claim is_value(result, with_weights(square, weights, 4))
-
-  var product = evaluate(square)
-  for at, weight in weights {
+  var product = evaluate(@square)
+  for at, weight in @weights {
     invariant product is not :forbidden(_)
-    invariant is_value(product, with_weights(square, weights, at))
+    invariant is_value(product, with_weights(@square, @weights, at))
 
     if weight > 1 { product = product.mul(sqrt(weight)) }
   }
 
   product
+}
+
+// Returns the nearest double, or none if the terms cancel.
+pub fn NineJ.nonzero_float(self) -> F64? {
+  found = @exact()
+  if found.is_zero() { none } else { found.to_float() }
 }
 
 fn evaluate(square: Square) -> Value {
@@ -169,5 +149,5 @@ fn six_j(top: [Int; 3], bottom: [Int; 3], weight: Count) -> Value {
 
   proof shapes.six_j_rows_have_the_value(top, bottom)
   (shape, is_negated) = shapes.of_six_j_rows(top, bottom)
-  Allowed { shape, is_negated, weights: [weight, weight] }.exact()
+  ThreeOrSixJ { shape, weights: [weight, weight] }.exact().negated_if(is_negated)
 }

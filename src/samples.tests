@@ -1,7 +1,8 @@
 // Symbols for the tests. Every number here is twice a spin.
 
+import ./shape { Shape }
 import ./spin { Spin }
-import ./symbol { Symbol }
+import ./symbol { Allowed, Symbol }
 
 pub data Rows { top: [Int; 3], bottom: [Int; 3] }
 
@@ -25,6 +26,13 @@ pub fn six_j(top: [Int; 3], bottom: [Int; 3]) -> Symbol { symbol.six_j(spins(top
 
 pub fn nine_j(rows: [[Int; 3]; 3]) -> Symbol {
   symbol.nine_j(spins(rows[0]), spins(rows[1]), spins(rows[2]))
+}
+
+// Returns the shape of an allowed 3j or 6j symbol.
+pub fn shape_of(allowed: Symbol) -> Shape {
+  :allowed(Allowed { standard: :three_or_six_j(standard), .. }) =
+    allowed.form else panic("it has a shape")
+  standard.shape
 }
 
 // Returns every three numbers from `low` to `high`.

@@ -48,8 +48,7 @@ test "nothing overflows on either side of the size limit" {
 
 test "a value that's too near a midpoint is left to the long way" {
   for rows in samples.six_js_near_midpoints {
-    :allowed(allowed) = samples.six_j(rows.top, rows.bottom).form else panic("it breaks no rule")
-    series = Series.of(allowed.shape)
+    series = Series.of(samples.shape_of(samples.six_j(rows.top, rows.bottom)))
     expect series.largest() < size
     expect to_float(series) is none
   }

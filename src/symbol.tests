@@ -105,6 +105,6 @@ test "the largest spins have a shape" {
     samples.three_j([big, big, big], [big, -big, 0]),
     samples.six_j([big; 3], [big; 3]),
   ] {
-    expect symbol.form is :allowed(allowed) and allowed.shape.perimeter() == 3 * big / 2
+    expect samples.shape_of(symbol).perimeter() == 3 * big / 2
   }
 }

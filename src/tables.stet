@@ -8,7 +8,8 @@ import ./nine_j { NineJ }
 import ./shape { Shape }
 import ./spin { Spin }
 import ./square { Square }
-import ./symbol { Allowed, Symbol }
+import ./symbol { Standard, Symbol }
+import ./three_or_six_j { ThreeOrSixJ }
 import ./value { Value }
 
 pub type Kind = three_j | six_j | nine_j
@@ -31,7 +32,7 @@ type Index = shapes(Layout) | squares(Catalog)
 
 pub type FloatTable { index: Index, entries: List<F64> }
   claim every shape: Shape {
-    if @index is :shapes(layout) and layout.has(shape) and plain(shape).to_float() returns entry {
+    if @index is :shapes(layout) and layout.has(shape) and float_of_shape(shape) returns entry {
       layout.finds(@entries, shape, entry)
     }
   }
@@ -40,14 +41,16 @@ pub type FloatTable { index: Index, entries: List<F64> }
   claim every square: Square {
     if @index is :squares(catalog)
         and catalog.has(square)
-        and plain_nine_j(square).to_float() returns entry {
+        and float_of_square(square) returns entry {
       catalog.finds(@entries, square, entry)
     }
   }
 
 pub type ExactTable { index: Index, entries: List<Value> }
   claim every shape: Shape {
-    if @index is :shapes(layout) and layout.has(shape) and plain(shape).exact() returns entry {
+    if @index is :shapes(layout)
+        and layout.has(shape)
+        and ThreeOrSixJ { shape }.exact() returns entry {
       layout.finds(@entries, shape, entry)
     }
   }
@@ -56,7 +59,7 @@ pub type ExactTable { index: Index, entries: List<Value> }
   claim every square: Square {
     if @index is :squares(catalog)
         and catalog.has(square)
-        and plain_nine_j(square).exact() returns entry {
+        and NineJ { square }.exact() returns entry {
       catalog.finds(@entries, square, entry)
     }
   }
@@ -88,8 +91,8 @@ pub fn FloatTable.new(
 
   index = index_for(kind, max_spin, max_entries) else fail TooLarge { max_entries }
   entries = match index {
-    :shapes(layout) => layout.fill(shape => plain(shape).to_float())
-    :squares(catalog) => catalog.fill(square => plain_nine_j(square).to_float())
+    :shapes(layout) => layout.fill(shape => float_of_shape(shape))
+    :squares(catalog) => catalog.fill(square => float_of_square(square))
   }
 
   FloatTable { index, entries }
@@ -107,8 +110,8 @@ pub fn ExactTable.new(
 
   index = index_for(kind, max_spin, max_entries) else fail TooLarge { max_entries }
   entries = match index {
-    :shapes(layout) => layout.fill(shape => plain(shape).exact())
-    :squares(catalog) => catalog.fill(square => plain_nine_j(square).exact())
+    :shapes(layout) => layout.fill(shape => ThreeOrSixJ { shape }.exact())
+    :squares(catalog) => catalog.fill(square => NineJ { square }.exact())
   }
 
   ExactTable { index, entries }
@@ -122,11 +125,11 @@ pub inline fn FloatTable.get(self, symbol: Symbol) -> F64? {
     is_same_number(found, float)
   }
 
-  match symbol.form {
-    :forbidden(_) => 0.0
-    :allowed(allowed) => allowed.signed_float(@entries[try @index.place_of(allowed)])
-    :nine_j(nine) => nine.signed_float(@entries[try @index.place_of_nine_j(nine)])
-  }
+  :allowed(allowed) = symbol.form else return 0.0
+  entry = @entries[try @index.place_of(allowed.standard)]
+
+  // Subtracting keeps a zero positive.
+  if allowed.is_negated { 0.0 - entry } else { entry }
 }
 
 // Returns what `symbol.exact()` would, or none where `FloatTable.get` does.
@@ -136,12 +139,9 @@ pub fn ExactTable.get(self, symbol: Symbol) -> Value? {
 
   match symbol.form {
     :forbidden(rule) => Value.forbidden(rule)
-    :allowed(allowed) => allowed.signed_value(@entries[try @index.place_of(allowed)])
-    :nine_j(nine) => {
-      entry = @entries[try @index.place_of_nine_j(nine)]
-      prove NineJ { ..nine, is_negated: false } == plain_nine_j(nine.square)
-      prove if plain_nine_j(nine.square).exact() returns unsigned { identical(entry, unsigned) }
-      nine.signed_value(entry)
+    :allowed(allowed) => {
+      entry = @entries[try @index.place_of(allowed.standard)]
+      entry.negated_if(allowed.is_negated)
     }
   }
 }
@@ -161,18 +161,20 @@ fn index_for(kind: Kind, max_spin: Spin, max_entries: Size) -> Index? {
   }
 }
 
-fn plain(shape: Shape) -> Allowed { Allowed { shape, is_negated: false } }
-fn plain_nine_j(square: Square) -> NineJ { NineJ { square } }
+fn float_of_shape(shape: Shape) -> F64 { ThreeOrSixJ { shape }.nonzero_float() else 0.0 }
+fn float_of_square(square: Square) -> F64 { NineJ { square }.nonzero_float() else 0.0 }
 
 // Scaling a stored double by a weight would round it twice, so weighted symbols aren't looked up.
-inline fn Index.place_of(self, allowed: Allowed) -> Size? {
-  :shapes(layout) = self else return none
-  if allowed.weights == [1, 1] { layout.place_of(allowed.shape) } else { none }
-}
-
-fn Index.place_of_nine_j(self, nine: NineJ) -> Size? {
-  :squares(catalog) = self else return none
-  if nine.weights == [1, 1, 1, 1] { catalog.place_of(nine.square) } else { none }
+inline fn Index.place_of(self, standard: Standard) -> Size? {
+  match (standard, self) {
+    (:three_or_six_j(symbol), :shapes(layout)) if symbol.weights == [1, 1] => {
+      layout.place_of(symbol.shape)
+    }
+    (:nine_j(symbol), :squares(catalog)) if symbol.weights == [1, 1, 1, 1] => {
+      catalog.place_of(symbol.square)
+    }
+    else => none
+  }
 }
 
 spec fn Index.is_for(self, kind: Kind, max_spin: Spin) -> Bool {
@@ -187,14 +189,13 @@ spec fn Index.is_for(self, kind: Kind, max_spin: Spin) -> Bool {
 }
 
 spec fn Index.holds(self, symbol: Symbol) -> Bool {
-  match (symbol.form, self) {
-    (:forbidden(_), _) => true
-    (:allowed(allowed), :shapes(layout)) => {
-      allowed.weights[0] == 1 and allowed.weights[1] == 1 and layout.has(allowed.shape)
+  :allowed(allowed) = symbol.form else return true
+  match (allowed.standard, self) {
+    (:three_or_six_j(ThreeOrSixJ { shape, weights }), :shapes(layout)) => {
+      weights[0] == 1 and weights[1] == 1 and layout.has(shape)
     }
-    (:nine_j(nine), :squares(catalog)) => {
-      (every weight in nine.weights { weight == 1 })
-        and nine.square.perimeter() <= catalog.max_perimeter
+    (:nine_j(NineJ { square, weights }), :squares(catalog)) => {
+      (every weight in weights { weight == 1 }) and square.perimeter() <= catalog.max_perimeter
     }
     else => false
   }

@@ -18,7 +18,8 @@ test "what's pulled out, times what's left, is the first term" (
   p: [Gap; 3],
   q: [Gap; 2],
 ) {
-  series = Series.of(Shape { kind: :six_j, steps, lower: [p[0], p[1], p[2]], upper: [q[0], q[1]] })
+  series =
+    Series.of(Shape { formula: :six_j, steps, lower: [p[0], p[1], p[2]], upper: [q[0], q[1]] })
   factored = factor(series)
 
   // Both sides are squared, and cleared of fractions.
@@ -38,11 +39,11 @@ test "what's pulled out, times what's left, is the first term" (
 
 test "the terms that are left are short" {
   // The terms are the cubes of the binomial coefficients, which share nothing.
-  cubes = Series.of(Shape { kind: :three_j, steps: 4, lower: [0, 0, 0], upper: [0, 0] })
+  cubes = Series.of(Shape { formula: :three_j, steps: 4, lower: [0, 0, 0], upper: [0, 0] })
   expect factor(cubes).first_term.words.is_empty()
   expect cubes.sum(Nat.from_u64(1)).to_int() == 1 - 64 + 216 - 64 + 1
 
   // A lone term is all shared.
-  lone = Series.of(Shape { kind: :six_j, steps: 0, lower: [5, 60, 700], upper: [33, 444] })
+  lone = Series.of(Shape { formula: :six_j, steps: 0, lower: [5, 60, 700], upper: [33, 444] })
   expect factor(lone).first_term.words.is_empty()
 }

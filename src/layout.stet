@@ -1,4 +1,4 @@
-// Numbers the shapes of one kind up to some perimeter, with no gaps, so that a table is one list.
+// Numbers one formula's shapes up to some perimeter, with no gaps, so that a table is one list.
 //
 // Shapes with the same steps and lower gaps make a row, in which they're ordered by the sum of
 // their upper gaps. A row then holds just the first so many of all possible upper gaps, so a
@@ -7,10 +7,10 @@
 
 part proofs/layout
 
-import ./shape { Count, Kind, Shape }
+import ./shape { Count, Formula, Shape }
 
 pub type Layout {
-  pub readonly kind: Kind,
+  pub readonly formula: Formula,
   pub readonly max_perimeter: Count,
   // The first row for each number of steps.
   first_rows: List<Size>,
@@ -20,16 +20,16 @@ pub type Layout {
 
 // Says that the shape has a place here.
 pub spec fn Layout.has(self, shape: Shape) -> Bool {
-  shape.is_sorted() and shape.kind == @kind and shape.perimeter() <= @max_perimeter
+  shape.is_sorted() and shape.formula == @formula and shape.perimeter() <= @max_perimeter
 }
 
 // Returns none if there would be more than `max_size` shapes, without counting the rest.
-pub fn Layout.new(kind: Kind, max_perimeter: Count, max_size: Size) -> Layout? {
+pub fn Layout.new(formula: Formula, max_perimeter: Count, max_size: Size) -> Layout? {
   claim if result is some(made) {
-    made.kind == kind and made.max_perimeter == max_perimeter and made.size <= max_size
+    made.formula == formula and made.max_perimeter == max_perimeter and made.size <= max_size
   }
 
-  var layout = Layout { kind, max_perimeter, first_rows: [], row_starts: [], size: 0 }
+  var layout = Layout { formula, max_perimeter, first_rows: [], row_starts: [], size: 0 }
   var row = Row {}
   loop {
     size = layout.size_of(row)
@@ -41,14 +41,14 @@ pub fn Layout.new(kind: Kind, max_perimeter: Count, max_size: Size) -> Layout? {
   }
 }
 
-// Returns the shape's number, or none if it's too large or of the other kind.
+// Returns the shape's number, or none if it's too large or for the other formula.
 pub inline fn Layout.place_of(self, shape: Shape) -> Size? {
-  claim (result is none) == (shape.kind != @kind or shape.perimeter() > @max_perimeter)
+  claim (result is none) == (shape.formula != @formula or shape.perimeter() > @max_perimeter)
 
-  if shape.kind != @kind or shape.perimeter() > @max_perimeter { return none }
+  if shape.formula != @formula or shape.perimeter() > @max_perimeter { return none }
 
   (a, b, c) = (shape.lower[0], shape.lower[1], shape.lower[2])
-  row = match @kind {
+  row = match @formula {
     :three_j => pair_rank(b, c)
     :six_j => triple_rank(a, b, c)
   }
@@ -91,7 +91,7 @@ pub fn Layout.fill<T: Owned>(self, entry_for: pure fn(Shape) -> T) -> List<T> {
         }
       }
 
-      shape = Shape { kind: @kind, steps: row.steps, lower: row.lower, upper: [low, high] }
+      shape = Shape { formula: @formula, steps: row.steps, lower: row.lower, upper: [low, high] }
       if @place_of(shape) != entries.size {
         panic("shapes are numbered in the order they're listed")
       }
@@ -129,7 +129,7 @@ fn Layout.row_after(self, row: Row) -> Row? {
   (steps, a, b, c) = (row.steps, row.lower[0], row.lower[1], row.lower[2])
   sum = a + b + c
   if b + 2 <= c { return Row { steps, lower: [a, b + 1, c - 1] } }
-  if @kind == :six_j and 3 * (a + 1) <= sum {
+  if @formula == :six_j and 3 * (a + 1) <= sum {
     return Row { steps, lower: [a + 1, a + 1, sum - 2 * (a + 1)] }
   }
 
@@ -145,7 +145,7 @@ fn Layout.size_of(self, row: Row) -> Int {
   fitting = pairs_below(@max_perimeter - 3 * row.steps - (a + b + c) + 1)
 
   // A 3j shape's upper gaps never come after its lower gaps.
-  if @kind == :three_j { min(fitting, pair_rank(b, c) + 1) } else { fitting }
+  if @formula == :three_j { min(fitting, pair_rank(b, c) + 1) } else { fitting }
 }
 
 // Returns how many pairs 0 <= a <= b add up to less than `sum`.

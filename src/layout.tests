@@ -1,9 +1,9 @@
-fn layout_of(kind: Kind, max_perimeter: Size) -> Layout {
-  Layout.new(kind, max_perimeter, 1 << 40) else panic("it fits")
+fn layout_of(formula: Formula, max_perimeter: Size) -> Layout {
+  Layout.new(formula, max_perimeter, 1 << 40) else panic("it fits")
 }
 
 // Counts the shapes by the words of their definition.
-fn count_shapes(kind: Kind, limit: Int) -> Int {
+fn count_shapes(formula: Formula, limit: Int) -> Int {
   var pairs = List<(Int, Int)>(), count = 0
   for b in 0..=limit {
     for a in 0..=min(b, limit - b) { pairs.push((a, b)) }
@@ -11,8 +11,8 @@ fn count_shapes(kind: Kind, limit: Int) -> Int {
 
   for (p1, p2) in pairs {
     for (q1, q2) in pairs {
-      if kind == :three_j and (p1 + p2, p1) < (q1 + q2, q1) { continue }
-      for p0 in 0..=if kind == :six_j { p1 } else { 0 } {
+      if formula == :three_j and (p1 + p2, p1) < (q1 + q2, q1) { continue }
+      for p0 in 0..=if formula == :six_j { p1 } else { 0 } {
         spare = limit - (p0 + p1 + p2 + q1 + q2)
         if spare >= 0 { count += spare / 3 + 1 }
       }
@@ -23,10 +23,10 @@ fn count_shapes(kind: Kind, limit: Int) -> Int {
 }
 
 test "every shape has one place, and every place one shape" {
-  (kind, limit) = (each(Kind.all), each(0, 1, 2, 3, 7, 24))
-  layout = layout_of(kind, limit)
+  (formula, limit) = (each(Formula.all), each(0, 1, 2, 3, 7, 24))
+  layout = layout_of(formula, limit)
   shapes = layout.fill(shape => shape)
-  expect shapes.size == layout.size and layout.size == count_shapes(kind, limit)
+  expect shapes.size == layout.size and layout.size == count_shapes(formula, limit)
   for place, shape in shapes {
     expect layout.place_of(shape) == place
     expect shape.lower.is_sorted() and shape.upper.is_sorted()
@@ -43,5 +43,5 @@ test "a layout that's too large is refused at once" {
   size = layout_of(:six_j, 9).size
   expect Layout.new(:six_j, 9, size) is not none
   expect Layout.new(:six_j, 9, size - 1) is none
-  expect Layout.new(each(Kind.all), (1 << 32) - 1, 1_000_000) is none
+  expect Layout.new(each(Formula.all), (1 << 32) - 1, 1_000_000) is none
 }

@@ -99,7 +99,7 @@ pub fn Series.of(shape: Shape, weights: [Count; 2] = [1, 1]) -> Series {
   claim result.signed_square().equals(shape.signed_square(weights))
 
   (n, p, q) = (shape.steps, shape.lower, shape.upper)
-  is_six_j = shape.kind == :six_j
+  is_six_j = shape.formula == :six_j
 
   // Under the root is each upper bound minus each lower bound, over each triad's perimeter plus 1.
   var root_over: [Count; 14] = [0; 14], root_under: [Count; 6] = [0; 6]

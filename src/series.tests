@@ -32,19 +32,19 @@ fn check_sum(shape: Shape) {
 }
 
 test "stepping gives the sum of the terms" (steps: Steps, p: [Gap; 3], q: [Gap; 2]) {
-  check_sum(Shape { kind: :six_j, steps, lower: [p[0], p[1], p[2]], upper: [q[0], q[1]] })
-  check_sum(Shape { kind: :three_j, steps, lower: [0, p[1], p[2]], upper: [q[0], q[1]] })
+  check_sum(Shape { formula: :six_j, steps, lower: [p[0], p[1], p[2]], upper: [q[0], q[1]] })
+  check_sum(Shape { formula: :three_j, steps, lower: [0, p[1], p[2]], upper: [q[0], q[1]] })
 }
 
 test "a step's factors may overflow a word, above the line or below it" {
   (p, q) = (each(0, 800_000_000), each(0, 800_000_001))
-  check_sum(Shape { kind: :six_j, steps: 40, lower: [p, p, p], upper: [q, q] })
-  check_sum(Shape { kind: :three_j, steps: 40, lower: [0, p, p], upper: [q, q] })
+  check_sum(Shape { formula: :six_j, steps: 40, lower: [p, p, p], upper: [q, q] })
+  check_sum(Shape { formula: :three_j, steps: 40, lower: [0, p, p], upper: [q, q] })
 }
 
 test "a first term that leaves a later one fractional is refused" {
   // The terms are 1, 3/4 and 1/36 times the first.
-  series = Series.of(Shape { kind: :three_j, steps: 2, lower: [0, 1, 7], upper: [0, 1] })
+  series = Series.of(Shape { formula: :three_j, steps: 2, lower: [0, 1, 7], upper: [0, 1] })
   expect series.sum(big.Nat.from_u64(each(1, 4, 6))) fails words.Inexact {}
   expect series.sum(big.Nat.from_u64(36)).to_int() == 36 - 27 + 1
 }

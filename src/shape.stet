@@ -11,13 +11,14 @@ part proofs/shape
 import ./racah { Bounds, Triple }
 import ./rational { Rational }
 
-pub type Kind = three_j | six_j
+// Which of Racah's two formulas a shape is for.
+pub type Formula = three_j | six_j
 
 // A number whose factorial may be needed.
 pub type Count = Int where 0 <= it < 1 << 32
 
 pub data Shape {
-  kind: Kind,
+  formula: Formula,
   // The sum has one term more than this.
   steps: Count,
   // How far the other lower bounds are below the largest, in rising order. A 3j symbol has only two
@@ -31,12 +32,12 @@ pub data Shape {
 pub spec fn Shape.is_sorted(self) -> Bool {
   (p, q) = (@lower, @upper)
   is_forward = p[1] + p[2] > q[0] + q[1] or (p[1] + p[2] == q[0] + q[1] and p[1] >= q[0])
-  p[0] <= p[1] <= p[2] and q[0] <= q[1] and (@kind == :six_j or (p[0] == 0 and is_forward))
+  p[0] <= p[1] <= p[2] and q[0] <= q[1] and (@formula == :six_j or (p[0] == 0 and is_forward))
 }
 
 // The bounds of a sum that has this shape. The shape's value is that of their formula.
 pub spec fn Shape.bounds(self) -> Bounds {
-  (p, q, is_six_j) = (@lower, @upper, @kind == :six_j)
+  (p, q, is_six_j) = (@lower, @upper, @formula == :six_j)
   first = if is_six_j { 3 * @steps + p[0] + p[1] + p[2] + q[0] + q[1] } else { 0 }
   Bounds {
     lower: Triple { a: p[0], b: p[1], c: p[2] }.taken_from(first),
@@ -66,9 +67,9 @@ pub inline fn of_three_j(lower_bounds: [Int; 3], upper_bounds: [Int; 3]) -> (Sha
 
   // The sum runs in the direction that gives the lower bounds the larger gaps.
   if p1 + p2 > q1 + q2 or (p1 + p2 == q1 + q2 and p1 >= q1) {
-    (Shape { kind: :three_j, steps, lower: [0, p1, p2], upper: [q1, q2] }, is_odd(first))
+    (Shape { formula: :three_j, steps, lower: [0, p1, p2], upper: [q1, q2] }, is_odd(first))
   } else {
-    (Shape { kind: :three_j, steps, lower: [0, q1, q2], upper: [p1, p2] }, is_odd(last))
+    (Shape { formula: :three_j, steps, lower: [0, q1, q2], upper: [p1, p2] }, is_odd(last))
   }
 }
 
@@ -79,7 +80,7 @@ pub inline fn of_six_j(lower_bounds: [Int; 4], upper_bounds: [Int; 3]) -> (Shape
   (a1, a2, a3) = sort3(low, middle, min(high, lower_bounds[3]))
   (last, b1, b2) = sort3(upper_bounds[0], upper_bounds[1], upper_bounds[2])
   shape = Shape {
-    kind: :six_j,
+    formula: :six_j,
     steps: last - first,
     lower: [first - a3, first - a2, first - a1],
     upper: [b1 - last, b2 - last],

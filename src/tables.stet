@@ -181,7 +181,7 @@ spec fn Index.is_for(self, kind: Kind, max_spin: Spin) -> Bool {
   max_perimeter = 3 * max_spin.twice / 2
   match self {
     :shapes(layout) => {
-      kind == (if layout.kind == :three_j { Kind.three_j } else { Kind.six_j })
+      kind == (if layout.formula == :three_j { Kind.three_j } else { Kind.six_j })
         and layout.max_perimeter == max_perimeter
     }
     :squares(catalog) => kind == :nine_j and catalog.max_perimeter == max_perimeter

@@ -8,7 +8,7 @@ spec fn Row.sum(self) -> Int { @lower[0] + @lower[1] + @lower[2] }
 
 spec fn Layout.has_row(self, row: Row) -> Bool {
   row.lower[0] <= row.lower[1] <= row.lower[2]
-    and (@kind == :six_j or row.lower[0] == 0)
+    and (@formula == :six_j or row.lower[0] == 0)
     and 3 * row.steps + row.sum() <= @max_perimeter
 }
 
@@ -33,7 +33,7 @@ spec fn pairs_before(low: Int, high: Int) -> Int { sums_below(low + high) + low 
 
 spec fn Layout.room_in(self, row: Row) -> Int {
   fitting = sums_below(@max_perimeter - 3 * row.steps - row.sum() + 1)
-  if @kind == :three_j {
+  if @formula == :three_j {
     min(fitting, pairs_before(row.lower[1], row.lower[2]) + 1)
   } else {
     fitting

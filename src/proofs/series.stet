@@ -155,7 +155,7 @@ spec fn has_terms_of(series: Series, shape: Shape) -> Bool {
   series.steps == shape.steps
     and series.rising == shape.lower
     and series.falling == shape.upper
-    and if shape.kind == :six_j {
+    and if shape.formula == :six_j {
       series.top == shape.perimeter() + 1
     } else {
       series.top == 0 and series.rising[0] == 0
@@ -163,7 +163,7 @@ spec fn has_terms_of(series: Series, shape: Shape) -> Bool {
 }
 
 spec fn has_root_of(series: Series, shape: Shape, weights: [Count; 2]) -> Bool {
-  (n, p, q, is_six_j) = (shape.steps, shape.lower, shape.upper, shape.kind == :six_j)
+  (n, p, q, is_six_j) = (shape.steps, shape.lower, shape.upper, shape.formula == :six_j)
   (over, under, gaps) = (series.root_over, series.root_under, [0, p[0], p[1], p[2]])
   (every i in 0..4 {
     if is_six_j or i > 0 {

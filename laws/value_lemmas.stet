@@ -6,7 +6,11 @@ part of proved
 spec fn is_same(a: Rational, b: Rational) -> Bool { a == b or (a.over == 0 and b.over == 0) }
 
 proof fn three_j_shape_has_the_value(a: [Int; 3], b: [Int; 3]) {
-  spec bounds = Bounds { lower: Triple.of(a), fourth: none, upper: Triple.of(b) }
+  spec bounds = Bounds {
+    lower: Triple.of(a[0], a[1], a[2]),
+    fourth: none,
+    upper: Triple.of(b[0], b[1], b[2]),
+  }
 
   require are_bounds(a, b)
 

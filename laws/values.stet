@@ -36,7 +36,8 @@ spec fn has_four_triads(top: [Spin; 3], bottom: [Spin; 3]) -> Bool {
 
 spec fn six_j_formula(top: [Spin; 3], bottom: [Spin; 3]) -> Rational {
   if not has_four_triads(top, bottom) { return Rational { over: 0 } }
-  racah.six_j(Triple.of(twice(top)), Triple.of(twice(bottom)))
+  ([a, b, c], [d, e, f]) = (twice(top), twice(bottom))
+  racah.six_j(Triple.of(a, b, c), Triple.of(d, e, f))
 }
 
 pub proof fn three_j_is_exact(j: [Spin; 3], m: [Spin; 3]) {

@@ -137,8 +137,8 @@ fn term(square: Square, x: Count) -> Value {
 // Returns an allowed 6j symbol times a weight. It doesn't take Spins, since x can be too large for
 // one. No factorial is, since the sum's last is of at most a + d + h + i + 1, or the like.
 fn six_j(top: [Int; 3], bottom: [Int; 3], weight: Count) -> Value {
-  spec upper = Triple.of(top)
-  spec lower = Triple.of(bottom)
+  spec upper = Triple.of(top[0], top[1], top[2])
+  spec lower = Triple.of(bottom[0], bottom[1], bottom[2])
 
   proved require racah.has_four_triads(upper, lower),
     racah.six_j_bounds(upper, lower).last() < 1 << 32

@@ -14,9 +14,8 @@ pub spec data Bounds { lower: Triple, fourth: Int?, upper: Triple }
 
 pub spec data Triple { a: Int, b: Int, c: Int }
 
-pub spec fn Triple.of(numbers: [Int; 3]) -> Triple {
-  Triple { a: numbers[0], b: numbers[1], c: numbers[2] }
-}
+// This takes no array, since an array's numbers have only 64 bits even in a claim.
+pub spec fn Triple.of(a: Int, b: Int, c: Int) -> Triple { Triple { a, b, c } }
 
 // The product of the three numbers' factorials.
 pub spec fn factorials_of(a: Int, b: Int, c: Int) -> Int {
@@ -141,10 +140,10 @@ pub spec fn Nine.has_term(self, x: Int) -> Bool {
 pub spec fn Nine.term(self, x: Int) -> Rational {
   opaque
 
-  six_j(triple(@a, @d, @g), triple(@h, @i, x))
+  six_j(Triple.of(@a, @d, @g), Triple.of(@h, @i, x))
     .times(Rational { over: (x + 1) * (x + 1) })
-    .times(six_j(triple(@b, @e, @h), triple(@d, x, @f)))
-    .times(six_j(triple(@c, @f, @i), triple(x, @a, @b)))
+    .times(six_j(Triple.of(@b, @e, @h), Triple.of(@d, x, @f)))
+    .times(six_j(Triple.of(@c, @f, @i), Triple.of(x, @a, @b)))
     .negated_if(x % 2 != 0)
 }
 
@@ -162,10 +161,10 @@ pub spec fn Nine.under_root(self) -> Rational {
 pub spec fn Nine.fraction(self, x: Int) -> Rational {
   opaque
 
-  six_j_sum(triple(@a, @d, @g), triple(@h, @i, x))
+  six_j_sum(Triple.of(@a, @d, @g), Triple.of(@h, @i, x))
     .times(Rational { over: x + 1 })
-    .times(six_j_sum(triple(@b, @e, @h), triple(@d, x, @f)))
-    .times(six_j_sum(triple(@c, @f, @i), triple(x, @a, @b)))
+    .times(six_j_sum(Triple.of(@b, @e, @h), Triple.of(@d, x, @f)))
+    .times(six_j_sum(Triple.of(@c, @f, @i), Triple.of(x, @a, @b)))
     .times(triangle(@a, @i, x).times(triangle(@d, @h, x)).times(triangle(@b, @f, x)))
     .negated_if(x % 2 != 0)
 }
@@ -190,5 +189,3 @@ spec fn six_j_sum(top: Triple, bottom: Triple) -> Rational {
   bounds = six_j_bounds(top, bottom)
   bounds.sum(bounds.first(), bounds.last() - bounds.first() + 1).negated_if(bounds.first() % 2 != 0)
 }
-
-pub spec fn triple(a: Int, b: Int, c: Int) -> Triple { Triple { a, b, c } }

@@ -8,8 +8,8 @@ pub proof fn Nine.term_splits(self, x: Int) {
   claim @term(x) == @fraction(x).signed_square().times(@under_root())
 
   (a, b, c, d, e, f, g, h, i) = (@a, @b, @c, @d, @e, @f, @g, @h, @i)
-  (top1, top2, top3) = (triple(a, d, g), triple(b, e, h), triple(c, f, i))
-  (bottom1, bottom2, bottom3) = (triple(h, i, x), triple(d, x, f), triple(x, a, b))
+  (top1, top2, top3) = (Triple.of(a, d, g), Triple.of(b, e, h), Triple.of(c, f, i))
+  (bottom1, bottom2, bottom3) = (Triple.of(h, i, x), Triple.of(d, x, f), Triple.of(x, a, b))
   six_j_splits(top1, bottom1)
   six_j_splits(top2, bottom2)
   six_j_splits(top3, bottom3)
@@ -46,9 +46,9 @@ proof fn roots_pair_off(nine: Nine, x: Int) {
     (nine.a, nine.b, nine.c, nine.d, nine.e, nine.f, nine.g, nine.h, nine.i)
   spec shared = triangle(a, i, x).times(triangle(d, h, x)).times(triangle(b, f, x))
 
-  claim six_j_root(triple(a, d, g), triple(h, i, x))
-      .times(six_j_root(triple(b, e, h), triple(d, x, f)))
-      .times(six_j_root(triple(c, f, i), triple(x, a, b)))
+  claim six_j_root(Triple.of(a, d, g), Triple.of(h, i, x))
+      .times(six_j_root(Triple.of(b, e, h), Triple.of(d, x, f)))
+      .times(six_j_root(Triple.of(c, f, i), Triple.of(x, a, b)))
     == shared.times(shared).times(nine.under_root())
 
   triangle_commutes(a, i, x)
@@ -64,9 +64,9 @@ proof fn roots_pair_off(nine: Nine, x: Int) {
   (aix, dhx, bfx) = (triangle(a, i, x), triangle(d, h, x), triangle(b, f, x))
   (p, q, r) = (aix.times(dhx), bfx.times(dhx), bfx.times(aix))
   (u, v, w) = (adg.times(ghi), beh.times(def), cfi.times(abc))
-  prove six_j_root(triple(a, d, g), triple(h, i, x)) == p.times(u)
-  prove six_j_root(triple(b, e, h), triple(d, x, f)) == q.times(v)
-  prove six_j_root(triple(c, f, i), triple(x, a, b)) == r.times(w)
+  prove six_j_root(Triple.of(a, d, g), Triple.of(h, i, x)) == p.times(u)
+  prove six_j_root(Triple.of(b, e, h), Triple.of(d, x, f)) == q.times(v)
+  prove six_j_root(Triple.of(c, f, i), Triple.of(x, a, b)) == r.times(w)
   products_regroup(p, q, r, u, v, w)
   prove p.times(q).times(r) == shared.times(shared)
   prove u.times(v).times(w) == nine.under_root() by { unfold nine.under_root() }

@@ -4,9 +4,9 @@ part of shape
 
 proof fn six_j_shape_has_the_value(a: [Int; 4], b: [Int; 3]) {
   spec bounds = Bounds {
-    lower: Triple { a: a[0], b: a[1], c: a[2] },
+    lower: Triple.of(a[0], a[1], a[2]),
     fourth: a[3],
-    upper: Triple.of(b),
+    upper: Triple.of(b[0], b[1], b[2]),
   }
 
   require every i in 0..4 {
@@ -41,17 +41,19 @@ proof fn six_j_shape_has_the_value(a: [Int; 4], b: [Int; 3]) {
 }
 
 pub proof fn six_j_rows_have_the_value(top: [Int; 3], bottom: [Int; 3]) {
-  spec bounds = racah.six_j_bounds(Triple.of(top), Triple.of(bottom))
+  spec upper = Triple.of(top[0], top[1], top[2])
+  spec lower = Triple.of(bottom[0], bottom[1], bottom[2])
+  spec bounds = racah.six_j_bounds(upper, lower)
 
-  require racah.has_four_triads(Triple.of(top), Triple.of(bottom)), bounds.last() < 1 << 32
+  require racah.has_four_triads(upper, lower), bounds.last() < 1 << 32
 
   claim of_six_j_rows(top, bottom).0
       .bounds()
       .signed_square()
       .negated_if(of_six_j_rows(top, bottom).1)
-    == racah.six_j(Triple.of(top), Triple.of(bottom))
+    == racah.six_j(upper, lower)
 
   (a, b) = (bounds.lower, bounds.upper)
   six_j_shape_has_the_value([a.a, a.b, a.c, bounds.fourth else 0], [b.a, b.b, b.c])
-  racah.six_j_roots_match(Triple.of(top), Triple.of(bottom))
+  racah.six_j_roots_match(upper, lower)
 }

@@ -165,7 +165,7 @@ If either factor is short, a product's time is in proportion to the other's leng
 ## What's proved
 These hold for all spins, whenever a call returns. No proof says that a double is close to its exact value, or has the same sign. That's only tested.
 
-The laws are in proved.stet, laws/values.stet, laws/nine_j.stet and laws/products.stet, and the claims that they rest on are in src/. They assume the claims of Stet's `big` package.
+The laws are in laws/, where proved.stet lists them by subject, and the claims that they rest on are in src/. They assume the claims of Stet's `big` package.
 - **An exact value is right, with its sign.** `exact()` of a 3j or 6j symbol equals Racah's formula, and of a Clebsch-Gordan or recoupling coefficient equals that times its phase and normalizing factor. It's a zero exactly when the formula gives 0, so the symbols that the parity rule forbids really are zero. The formulas are written out in laws/values.stet and src/racah.stet. That they're the textbook's is for a reader to check, and for the tests against SymPy.
 - **A 9j symbol's exact value is the textbook's sum (DLMF 34.6.2),** if it breaks no rule. The coefficient of four spins is that times its normalizing factor. Either is zero by cancellation exactly when the sum is 0. But the sum may be for another of the symbol's 72 arrangements, with the sign adjusted. That they all give the same answer is a theorem, which is only tested here.
 - **Racah's sum loses nothing.** The sieve lists exactly the primes. The factors that are pulled out leave every term whole, so no division in a sum leaves a remainder. The long-integer multiplication, division, addition and subtraction are exact, and a division that would leave a remainder always fails.

@@ -1,14 +1,15 @@
-// The laws of products and roots. That a product is the right number is a claim of `Value.mul`.
+// Products don't depend on order or grouping, and keep a zero's cause. A root is positive, and
+// times itself is its number. That a product is the right number is a claim of `Value.mul`.
 
 part of proved
 
 // Says that two values are the same number, and if it's zero, that they name the same cause.
-spec fn are_alike(a: Value, b: Value) -> Bool {
+spec fn are_same_value(a: Value, b: Value) -> Bool {
   a.signed_square().equals(b.signed_square()) and if a.is_zero() or b.is_zero() { a == b }
 }
 
 pub proof fn order_does_not_matter(a: Value, b: Value) {
-  claim if a.mul(b) returns ab and b.mul(a) returns ba { are_alike(ab, ba) }
+  claim if a.mul(b) returns ab and b.mul(a) returns ba { are_same_value(ab, ba) }
 }
 
 pub proof fn grouping_does_not_matter(a: Value, b: Value, c: Value) {
@@ -16,7 +17,7 @@ pub proof fn grouping_does_not_matter(a: Value, b: Value, c: Value) {
       and b.mul(c) returns bc
       and ab.mul(c) returns left
       and a.mul(bc) returns right {
-    are_alike(left, right)
+    are_same_value(left, right)
   }
 
   if a.mul(b) returns ab
@@ -63,10 +64,4 @@ pub proof fn root_times_itself_is_the_number(n: Int) {
       number,
     )
   }
-}
-
-proof fn products_chain(found: Rational, a: Rational, b: Rational, c: Rational, d: Rational) {
-  require found.equals(a.times(b)), a.equals(c), b.equals(d)
-
-  claim found.equals(c.times(d))
 }

@@ -1,11 +1,9 @@
-// The laws that exact values are those of the textbook formulas, DLMF 34.2.4 and 34.4.2.
+// Exact values are those of the textbook formulas, DLMF 34.2.4, 34.4.2 and 34.6.2, whose sums are
+// in src/racah.stet.
 //
-// A value is compared by its square, with its sign kept, which is a fraction. Every number that's
-// read from a Spin is twice that spin.
+// A value is compared by its square, with its sign kept, which is a fraction.
 
 part of proved
-
-spec fn twice(row: [Spin; 3]) -> [Int; 3] { [row[0].twice, row[1].twice, row[2].twice] }
 
 spec fn three_j_bounds(j: [Spin; 3], m: [Spin; 3]) -> Bounds {
   (j1, j2, j3, m1, m2) = (j[0].twice, j[1].twice, j[2].twice, m[0].twice, m[1].twice)
@@ -27,11 +25,6 @@ spec fn three_j_root(j: [Spin; 3], m: [Spin; 3]) -> Rational {
 spec fn three_j_formula(j: [Spin; 3], m: [Spin; 3]) -> Rational {
   if not can_couple(j, m) { return Rational { over: 0 } }
   three_j_bounds(j, m).formula(three_j_root(j, m)).negated_if(phase(j, m) % 2 != 0)
-}
-
-spec fn has_four_triads(top: [Spin; 3], bottom: [Spin; 3]) -> Bool {
-  (a, b, c, d, e, f) = (top[0], top[1], top[2], bottom[0], bottom[1], bottom[2])
-  is_triad(a, b, c) and is_triad(a, e, f) and is_triad(d, b, f) and is_triad(d, e, c)
 }
 
 spec fn six_j_formula(top: [Spin; 3], bottom: [Spin; 3]) -> Rational {
@@ -85,4 +78,39 @@ pub proof fn recoupling_is_exact(j: [Spin; 3], j12: Spin, j23: Spin, all: Spin) 
     six_j_formula(top, bottom),
     weight,
   )
+}
+
+// The symbol's square, with its sign, going by DLMF 34.6.2 for one of its arrangements. That all 72
+// give the same is a theorem (DLMF 34.7), which is tested here but not proved.
+spec fn nine_j_formula(rows: [[Spin; 3]; 3], symmetry: Symmetry) -> Rational {
+  nine_of(rearranged(rows, symmetry)).signed_square().negated_if(changes_sign(rows, symmetry))
+}
+
+pub proof fn nine_j_is_exact(rows: [[Spin; 3]; 3]) {
+  require first_rule_of_nine(rows) is none
+
+  claim if nine_j(rows[0], rows[1], rows[2]).exact() returns found {
+    any symmetry: Symmetry { is_value(found, nine_j_formula(rows, symmetry)) }
+  }
+
+  nine_j_follows_the_formula(rows)
+}
+
+// It's sqrt((2c + 1) (2f + 1) (2g + 1) (2h + 1)) times the 9j symbol.
+pub proof fn four_spin_recoupling_is_exact(rows: [[Spin; 3]; 3]) {
+  require first_rule_of_nine(rows) is none
+
+  claim if four_spin_recoupling(rows[0], rows[1], rows[2]).exact() returns found {
+    any symmetry: Symmetry {
+      is_value(found, nine_j_formula(rows, symmetry).times(weight_of(rows)))
+    }
+  }
+
+  nine_j_follows_the_formula(rows)
+  four_spin_recoupling_is_weighted(rows)
+}
+
+spec fn weight_of(rows: [[Spin; 3]; 3]) -> Rational {
+  nine = nine_of(rows)
+  Rational { over: (nine.c + 1) * (nine.f + 1) * (nine.g + 1) * (nine.h + 1) }
 }

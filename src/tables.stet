@@ -73,8 +73,8 @@ pub spec fn ExactTable.is_for(self, kind: Kind, max_spin: Spin) -> Bool {
   @index.is_for(kind, max_spin)
 }
 
-// Says that the table has an answer for this symbol. proved.stet says which those are, by their
-// spins.
+// Says that the table has an answer for this symbol. laws/tables.stet says which those are, by
+// their spins.
 pub spec fn FloatTable.holds(self, symbol: Symbol) -> Bool { @index.holds(symbol) }
 pub spec fn ExactTable.holds(self, symbol: Symbol) -> Bool { @index.holds(symbol) }
 

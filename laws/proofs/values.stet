@@ -1,4 +1,4 @@
-// Lemmas that a symbol's shape and sign stand for the textbook formula.
+// Lemmas that a symbol's standard form and sign stand for the textbook formula.
 
 part of proved
 
@@ -117,4 +117,54 @@ proof fn weighting_keeps_the_value(
     weighted.signed_square() == plain.signed_square().times(weight)
 
   claim is_same(weighted.signed_square(), formula.times(weight))
+}
+
+// The arrangement whose terms are added up.
+spec fn summed(square: Square) -> Symmetry {
+  square.to_standard().then(sums.to_fewest_terms(square.arranged(square.to_standard())))
+}
+
+proof fn nine_j_follows_the_formula(rows: [[Spin; 3]; 3]) {
+  require has_no_negative(rows), first_rule_of_nine(rows) is none
+
+  claim nine_j(rows[0], rows[1], rows[2]).signed_square()
+    == nine_j_formula(rows, summed(square_of(rows)))
+
+  square = square_of(rows)
+  standard = square.arranged(square.to_standard())
+  square.symmetries_combine(square.to_standard(), sums.to_fewest_terms(standard))
+  rearranging_keeps_the_signs(rows, summed(square))
+  arranges_alike(rows, summed(square))
+  prove nine_j_formula(rows, summed(square)) == square.summed_by(summed(square))
+  has_its_form(rows)
+  nine_j_names_the_first_rule(rows)
+  :allowed(Allowed { standard: :nine_j(nine), is_negated }) =
+    form_of(nine_j(rows[0], rows[1], rows[2])) else return
+  nine.is_weighted()
+  fewest = sums.to_fewest_terms(standard)
+  prove nine.weight() == Rational { over: 1 }
+  prove nine.signed_square() == standard.summed_by(fewest)
+  prove standard.arranged(fewest).nine() == square.arranged(summed(square)).nine()
+  prove square.summed_by(summed(square)) == standard.summed_by(fewest).negated_if(is_negated) by {
+    unfold square.summed_by(summed(square))
+    unfold standard.summed_by(fewest)
+  }
+}
+
+proof fn four_spin_recoupling_is_weighted(rows: [[Spin; 3]; 3]) {
+  require first_rule_of_nine(rows) is none
+
+  claim four_spin_recoupling(rows[0], rows[1], rows[2]).signed_square()
+    == nine_j(rows[0], rows[1], rows[2]).signed_square().times(weight_of(rows))
+
+  nine_j_names_the_first_rule(rows)
+  has_its_form(rows)
+  :allowed(Allowed { standard: :nine_j(plain), is_negated: sign }) =
+    form_of(nine_j(rows[0], rows[1], rows[2])) else return
+  :allowed(Allowed { standard: :nine_j(weighted), is_negated }) =
+    form_of(four_spin_recoupling(rows[0], rows[1], rows[2])) else return
+  prove weighted.square == plain.square and is_negated == sign
+  prove plain.weight() == Rational { over: 1 } and weighted.weight() == weight_of(rows)
+  plain.is_weighted()
+  weighted.is_weighted()
 }

@@ -3,11 +3,7 @@
 import big { Nat }
 import random
 import wigner { FloatTable, Fraction, Symbol, Value, half, whole }
-
-fn check(what: Str, holds: Bool) {
-  if not holds { panic("wrong: {what}") }
-  Console.print("right: {what}")
-}
+import ./harness { check, seconds_for, within_three_tries }
 
 // Returns the product of the numbers in low..high.
 fn product(low: Int, high: Int) -> Nat {
@@ -90,17 +86,10 @@ fn stretched(j: Int) -> Symbol {
   wigner.three_j([whole(j), whole(j), whole(2 * j)], [whole(0); 3])
 }
 
-// Returns how long the work takes. Its answer is used, so that it can't be dropped.
-fn seconds_for(work: fn() -> Bool) -> F64 {
-  start = Clock.monotonic()
-  if not work() { panic("the work that was timed went wrong") }
-  (Clock.monotonic() - start).float_seconds()
-}
-
 // With 16 times the spin, work that grows as the square takes 256 times as long, and work that
-// grows as long multiplication does about 30 times. A busy machine gets three tries.
+// grows as long multiplication does about 30 times.
 fn check_growth(what: Str, seconds_at: fn(Int) -> F64) {
-  is_gentle = [1, 2, 3].any(_ => seconds_at(800_000) < 100.0 * seconds_at(50_000))
+  is_gentle = within_three_tries(() => seconds_at(800_000) < 100.0 * seconds_at(50_000))
   check("the time for {what} grows far more slowly than the square of the spin", is_gentle)
 }
 
@@ -128,12 +117,13 @@ fn check_product_time() {
   })
 }
 
-// Every call that works on long numbers is here.
+// These are the calls that multiply or divide long numbers, on a 3j symbol or its value.
 fn check_times() {
   check_growth("a symbol's double", j => seconds_for(() => stretched(j).to_float() > 0.0))
   check_growth("exact()", j => seconds_for(() => not stretched(j).exact().is_zero()))
   check_value_time("a value's double", value => value.to_float() > 0.0)
   check_value_time("printing", value => "{value}".size > 1)
+  check_fraction_time("making a fraction", (a, b) => Fraction(a.numerator, b.numerator.magnitude))
   check_fraction_time("add", (a, b) => a.add(b))
   check_fraction_time("mul", (a, b) => a.mul(b))
   check_product_time()

@@ -1,16 +1,7 @@
 // Runs large 9j symbols and tables through the built package, and times those that have a limit.
 
 import wigner { ExactTable, FloatTable, Spin, Symbol, half, whole }
-
-fn check(what: Str, holds: Bool) {
-  if not holds { panic("wrong: {what}") }
-  Console.print("right: {what}")
-}
-
-fn holds_within(limit: Duration, work: fn() -> Bool) -> Bool {
-  start = Clock.monotonic()
-  work() and Clock.monotonic() - start < limit
-}
+import ./harness { check, seconds_for }
 
 fn all_equal(j: Int) -> Symbol { wigner.nine_j([whole(j); 3], [whole(j); 3], [whole(j); 3]) }
 
@@ -19,9 +10,12 @@ fn check_long_sums() {
   expected = 1.2783353005450656e-7
   check(
     "the double with every spin 200",
-    holds_within(1s, () => all_equal(200).to_float() == expected),
+    seconds_for(() => all_equal(200).to_float() == expected) < 1.0,
   )
-  check("its exact value", holds_within(1s, () => all_equal(200).exact().to_float() == expected))
+  check(
+    "the exact value with every spin 200",
+    seconds_for(() => all_equal(200).exact().to_float() == expected) < 1.0,
+  )
   check("the double with every spin 1,000", all_equal(1000).to_float() == 1.7498513855961559e-9)
 }
 
@@ -33,7 +27,7 @@ fn check_short_sum() {
   weight = wigner.Fraction.whole(20_001 * 20_001)
   check(
     "a 9j symbol with a zero",
-    holds_within(10s, () => nine.exact().squared().mul(weight) == six),
+    seconds_for(() => nine.exact().squared().mul(weight) == six) < 10.0,
   )
 }
 
@@ -87,7 +81,7 @@ fn check_refusals() {
   for twice in [20, 21, 26, 32, 33, 2000] {
     check(
       "refusing a table of spin {half(twice)}",
-      holds_within(10s, () => is_refused(half(twice))),
+      seconds_for(() => is_refused(half(twice))) < 10.0,
     )
   }
 }

@@ -1,6 +1,7 @@
 import big { Integer, Nat }
 import sim
 import tasks
+import ./src/samples { fraction }
 
 type Radicand = Int where 1 <= it <= 4_294_967_295
 
@@ -321,10 +322,6 @@ test "a product that's too large for a double gives an infinity with its sign" {
 
   product = product.mul(sqrt(4))
   expect product.to_float() == F64.infinity() and product.negated().to_float() == -F64.infinity()
-}
-
-fn fraction(numerator: Int, denominator: u64) -> Fraction {
-  Fraction(Integer.from_int(numerator), Nat.from_u64(denominator))
 }
 
 test "a fraction is made in lowest terms, from numbers of any length" {

@@ -1,8 +1,10 @@
-// Symbols for the tests. Every number here is twice a spin.
+// Symbols and fractions for the tests. Every number in a symbol is twice a spin.
 
+import big { Integer, Nat }
 import ./shape { Shape }
 import ./spin { Spin }
 import ./symbol { Allowed, Symbol }
+import ./value { Fraction }
 
 pub data Rows { top: [Int; 3], bottom: [Int; 3] }
 
@@ -16,6 +18,10 @@ pub const six_js_near_midpoints: List<Rows> = [
   Rows { top: [24, 14, 20], bottom: [15, 13, 21] },
   Rows { top: [27, 24, 21], bottom: [20, 17, 28] },
 ]
+
+pub fn fraction(numerator: Int, denominator: u64) -> Fraction {
+  Fraction(Integer.from_int(numerator), Nat.from_u64(denominator))
+}
 
 pub fn spins(twice: [Int; 3]) -> [Spin; 3] {
   [Spin { twice: twice[0] }, Spin { twice: twice[1] }, Spin { twice: twice[2] }]

@@ -99,6 +99,26 @@ test "swapping two columns of an odd 3j symbol negates it" {
   expect original != original.negated()
 }
 
+test "a zero says whether a rule or cancellation caused it" {
+  expect samples.three_j([2, 2, 6], [0, 0, 0]).exact() == :forbidden(:triangle)
+  expect samples.three_j([2, 2, 2], [0, 0, 0]).exact() == :forbidden(:parity)
+  expect samples.three_j([6, 6, 4], [4, -4, 0]).exact() == :cancelled
+  expect samples.six_j([4, 4, 4], [3, 3, 3]).exact() == :cancelled
+  expect samples.six_j([10, 10, 6], [6, 6, 6]).exact() == :cancelled
+}
+
+test "a zero's double is 0.0, whatever its cause and its symbol's sign" {
+  zero = each(
+    samples.three_j([2, 2, 2], [0, 0, 0]),
+    samples.six_j([4, 4, 4], [3, 3, 3]),
+    // This one is too large for the short cut.
+    samples.three_j([96, 96, 4], [56, -56, 0]),
+  )
+
+  expect zero.exact().is_zero()
+  expect zero.to_float().bits() == 0 and zero.negated().to_float().bits() == 0
+}
+
 test "the largest spins have a shape" {
   big = 2147483646
   for symbol in [

@@ -1,6 +1,6 @@
 // Laws that tie many symbols together, checked through the package's public names.
 
-import wigner {
+import ./wigner {
   Fraction, Spin, Symbol, clebsch_gordan, four_spin_recoupling, half, recoupling, whole,
 }
 

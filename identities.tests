@@ -81,7 +81,7 @@ test "squared recoupling coefficients total exactly 1" (twice: [Medium; 3], choi
     == Fraction.whole(1)
 }
 
-test "the squares still total 1 with spins in the millions" {
+test "squared recoupling coefficients total 1 with spins in the millions" {
   j = [half(7), whole(1_500_000), half(3_000_003)]
   expect total_of_squares(over_pairings(j, half(2_800_001), whole(1_400_001))) == Fraction.whole(1)
 }
@@ -155,7 +155,7 @@ test "squared coefficients of four spins total exactly 1, and their doubles are 
   }
 }
 
-test "they still total 1 when two of the four spins are huge" {
+test "squared coefficients of four spins total 1 when two of the spins are huge" {
   rows = couple_four([300_001, 1, 2, 200_000], [0, 1, 200, 1, 1])
   for symbols in over_both_couplings(rows) { expect total_of_squares(symbols) == Fraction.whole(1) }
 }

@@ -1,6 +1,6 @@
 import ./samples
 
-test "the squares are counted exactly" {
+test "the 9j squares up to a perimeter are counted exactly" {
   limit = each(0..=5)
   count = samples.small_nine_js(limit).count(rows => {
     [0, 1, 2].all(i => max(rows[i].sum(), rows.sum(row => row[i])) <= 2 * limit)
@@ -17,6 +17,6 @@ test "a large catalog is never refused if it fits, and always is if it's well ov
   expect is_surely_too_large(perimeter, size * 9 / 10)
 }
 
-test "the largest perimeter is refused, whatever the limit" {
+test "a catalog of the largest perimeter is refused, whatever the limit" {
   expect is_surely_too_large((1 << 32) - 1, each(0, 100_000_000, 1 << 56))
 }

@@ -45,7 +45,7 @@ test "at every size, only an unreduced number that's near a midpoint is left to 
   }
 }
 
-test "an estimate rounds to the nearest next to zero and to the smallest normal double" {
+test "next to zero and to the smallest normal double, only a midpoint is left to exact arithmetic" {
   below = F64.from_bits(each(0, 1, (1 << 52) - 2, (1 << 52) - 1, 1 << 52))
   check_estimate(below, each(1, 255, 257, 511, 512, 513, 767, 769, 1023), 3)
 }

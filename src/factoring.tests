@@ -13,7 +13,7 @@ fn multiplied_factorials(numbers: [Int]) -> Nat {
   product
 }
 
-test "what's pulled out, times what's left, is the first term" (
+test "the factors pulled out of a series, times what's left, are its first term" (
   steps: Gap,
   p: [Gap; 3],
   q: [Gap; 2],
@@ -37,7 +37,7 @@ test "what's pulled out, times what's left, is the first term" (
   _ = series.sum(words.product(factored.first_term.words))
 }
 
-test "the terms that are left are short" {
+test "factoring pulls out all that a series' terms share" {
   // The terms are the cubes of the binomial coefficients, which share nothing.
   cubes = Series.of(Shape { formula: :three_j, steps: 4, lower: [0, 0, 0], upper: [0, 0] })
   expect factor(cubes).first_term.words.is_empty()

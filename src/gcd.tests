@@ -16,13 +16,13 @@ fn check_quotients(common: Nat, quotients: [Nat]) {
   check(larger, smaller, common)
 }
 
-test "it agrees with the library's" (a: List<u64>, b: List<u64>, common: List<u64>) {
+test "a gcd by halving agrees with the library's" (a: List<u64>, b: List<u64>, common: List<u64>) {
   (x, y) =
     (Nat.from_limbs(a).mul(Nat.from_limbs(common)), Nat.from_limbs(b).mul(Nat.from_limbs(common)))
   check(x, y, x.gcd(y))
 }
 
-test "it finds a known divisor, through small quotients and huge ones" (
+test "a gcd by halving finds a known divisor, through small quotients and huge ones" (
   common: List<u64>,
   seed: u32,
 ) {
@@ -34,13 +34,13 @@ test "it finds a known divisor, through small quotients and huge ones" (
   check_quotients(Nat.from_limbs(common), quotients)
 }
 
-test "Fibonacci numbers take the most steps" {
+test "a gcd is right for Fibonacci numbers, which take the most steps" {
   check_quotients(Nat.from_u64(each(1, 6)), List.filled(5000, Nat.from_u64(1)))
 }
 
 fn ones(count: Int) -> Nat { Integer.from_int(1).shl(count).sub_int(1).magnitude }
 
-test "numbers that are all ones have the same top bits" {
+test "a gcd is right for numbers that are all ones, whose top bits are the same" {
   (a, b) = (each(0, 1, 640, 3000, 4181), each(0, 64, 2584, 2999, 3000))
   check(ones(a), ones(b), ones(a.gcd(b)))
 }

@@ -30,7 +30,7 @@ test "a 9j symbol's double stays nearest through the subnormal range and below i
   expect subnormals > 5 and zeros > 0
 }
 
-test "all 72 arrangements have the same sum, and none has fewer terms than the chosen one" (
+test "a 9j symbol's 72 arrangements have the same sum, and the chosen one has the fewest terms" (
   short: [FewLoops; 9],
   long: [FewLoops; 6],
 ) {
@@ -50,7 +50,7 @@ test "all 72 arrangements have the same sum, and none has fewer terms than the c
   }
 }
 
-test "every term has a series at the largest spins, though x goes up to twice as far" {
+test "every 9j term has a series at the largest spins, though x goes up to twice as far" {
   j = max_twice - 1
   x = each(0, j, j + 2, 2 * j)
   (top, bottom) = each(([j, j, j], [j, j, x]), ([j, j, j], [j, x, j]), ([j, j, j], [x, j, j]))

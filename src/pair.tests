@@ -11,7 +11,12 @@ fn exactly(pair: Pair) -> Integer {
 
 fn is_close(a: Integer, b: Integer) -> Bool { a.sub(b).abs().shl(100).compare(b) <= 0 }
 
-test "each operation is good to 100 bits" (a: Positive, b: Positive, c: Positive, d: Positive) {
+test "each operation on pairs of doubles is good to 100 bits" (
+  a: Positive,
+  b: Positive,
+  c: Positive,
+  d: Positive,
+) {
   expect exactly(Pair.of(a)) == Nat.from_u64(a).shl(400).to_integer()
 
   (x, y) = (Pair.of(a).div(Pair.of(b)), Pair.of(c).div(Pair.of(d)))
@@ -20,13 +25,13 @@ test "each operation is good to 100 bits" (a: Positive, b: Positive, c: Positive
   expect is_close(exactly(x.sqrt()).pow(2), exactly(x).shl(400))
 }
 
-test "the top of a long integer is good to 100 bits" (digits: List<u64>) {
+test "a pair holds the top of a long integer to 100 bits" (digits: List<u64>) {
   number = Nat.from_limbs(digits)
   (top, exponent) = leading(number.limbs)
   expect is_close(exactly(top).shl(exponent), number.shl(400).to_integer())
 }
 
-test "a number that's too near a midpoint isn't rounded" {
+test "a pair that's too near a midpoint isn't rounded" {
   half_place = 1.0.ldexp(-53)
   expect Pair { high: 1.0, low: half_place }.rounded() is none
   expect Pair { high: 1.0, low: half_place - 1.0.ldexp(-70) }.rounded() is none

@@ -16,7 +16,7 @@ fn has_no_divisor(n: Int) -> Bool {
   n >= 2
 }
 
-test "the limit itself is included" {
+test "the primes up to a limit include the limit itself" {
   expect up_to(1).is_empty()
   expect up_to(13) == [2, 3, 5, 7, 11, 13]
   expect up_to(65_536).last() == 65_521

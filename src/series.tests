@@ -31,7 +31,7 @@ fn check_sum(shape: Shape) {
   expect series.sum(cleared_term(series, 0).magnitude) == expected
 }
 
-test "stepping gives the sum of the terms" (steps: Steps, p: [Gap; 3], q: [Gap; 2]) {
+test "stepping from term to term gives a series' sum" (steps: Steps, p: [Gap; 3], q: [Gap; 2]) {
   check_sum(Shape { formula: :six_j, steps, lower: [p[0], p[1], p[2]], upper: [q[0], q[1]] })
   check_sum(Shape { formula: :three_j, steps, lower: [0, p[1], p[2]], upper: [q[0], q[1]] })
 }

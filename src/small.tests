@@ -30,7 +30,7 @@ test "the short cut gives the long way's double" (
   }
 }
 
-test "nothing overflows on either side of the size limit" {
+test "the short cut doesn't overflow on either side of its size limit" {
   formula = each(Formula.all)
   for steps in 0..=21 {
     for largest in [63, 64] {

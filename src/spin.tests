@@ -4,12 +4,12 @@ test "spins are read as fractions or decimals" {
   }
 }
 
-test "other text is refused" {
+test "text that isn't a whole or half-whole number is refused as malformed" {
   text = each("", "-", "1/3", "1.25", "1.5/2", "/2", ".5", " 1", "--1", "-+1", "1/-2", "x")
   expect Spin.parse(text) fails :malformed
 }
 
-test "a spin that's out of range is refused as such" {
+test "a spin that's out of range is refused as too large" {
   expect Spin.parse("-1073741823.5") == Spin { twice: -2147483647 }
   text = each("1073741824", "-2147483648/2", "9223372036854775807", "99999999999999999999")
   expect Spin.parse(text) fails :too_large

@@ -28,14 +28,18 @@ test "nine different spins have 72 arrangements" {
   expect square.arranged(square.to_standard()).rows == [[9, 8, 7], [6, 5, 4], [3, 2, 1]]
 }
 
-test "every arrangement leads to the same standard one" (square: Square) { check_standard(square) }
+test "every arrangement of a square leads to the same standard one" (square: Square) {
+  check_standard(square)
+}
 
-test "that holds when many spins are equal" (rows: [[Few; 3]; 3]) {
+test "every arrangement leads to the same standard one when many spins are equal" (
+  rows: [[Few; 3]; 3],
+) {
   [[a, b, c], [d, e, f], [g, h, i]] = rows
   check_standard(Square { rows: [[a, b, c], [d, e, f], [g, h, i]] })
 }
 
-test "a swap changes the sign just if the total is odd" {
+test "a swap changes a 9j symbol's sign just if the total is odd" {
   odd = Square { rows: [[2, 2, 4], [2, 2, 4], [2, 4, 4]] }
   even = Square { rows: [[2, 2, 4], [2, 2, 4], [4, 4, 4]] }
   swap = each(Symmetry { rows: :bac }, Symmetry { columns: :cba, is_transposed: true })

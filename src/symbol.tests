@@ -75,7 +75,7 @@ test "the arrangements of a 9j symbol compare equal, with the proper sign" {
   }
 }
 
-test "the parity rule takes the odd symbols with two equal lines in their Regge squares" {
+test "the parity rule takes the odd 3j symbols with two equal lines in their Regge squares" {
   for rows in samples.small_three_js(8) {
     (j, m) = (rows.top, rows.bottom)
     sum = j[0] + j[1] + j[2]

@@ -7,7 +7,7 @@ test "a quotient by way of an inverse is exact, and so is its remainder" (x: u32
   }
 }
 
-test "a product stops at its limit" {
+test "times_up_to stops a product at its limit" {
   limit = Whole.from_int(1 << 32)
   expect Whole.from_int(65_535).times_up_to(Whole.from_int(65_537), limit).to_int() == (1 << 32) - 1
   expect limit.times_up_to(limit, limit).to_int() == 1 << 32

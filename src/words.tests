@@ -8,13 +8,13 @@ const ones: u64 = 0xffff_ffff_ffff_ffff
 
 fn times(number: Nat, factor: u64) -> Nat { number.mul(Nat.from_u64(factor)) }
 
-test "multiplying by a word" (digits: List<u64>, factor: Positive) {
+test "multiplying by a word agrees with the library" (digits: List<u64>, factor: Positive) {
   var number = Nat.from_limbs(digits).limbs
   multiply(edit number, factor)
   expect number == times(Nat.from_limbs(digits), factor).limbs
 }
 
-test "the remainder by a word" (digits: List<u64>, divisor: Positive) {
+test "the remainder by a word agrees with the library" (digits: List<u64>, divisor: Positive) {
   division = Nat.from_limbs(digits).div_rem(Nat.from_u64(divisor))
   expect division?.remainder == Nat.from_u64(remainder(digits, divisor))
 }
@@ -30,7 +30,12 @@ fn check_scaling(digits: [u64], up: u64, down: u64, start: [u64]) {
   expect Nat.from_limbs(total) == Nat.from_limbs(start).add(times(base, up))
 }
 
-test "scaling and adding" (digits: List<u64>, up: u64, down: Positive, start: List<u64>) {
+test "scaling a long number and adding it to a total agree with the library" (
+  digits: List<u64>,
+  up: u64,
+  down: Positive,
+  start: List<u64>,
+) {
   check_scaling(digits, up, down, start)
 }
 
@@ -76,7 +81,7 @@ test "only an exact division succeeds" (digits: List<u64>, up: u64, down: Positi
   check_exactness(digits, up, down)
 }
 
-test "subtracting" (a: List<u64>, b: List<u64>) {
+test "subtracting long numbers agrees with the library" (a: List<u64>, b: List<u64>) {
   expect difference(a, b) == Nat.from_limbs(a).to_integer().sub(Nat.from_limbs(b).to_integer())
   expect difference(a, a).is_zero()
 }
@@ -85,7 +90,7 @@ test "subtracting borrows through zeros" {
   expect difference([1], [0, 0, 1]) == Nat.from_limbs([ones, ones]).to_integer().neg()
 }
 
-test "a product is the same however it's packed and split" {
+test "a product of words is the same however it's packed and split" {
   var factors = Factors {}, expected = Nat.from_u64(1)
   for n in 1..=each(0, 1, 21, 2000) {
     factors.push(u64(n))

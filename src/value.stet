@@ -1,5 +1,7 @@
-// Exact values, and all the arithmetic on them. Each has only one form, so that `==` compares them
-// as numbers. Callers can read the parts, but only this package can put them together.
+// Exact values, and all the arithmetic on them. That on their fractions is in src/fraction.stet.
+//
+// Each value has only one form, so that `==` compares them as numbers. Callers can read the parts,
+// but only this package can put them together.
 
 part fraction, proofs/fraction, proofs/value_products, proofs/value_sums
 
@@ -108,6 +110,9 @@ pub fn Value.negated(take self) -> Value {
 
 internal inline fn Value.negated_if(take self, is_negated: Bool) -> Value {
   claim result.signed_square() == (old self).signed_square().negated_if(is_negated)
+  claim every s: Rational {
+    if is_value(old self, s) { is_value(result, s.negated_if(is_negated)) }
+  }
 
   if is_negated { @negated() } else { self }
 }

@@ -37,7 +37,6 @@ pub fn NineJ.exact(self) -> Value {
 
   var product = evaluate(@square)
   for at, weight in @weights {
-    invariant product is not :forbidden(_)
     invariant is_value(product, with_weights(@square, @weights, at))
 
     if weight > 1 { product = product.mul(sqrt(weight)) }

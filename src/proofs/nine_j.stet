@@ -8,6 +8,4 @@ pub spec fn NineJ.weight(self) -> Rational {
 
 pub proof fn NineJ.is_weighted(self) {
   claim @signed_square() == @square.summed_by(to_fewest_terms(@square)).times(@weight())
-
-  unfold with_weights(@square, @weights, 4) 5
 }

@@ -161,8 +161,8 @@ fn index_for(kind: Kind, max_spin: Spin, max_entries: Size) -> Index? {
   }
 }
 
-fn float_of_shape(shape: Shape) -> F64 { ThreeOrSixJ { shape }.nonzero_float() else 0.0 }
-fn float_of_square(square: Square) -> F64 { NineJ { square }.nonzero_float() else 0.0 }
+inline fn float_of_shape(shape: Shape) -> F64 { ThreeOrSixJ { shape }.nonzero_float() else 0.0 }
+inline fn float_of_square(square: Square) -> F64 { NineJ { square }.nonzero_float() else 0.0 }
 
 // Scaling a stored double by a weight would round it twice, so weighted symbols aren't looked up.
 inline fn Index.place_of(self, standard: Standard) -> Size? {

@@ -174,7 +174,7 @@ The tests check each of these, but no proof covers them.
 - `sqrt`, `Fraction` and `to_value()` panic on what they don't take.
 - **Squared coefficients in a complete set total exactly one.** The coefficients and the arithmetic are proved, but this identity isn't.
 - A 3j or 6j table has no entries beyond one for each set of symmetric symbols, and any table is refused just when it's too large.
-- A call ends without a panic, and its time grows with the spins or with a factor's length as described above.
+- A call ends without a panic. The scripts also check how its time grows with the spins, or with a factor's length.
 - Spins are made, read and listed correctly, and spins and values print correctly.
 
 ## What's checked at run time
